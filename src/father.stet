@@ -1,0 +1,59 @@
+// The father's side of the bicycle: his hands and his breath.
+
+pub const max_puff = 5
+
+pub type Puff = Int where 0 <= it <= max_puff
+pub type Grip = hold | let_go
+pub type Answer = yes | promise | no
+pub type Wind = fresh | wheezing | honking
+
+pub type Father { pub readonly puff: Puff, pub readonly grip: Grip = :hold }
+
+pub fn Father.new(puff: Puff) -> Father { Father { puff } }
+
+pub fn Father.wind(self) -> Wind {
+  match @puff {
+    0..=1 => :honking
+    2..=4 => :wheezing
+    else => :fresh
+  }
+}
+
+// Catching up costs more than keeping up, and a sprint costs more again.
+pub fn Father.cost_to_hold(self, must_sprint: Bool) -> Int {
+  (if @grip == :hold { 1 } else { 2 }) + (if must_sprint { 1 } else { 0 })
+}
+
+pub fn Father.can_hold(self, must_sprint: Bool) -> Bool { @cost_to_hold(must_sprint) <= @puff }
+
+pub fn Father.run(edit self, grip: Grip, must_sprint: Bool) {
+  require grip == :let_go or @can_hold(must_sprint)
+
+  claim @grip == grip
+  claim if grip == :hold { @puff < old @puff } else { @puff >= old @puff }
+
+  @puff = match grip {
+    :hold => @puff - @cost_to_hold(must_sprint)
+    :let_go => min(@puff + 1, max_puff)
+  }
+
+  @grip = grip
+}
+
+test "holding costs one puff, grabbing two, and a sprint one more" {
+  var father = Father.new(5)
+  father.run(:hold, false)
+  expect father.puff == 4
+  father.run(:let_go, false)
+  expect father.puff == 5
+  father.run(:let_go, true)
+  expect father.puff == 5
+  father.run(:hold, false)
+  expect father.puff == 3
+  father.run(:hold, true)
+  expect father.puff == 1
+  expect father.can_hold(false) and not father.can_hold(true)
+}
+
+expect [0, 1, 2, 4, 5].map(puff => Father.new(puff).wind())
+  == [:honking, :honking, :wheezing, :wheezing, :fresh]
