@@ -1,0 +1,116 @@
+// How a child decides. Nothing here is given the father's grip: only what can be seen and heard,
+// and what the child remembers.
+import ./father { Answer }
+import ./senses { Senses }
+
+pub const max_trust = 10
+
+pub type Trust = Int where 0 <= it <= max_trust
+
+// One throw of a twelve-sided die. Odds are counted in twelfths to match.
+pub type Roll = Int where 0 <= it < 12
+
+pub type Habit = checks_shadow | listens | goes_quiet
+
+// How the child seems from behind, before the father chooses.
+pub type Manner = chatting | quiet
+
+pub type Evidence = shadow_apart | distant_wheeze
+pub type Doubt = no_shadow | no_wheeze | hunch
+pub type Belief = content | reassured | suspects(Doubt) | knows(Evidence)
+
+// What the child finds by looking back.
+pub type Sight = hand_on_seat | empty_hands
+
+pub data Whims { hunch: Roll, daydream: Roll }
+
+pub type Mind {
+  pub readonly habit: Habit,
+  pub readonly trust: Trust = 6,
+  // The stretches in a row that have gone by with no sign of him.
+  unease: Size = 0,
+  has_just_seen_hand: Bool = false,
+  has_had_promise: Bool = false,
+  has_seen_broken_promise: Bool = false,
+}
+
+pub fn Mind.new(habit: Habit) -> Mind { Mind { habit } }
+
+// Each ride begins with nothing to worry about, and with one promise to spend.
+pub fn Mind.start_ride(edit self) {
+  @unease = 0
+  @has_just_seen_hand = false
+  @has_had_promise = false
+}
+
+// The child who goes quiet has nothing but hunches to go on, and so has more of them.
+pub fn Mind.hunch_odds(self) -> Int {
+  if @has_just_seen_hand { return 0 }
+  3 * (@unease + 1) - @trust / 2 + (if @habit == :goes_quiet { 3 } else { 0 })
+}
+
+// The other two children fall quiet now and then as well, but it means nothing.
+pub fn Mind.manner(self, whims: Whims) -> Manner {
+  is_quiet = if @habit == :goes_quiet { whims.hunch < @hunch_odds() } else { whims.daydream < 2 }
+  if is_quiet { :quiet } else { :chatting }
+}
+
+// Returns none if the child's habit has nothing to go on.
+fn read_clues(habit: Habit, senses: Senses) -> Belief? {
+  match habit {
+    :checks_shadow => match senses.shadow {
+      :unlit => none
+      :missing => :suspects(:no_shadow)
+      :joined => :reassured
+      :apart => :knows(:shadow_apart)
+    }
+    :listens => match senses.breath {
+      :drowned_out => none
+      :unheard => :suspects(:no_wheeze)
+      :close => :reassured
+      :distant => :knows(:distant_wheeze)
+    }
+    :goes_quiet => none
+  }
+}
+
+pub fn Mind.belief(self, whims: Whims, senses: Senses) -> Belief {
+  if read_clues(@habit, senses) is some(belief) { return belief }
+  if whims.hunch < @hunch_odds() { :suspects(:hunch) } else { :content }
+}
+
+pub fn Mind.would_take_promise(self) -> Bool {
+  @trust >= 4 and not @has_had_promise and not @has_seen_broken_promise
+}
+
+pub fn Mind.looks_back(self, belief: Belief, answer: Answer) -> Bool {
+  if answer == :no { return true }
+
+  // It would be too embarrassing to be wrong twice running.
+  if @has_just_seen_hand { return false }
+
+  match belief {
+    :content | :reassured => false
+    :suspects(_) => not (answer == :promise and @would_take_promise())
+    :knows(_) => true
+  }
+}
+
+table trust_change(sight: Sight, answer: Answer) -> Int {
+  :hand_on_seat | :yes or :promise => 2
+  :hand_on_seat | :no              => -1
+  :empty_hands  | :yes             => -2
+  :empty_hands  | :promise         => -4
+  :empty_hands  | :no              => 1
+}
+
+// `sight` is none if the child didn't look back.
+pub fn Mind.remember(edit self, belief: Belief, answer: Answer, sight: Sight?) {
+  @unease = if sight is not none or belief is :reassured { 0 } else { @unease + 1 }
+  @has_just_seen_hand = sight is some(:hand_on_seat)
+  if answer == :promise { @has_had_promise = true }
+
+  seen = sight else return
+  @trust = (@trust + trust_change(seen, answer)).clamp(0, max_trust)
+  if seen == :empty_hands and answer == :promise { @has_seen_broken_promise = true }
+}

@@ -1,0 +1,61 @@
+const calm = Whims { hunch: 11, daydream: 11 }
+const jumpy = Whims { hunch: 0, daydream: 11 }
+const nothing = Senses { shadow: :unlit, breath: :drowned_out }
+const everything = Senses { shadow: :apart, breath: :distant }
+
+test "each child attends only to their own kind of clue" {
+  expect Mind.new(:checks_shadow).belief(calm, everything) == :knows(:shadow_apart)
+  expect Mind.new(:listens).belief(calm, everything) == :knows(:distant_wheeze)
+  expect Mind.new(:goes_quiet).belief(calm, everything) == :content
+}
+
+test "a clue that's missing raises a doubt" {
+  senses = Senses { shadow: :missing, breath: :unheard }
+  expect Mind.new(:checks_shadow).belief(calm, senses) == :suspects(:no_shadow)
+  expect Mind.new(:listens).belief(calm, senses) == :suspects(:no_wheeze)
+}
+
+test "hunches grow likelier with no sign of him, and a sign settles them" {
+  var mind = Mind.new(:listens)
+  expect mind.belief(jumpy, nothing) == :content
+  mind.remember(:content, :yes, none)
+  expect mind.hunch_odds() == 3
+  expect mind.belief(jumpy, nothing) == :suspects(:hunch)
+  mind.remember(:content, :yes, none)
+  expect mind.hunch_odds() == 6
+  mind.remember(:reassured, :yes, none)
+  expect mind.hunch_odds() == 0
+}
+
+test "one child goes quiet just when a hunch is coming" (hunch: Roll, daydream: Roll) {
+  mind = Mind.new(:goes_quiet)
+  whims = Whims { hunch, daydream }
+  expect (mind.manner(whims) == :quiet) == (mind.belief(whims, nothing) == :suspects(:hunch))
+}
+
+test "a promise beats a doubt once a ride, and never beats evidence" {
+  var mind = Mind.new(:listens)
+  expect mind.looks_back(:knows(:distant_wheeze), :promise)
+  expect not mind.looks_back(:suspects(:hunch), :promise)
+  mind.remember(:suspects(:hunch), :promise, none)
+  expect mind.looks_back(:suspects(:hunch), :promise)
+  mind.start_ride()
+  expect not mind.looks_back(:suspects(:hunch), :promise)
+}
+
+test "a broken promise is remembered all afternoon" {
+  var mind = Mind { habit: :listens, trust: 10 }
+  mind.remember(:knows(:distant_wheeze), :promise, :empty_hands)
+  mind.start_ride()
+  expect mind.trust == 6
+  expect not mind.would_take_promise()
+}
+
+test "a child who has just been proved wrong lets one stretch go by" {
+  var mind = Mind.new(:checks_shadow)
+  mind.remember(:suspects(:no_shadow), :yes, :hand_on_seat)
+  expect not mind.looks_back(:knows(:shadow_apart), :yes)
+  expect mind.looks_back(:content, :no)
+  mind.remember(:knows(:shadow_apart), :yes, none)
+  expect mind.looks_back(:knows(:shadow_apart), :yes)
+}

@@ -1,0 +1,35 @@
+// What reaches the front of the bicycle. This is the only way that the father's grip can affect a
+// child who hasn't looked back.
+import ./father { Grip, Wind }
+import ./park { Light, Place, Sound }
+
+// `unlit` means that nothing casts a shadow here, and `missing` that his can't be found in the sun.
+pub type Shadow = unlit | missing | joined | apart
+pub type Breath = drowned_out | unheard | close | distant
+
+pub data Senses { shadow: Shadow, breath: Breath }
+
+table shadow(light: Light, grip: Grip) -> Shadow {
+  :shade      | _       => :unlit
+  :sun_ahead  | _       => :missing
+  :sun_behind | :hold   => :joined
+  :sun_behind | :let_go => :apart
+}
+
+// A father who is honking sounds close from anywhere, and a fresh one can't be heard at all.
+table breath(sound: Sound, wind: Wind, grip: Grip) -> Breath {
+  :noisy  | _         | _       => :drowned_out
+  :hushed | :fresh    | _       => :unheard
+  :hushed | :honking  | _       => :close
+  :hushed | :wheezing | :hold   => :close
+  :hushed | :wheezing | :let_go => :distant
+}
+
+pub fn perceive(place: Place, wind: Wind, grip: Grip) -> Senses {
+  Senses { shadow: shadow(place.light, grip), breath: breath(place.sound, wind, grip) }
+}
+
+expect perceive(:rose_garden, :wheezing, :let_go) == Senses { shadow: :apart, breath: :distant }
+expect perceive(:rose_garden, :honking, :let_go) == Senses { shadow: :apart, breath: :close }
+expect perceive(:sundial, :fresh, :hold) == Senses { shadow: :missing, breath: :unheard }
+expect perceive(:weir, :wheezing, :hold) == perceive(:weir, :wheezing, :let_go)
