@@ -1,0 +1,124 @@
+// One child's lesson. This is where the father's secret choice meets the child's decision, and
+// where the result is written down.
+import ./father { Answer, Grip, Wind }
+import ./mind { Belief, Habit, Manner, Mind, Sight, Whims }
+import ./park { Place }
+import ./senses
+import ./stake { Stake }
+
+pub table Child | title: Str {
+  mabel         | "Mabel"
+  otto          | "Otto"
+  winnie        | "Winnie"
+}
+
+pub data Stretch { lap: Int, place: Place, whims: Whims }
+
+pub type Outcome = rode_on | wounded | teased | caught | owned_up
+
+// What really happened on one stretch.
+pub type Turn {
+  pub readonly stretch: Stretch,
+  pub readonly manner: Manner,
+  pub readonly grip: Grip,
+  pub readonly belief: Belief,
+  pub readonly answer: Answer,
+  pub readonly outcome: Outcome,
+}
+  // A child who knows is never wrong.
+  claim if @belief is :knows(_) { @grip == :let_go }
+  claim if @outcome is :caught | :owned_up { @grip == :let_go }
+  claim if @outcome is :wounded | :teased { @grip == :hold }
+
+pub type Pupil {
+  pub readonly child: Child,
+  pub readonly mind: Mind,
+  pub readonly stake: Stake = Stake.new(),
+  pub readonly diary: List<Turn> = [],
+}
+
+pub fn Pupil.new(child: Child, habit: Habit) -> Pupil { Pupil { child, mind: Mind.new(habit) } }
+
+pub fn Pupil.start_ride(edit self) { @mind.start_ride() }
+
+pub fn Pupil.manner(self, stretch: Stretch) -> Manner { @mind.manner(stretch.whims) }
+
+table outcome_of(sight: Sight?, answer: Answer) -> Outcome {
+  none                | _                => :rode_on
+  some(:hand_on_seat) | :yes or :promise => :wounded
+  some(:hand_on_seat) | :no              => :teased
+  some(:empty_hands)  | :yes or :promise => :caught
+  some(:empty_hands)  | :no              => :owned_up
+}
+
+pub fn Pupil.ride(edit self, stretch: Stretch, wind: Wind, grip: Grip, answer: Answer) -> Turn {
+  // The diary says what was chosen, and what the child had shown beforehand.
+  claim @diary == old @diary + [result]
+  claim result.stretch == stretch and result.grip == grip and result.answer == answer
+  claim result.manner == (old self).manner(stretch)
+  claim @mind.habit == (old @mind).habit
+
+  // Yards pile up when he lets go, and are banked only when he takes hold.
+  claim @stake.alone == (old @stake).alone + if grip == :let_go { stretch.place.yards } else { 0 }
+  claim @stake.banked == (old @stake).banked + if grip == :hold { (old @stake).pile } else { 0 }
+  claim (@stake.pile > 0) == (grip == :let_go and result.outcome == :rode_on)
+  claim if result.outcome == :rode_on { @stake.lost == (old @stake).lost }
+
+  // Being caught costs trust, and being wrongly doubted earns it, as far as the scale goes.
+  claim if result.outcome == :caught { @mind.trust < (old @mind).trust or @mind.trust == 0 }
+  claim if result.outcome == :wounded { @mind.trust > (old @mind).trust or @mind.trust == 10 }
+  claim if result.outcome == :rode_on { @mind.trust == (old @mind).trust }
+  claim if (grip == :hold) == (answer != :no) { @mind.trust >= (old @mind).trust }
+
+  // Unless he tells them to, the child who goes quiet never turns without going quiet first.
+  claim if @mind.habit == :goes_quiet and answer != :no and result.manner != :quiet {
+    result.outcome == :rode_on
+  }
+
+  manner = @manner(stretch)
+  belief = @mind.belief(stretch.whims, senses.perceive(stretch.place, wind, grip))
+  sight: Sight? = if not @mind.looks_back(belief, answer) {
+    none
+  } else if grip == :hold {
+    :hand_on_seat
+  } else {
+    :empty_hands
+  }
+
+  @mind.remember(belief, answer, sight)
+
+  match grip {
+    :hold => @stake.bank()
+    :let_go => @stake.add(stretch.place.yards)
+  }
+
+  if sight is some(:empty_hands) { @stake.forfeit() }
+
+  turn = Turn { stretch, manner, grip, belief, answer, outcome: outcome_of(sight, answer) }
+  @diary.push(turn)
+  turn
+}
+
+// Whether this child has no way to tell a held seat from an empty one here. It's worded from the
+// park and the habits, and doesn't use the senses that it checks.
+spec fn is_hidden(habit: Habit, place: Place, wind: Wind) -> Bool {
+  match habit {
+    :checks_shadow => place.light != :sun_behind
+    :listens => place.sound == :noisy or wind != :wheezing
+    :goes_quiet => true
+  }
+}
+
+// The children don't cheat. This rides one stretch both ways, and compares the two children.
+pub fn secret_is_kept(pupil: Pupil, stretch: Stretch, wind: Wind, answer: Answer) -> Bool {
+  claim if is_hidden(pupil.mind.habit, stretch.place, wind) { result }
+
+  var held = copy pupil, alone = copy pupil
+  held_turn = held.ride(stretch, wind, :hold, answer)
+  alone_turn = alone.ride(stretch, wind, :let_go, answer)
+  did_ride_on = held_turn.outcome == :rode_on
+
+  held_turn.belief == alone_turn.belief
+    and did_ride_on == (alone_turn.outcome == :rode_on)
+    and (not did_ride_on or held.mind == alone.mind)
+}

@@ -1,0 +1,56 @@
+// A stretch on which nobody has a hunch.
+fn calm(place: Place) -> Stretch {
+  Stretch { lap: 1, place, whims: Whims { hunch: 11, daydream: 11 } }
+}
+
+// The child who checks shadows, after 45 unnoticed yards in the shade.
+fn with_pile() -> Pupil {
+  var pupil = Pupil.new(:mabel, :checks_shadow)
+  _ = pupil.ride(calm(:weir), :fresh, :let_go, :yes)
+  _ = pupil.ride(calm(:chestnuts), :fresh, :let_go, :yes)
+  pupil
+}
+
+fn Pupil.score(self) -> (Int, Int, Int) { (@stake.pile, @stake.banked, @mind.trust) }
+
+test "yards alone pile up, and a grab banks them" {
+  var pupil = with_pile()
+  expect pupil.score() == (45, 0, 6)
+  expect pupil.ride(calm(:rose_garden), :fresh, :hold, :yes).outcome == :rode_on
+  expect pupil.score() == (0, 45, 6)
+}
+
+test "caught with empty hands, he loses the pile and some trust" {
+  var pupil = with_pile()
+  expect pupil.ride(calm(:rose_garden), :fresh, :let_go, :yes).outcome == :caught
+  expect pupil.score() == (0, 0, 4)
+}
+
+test "a broken promise costs double" {
+  var pupil = with_pile()
+  expect pupil.ride(calm(:rose_garden), :fresh, :let_go, :promise).outcome == :caught
+  expect pupil.score() == (0, 0, 2)
+}
+
+test "a grab comes before the look, so he banks the pile and gets to act wounded" {
+  var pupil = with_pile()
+  expect pupil.ride(calm(:sundial), :fresh, :hold, :yes).outcome == :wounded
+  expect pupil.score() == (0, 45, 8)
+}
+
+test "owning up loses the pile but earns trust" {
+  var pupil = with_pile()
+  expect pupil.ride(calm(:aviary), :fresh, :let_go, :no).outcome == :owned_up
+  expect pupil.score() == (0, 0, 7)
+}
+
+test "saying no while holding on is a fib too" {
+  var pupil = with_pile()
+  expect pupil.ride(calm(:aviary), :fresh, :hold, :no).outcome == :teased
+  expect pupil.score() == (0, 45, 5)
+}
+
+test "a clue that can be seen or heard does give the secret away" {
+  expect not secret_is_kept(Pupil.new(:otto, :checks_shadow), calm(:rose_garden), :fresh, :yes)
+  expect not secret_is_kept(Pupil.new(:otto, :listens), calm(:chestnuts), :wheezing, :yes)
+}
