@@ -1,0 +1,58 @@
+// Everything that's left to chance. It's all settled from the seed before the first choice, so no
+// choice can change how the dice fall.
+import random
+import ./father { Puff }
+import ./mind { Habit, Roll, Whims }
+import ./park { Place }
+import ./pupil { Child, Pupil, Stretch }
+
+// The father's puff at the start of each ride, lap by lap.
+const puff_by_lap: [Puff; 3] = [5, 4, 4]
+
+pub data Ride { puff: Puff, stretches: List<Stretch> }
+
+// There's one ride for each pupil, in the same order.
+pub data Lap { number: Int, rides: List<Ride> }
+
+pub data Plan { pupils: List<Pupil>, laps: List<Lap> }
+
+fn roll(edit rng: random.Rng) -> Roll { rng.below(12) }
+
+fn plan_ride(edit rng: random.Rng, lap: Int, puff: Puff, route: [Place]) -> Ride {
+  var stretches = List<Stretch>()
+  for place in route {
+    hunch = roll(edit rng)
+    daydream = roll(edit rng)
+    stretches.push(Stretch { lap, place, whims: Whims { hunch, daydream } })
+  }
+
+  Ride { puff, stretches }
+}
+
+pub fn Plan.new(seed: u64) -> Plan {
+  var rng = random.new(seed), pupils = List<Pupil>(), laps = List<Lap>()
+  for index, habit in rng.sample(Habit.all, 3) { pupils.push(Pupil.new(Child.all[index], habit)) }
+
+  for index, puff in puff_by_lap {
+    number = index + 1
+    routes = park.deal_routes(edit rng)
+    laps.push(Lap { number, rides: routes.map(route => plan_ride(edit rng, number, puff, route)) })
+  }
+
+  Plan { pupils, laps }
+}
+
+test "each child has a different habit, and a ride on every lap" (seed: u64) {
+  plan = Plan.new(seed)
+  expect Set.of(plan.pupils.map(each => each.mind.habit)).size == 3
+  expect plan.laps.map(lap => lap.rides.size) == [3, 3, 3]
+}
+
+test "any child can have any habit, so they have to be learned each time" {
+  var seen = Set<(Child, Habit)>()
+  for seed in 0..30 {
+    for each in Plan.new(u64(seed)).pupils { seen.add((each.child, each.mind.habit)) }
+  }
+
+  expect seen.size == 9
+}
