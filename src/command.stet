@@ -1,0 +1,39 @@
+// What the player can type.
+import ./father { Answer, Grip }
+
+// A grip may have the answer after it, as in "l y", to play a stretch in one line.
+pub type Command = grip(Grip, Answer?) | answer(Answer) | help | quit
+
+table parse_grip(words: Str) -> Grip? {
+  "h" or "hold" or "hold on" or "grab" => :hold
+  "l" or "let go" or "letgo" or "let"  => :let_go
+  else                                 => none
+}
+
+table parse_answer(words: Str) -> Answer? {
+  "y" or "yes"     => :yes
+  "p" or "promise" => :promise
+  "n" or "no"      => :no
+  else             => none
+}
+
+pub fn parse(line: Str) -> Command? {
+  words = line.lower_ascii().words().list().join(" ")
+  if words is "?" | "help" { return :help }
+  if words is "q" | "quit" { return :quit }
+  if parse_answer(words) is some(answer) { return :answer(answer) }
+  if parse_grip(words) is some(grip) { return :grip(grip, none) }
+
+  (before, last) = words.cut_last(' ')
+  answer = try parse_answer(try last)
+  :grip(try parse_grip(before), answer)
+}
+
+expect parse("h") == :grip(:hold, none)
+expect parse("  Let   GO\t") == :grip(:let_go, none)
+expect parse("l y") == :grip(:let_go, :yes)
+expect parse("hold on promise") == :grip(:hold, :promise)
+expect parse("No") == :answer(:no)
+expect parse("?") == :help
+expect parse("quit") == :quit
+expect ["", "hl", "y h", "h l", "h y y", "é"].all(line => parse(line) is none)
