@@ -4,6 +4,7 @@ import ./father { Answer }
 import ./senses { Senses }
 
 pub const max_trust = 10
+const trust_after_biscuit = 3
 
 pub type Trust = Int where 0 <= it <= max_trust
 
@@ -36,8 +37,13 @@ pub type Mind {
 
 pub fn Mind.new(habit: Habit) -> Mind { Mind { habit } }
 
+pub fn Mind.is_sulking(self) -> Bool { @trust == 0 }
+
+pub fn Mind.needs_biscuit(self) -> Bool { @trust < trust_after_biscuit }
+
 // Each ride begins with nothing to worry about, and with one promise to spend.
 pub fn Mind.start_ride(edit self) {
+  if @needs_biscuit() { @trust = trust_after_biscuit }
   @unease = 0
   @has_just_seen_hand = false
   @has_had_promise = false

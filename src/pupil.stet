@@ -1,6 +1,6 @@
 // One child's lesson. This is where the father's secret choice meets the child's decision, and
 // where the result is written down.
-import ./father { Answer, Grip, Wind }
+import ./father { Answer, Father, Grip, Wind }
 import ./mind { Belief, Habit, Manner, Mind, Sight, Whims }
 import ./park { Place }
 import ./senses
@@ -15,6 +15,9 @@ pub table Child | title: Str {
 pub data Stretch { lap: Int, place: Place, whims: Whims }
 
 pub type Outcome = rode_on | wounded | teased | caught | owned_up
+
+// What became of the pile when the child braked at the bench.
+pub type Finish = no_pile | lunged | stranded
 
 // What really happened on one stretch.
 pub type Turn {
@@ -97,6 +100,30 @@ pub fn Pupil.ride(edit self, stretch: Stretch, wind: Wind, grip: Grip, answer: A
   turn = Turn { stretch, manner, grip, belief, answer, outcome: outcome_of(sight, answer) }
   @diary.push(turn)
   turn
+}
+
+// At the end of a ride the child brakes and looks round, so a pile takes a sprint to save.
+pub fn Pupil.finish_ride(edit self, father: Father) -> Finish {
+  claim @stake.pile == 0 and @stake.alone == (old @stake).alone
+  claim (result == :no_pile) == ((old @stake).pile == 0)
+  claim if result == :lunged { father.can_hold(true) }
+  claim @stake.banked
+    == (old @stake).banked + if result == :stranded { 0 } else { (old @stake).pile }
+  claim if result == :stranded {
+    @mind.trust < (old @mind).trust or @mind.trust == 0
+  } else {
+    @mind == old @mind
+  }
+
+  if @stake.pile == 0 { return :no_pile }
+  if father.can_hold(must_sprint: true) {
+    @stake.bank()
+    return :lunged
+  }
+
+  @stake.forfeit()
+  @mind.remember(:content, :yes, :empty_hands)
+  :stranded
 }
 
 // Whether this child has no way to tell a held seat from an empty one here. It's worded from the

@@ -54,3 +54,29 @@ test "a clue that can be seen or heard does give the secret away" {
   expect not secret_is_kept(Pupil.new(:otto, :checks_shadow), calm(:rose_garden), :fresh, :yes)
   expect not secret_is_kept(Pupil.new(:otto, :listens), calm(:chestnuts), :wheezing, :yes)
 }
+
+fn trailing_with(puff: Int) -> Father {
+  var father = Father.new(puff - 1)
+  father.run(:let_go, false)
+  father
+}
+
+test "at the bench, three puff saves the pile and two doesn't" {
+  var saved = with_pile(), dropped = with_pile()
+  expect saved.finish_ride(trailing_with(3)) == :lunged
+  expect saved.score() == (0, 45, 6)
+  expect saved.finish_ride(trailing_with(2)) == :no_pile
+  expect dropped.finish_ride(trailing_with(2)) == :stranded
+  expect dropped.score() == (0, 0, 4)
+}
+
+test "a child with no trust left sulks until the next ride's biscuit" {
+  var pupil = with_pile()
+  for _ in 0..2 {
+    _ = pupil.ride(calm(:rose_garden), :fresh, :let_go, :promise)
+  }
+
+  expect pupil.mind.is_sulking()
+  pupil.start_ride()
+  expect pupil.mind.trust == 3
+}
