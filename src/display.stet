@@ -1,0 +1,75 @@
+// The plain facts that the game prints: its rules, the state of play and the prompts.
+import ./father { Father }
+import ./mind
+import ./park { Place }
+import ./pupil { Pupil, Stretch }
+
+pub const rules: List<Text> = [
+  "On each stretch of path you secretly hold on or let go, and then answer the question from the "
+    + "front with yes, promise or no.",
+  "",
+  "YARDS ridden alone go on the pile. Grab the seat again before your child looks back, and the "
+    + "pile is banked. Bank as many as you can.",
+  "PUFF: holding on costs 1, or 2 if you have to catch up first. Letting go gets 1 back. If a ride "
+    + "ends with yards on the pile, you need 3 left to lunge for the seat.",
+  "TRUST: caught with empty hands, you lose the pile and 2 trust. Doubted while honest, you get to "
+    + "act wounded and gain 2, and nobody checks again on the very next stretch. The less they "
+    + "trust you, and the longer they go with no sign of you, the likelier they are to look.",
+  "A PROMISE can talk a trusting child out of a doubt, once a ride, but not out of evidence. Get "
+    + "caught breaking one and it costs double. NO makes them look: owning up loses the pile, but "
+    + "earns 1 trust.",
+  "HABITS: one child checks your shadow, one listens for wheezing, and one goes quiet just before "
+    + "turning. Watch them to find out who is who.",
+  "",
+  "Type h or l, and then y, p or n, or both at once, as in \"l y\". Type help to see this again, "
+    + "or quit to stop early.",
+]
+
+pub const answer_prompt = "(y)es, (p)romise or (n)o?"
+
+fn conditions(place: Place) -> Text { "{place.light.name.replace("_", " ")}, {place.sound.name}" }
+
+pub fn heading(stretch: Stretch, number: Int, count: Int) -> Text {
+  place = stretch.place
+  "--- {number} of {count}: {place.title} ({place.yards} yards, {conditions(place)})"
+}
+
+pub fn preview(next: Stretch?) -> Text {
+  place = next?.place else return "Next: the end of the ride"
+  "Next: {place.title} ({conditions(place)})"
+}
+
+pub fn status(rider: Pupil, dad: Father) -> Text {
+  gauge = "#".repeat(dad.puff) + ".".repeat(father.max_puff - dad.puff)
+  "Puff {dad.puff} [{gauge}] {dad.wind().name} | Pile {rider.stake.pile} | "
+    + "Banked {rider.stake.banked} | Trust {rider.mind.trust}/{mind.max_trust}"
+}
+
+pub fn grip_prompt(dad: Father, must_sprint: Bool) -> Text {
+  cost = dad.cost_to_hold(must_sprint)
+  if not dad.can_hold(must_sprint) { return "Holding on would take {cost} puff. (l)et go?" }
+
+  match dad.grip {
+    :hold => "(h)old on for {cost} puff, or (l)et go?"
+    :let_go => "Grab (h)old for {cost} puff, or (l)et go a bit longer?"
+  }
+}
+
+// Says what has changed for one child, or returns none if nothing has.
+pub fn changes(before: Pupil, after: Pupil) -> Text? {
+  var parts = List<Text>()
+  banked = after.stake.banked - before.stake.banked
+  lost = after.stake.lost - before.stake.lost
+  if banked > 0 { parts.push("{banked} yards banked") }
+  if lost > 0 { parts.push("{lost} yards lost") }
+  if after.stake.pile > before.stake.pile { parts.push("{after.stake.pile} yards on the pile") }
+  if after.mind.trust > before.mind.trust { parts.push("trust up to {after.mind.trust}") }
+  if after.mind.trust < before.mind.trust { parts.push("trust down to {after.mind.trust}") }
+
+  if parts.is_empty() { none } else { "[{parts.join(", ")}]" }
+}
+
+pub fn score(rider: Pupil) -> Text {
+  "{rider.child.title}: {rider.stake.banked} yards banked, {rider.stake.lost} lost, "
+    + "trust {rider.mind.trust}/{mind.max_trust}"
+}
