@@ -2,7 +2,9 @@
 import ./command { Command }
 import ./display
 import ./father { Answer, Father, Grip }
-import ./plan { Plan, Ride }
+import ./narrator { Narrator }
+import ./patter
+import ./plan { Lap, Plan, Ride }
 import ./pupil { Pupil, Stretch }
 
 pub port Player {
@@ -12,6 +14,10 @@ pub port Player {
 
 type StoppedEarly {}
 
+fn tell_all(paragraphs: [Text]) {
+  for paragraph in paragraphs { Player.tell(paragraph) }
+}
+
 // Asks until the player types a move. The end of the input counts as quitting.
 fn ask(prompt: Str) -> Command {
   loop {
@@ -19,7 +25,7 @@ fn ask(prompt: Str) -> Command {
     :line(line) = Player.reply() else fail StoppedEarly {}
     match command.parse(line) {
       none => Player.tell("You're too out of breath for that. Type help for the rules.")
-      some(:help) => for paragraph in display.rules { Player.tell(paragraph) }
+      some(:help) => tell_all(display.rules)
       some(:quit) => fail StoppedEarly {}
       some(move) => return move
     }
@@ -47,46 +53,55 @@ fn tell_changes(before: Pupil, after: Pupil) {
   if display.changes(before, after) is some(line) { Player.tell(line) }
 }
 
-fn play_stretch(edit rider: Pupil, edit dad: Father, stretch: Stretch, next: Stretch?) {
-  Player.tell("{rider.child.title} is {rider.manner(stretch).name}.")
+fn play_stretch(
+  edit voice: Narrator,
+  edit rider: Pupil,
+  edit dad: Father,
+  stretch: Stretch,
+  next: Stretch?,
+) {
+  tell_all(voice.scene(rider, stretch))
   Player.tell(display.status(rider, dad))
   Player.tell(display.preview(next))
   (grip, early_answer) = ask_grip(dad, false)
-  Player.tell("{rider.child.title}: \"Have you still got me?\"")
+  Player.tell(narrator.hands(dad, grip))
+  Player.tell(narrator.question(rider))
   answer = early_answer else ask_answer()
+  Player.tell(voice.answer(answer))
 
   // The child hears the wind that the status line showed, before this stretch has changed it.
   before = copy rider
   turn = rider.ride(stretch, dad.wind(), grip, answer)
   dad.run(grip, false)
-  Player.tell(turn.outcome.name)
+  Player.tell(voice.outcome(rider, turn))
   tell_changes(before, rider)
 }
 
-fn play_ride(edit rider: Pupil, ride: Ride) {
+fn play_ride(edit voice: Narrator, edit rider: Pupil, ride: Ride) {
   var dad = Father.new(ride.puff)
   rested = copy rider
   rider.start_ride()
   tell_changes(rested, rider)
 
   for index, stretch in ride.stretches {
-    Player.tell("")
-    Player.tell(display.heading(stretch, index + 1, ride.stretches.size))
-    play_stretch(edit rider, edit dad, stretch, ride.stretches.get(index + 1))
-    if rider.mind.is_sulking() { return }
+    tell_all(["", display.heading(stretch, index + 1, ride.stretches.size)])
+    play_stretch(edit voice, edit rider, edit dad, stretch, ride.stretches.get(index + 1))
+    if rider.mind.is_sulking() { return Player.tell(narrator.sulk(rider)) }
   }
 
   before = copy rider
-  Player.tell(rider.finish_ride(dad).name)
+  ending = rider.finish_ride(dad)
+  tell_all(["", narrator.finish(rider, ending)])
   tell_changes(before, rider)
 }
 
-fn play_laps(edit pupils: List<Pupil>, laps: [plan.Lap]) {
+fn play_laps(edit voice: Narrator, edit pupils: List<Pupil>, laps: [Lap]) {
   for lap in laps {
     for index, ride in lap.rides {
-      Player.tell("")
-      Player.tell("=== Lap {lap.number} of {laps.size}: {pupils[index].child.title} ===")
-      play_ride(edit pupils[index], ride)
+      edit rider = pupils[index]
+      tell_all(["", "=== Lap {lap.number} of {laps.size}: {rider.child.title} ==="])
+      Player.tell(narrator.ride_opening(rider, lap.number))
+      play_ride(edit voice, edit rider, ride)
     }
   }
 }
@@ -94,13 +109,11 @@ fn play_laps(edit pupils: List<Pupil>, laps: [plan.Lap]) {
 // Plays one whole game, and returns the children as it leaves them.
 pub fn play(seed: u64) -> List<Pupil> {
   Plan { pupils: beginners, laps } = take Plan.new(seed)
-  var pupils = beginners
+  var pupils = beginners, voice = Narrator.new(seed)
 
-  Player.tell("ARE YOU STILL HOLDING ON")
-  Player.tell("")
-  for paragraph in display.rules { Player.tell(paragraph) }
-
-  play_laps(edit pupils, laps) catch _ {}
+  tell_all(["ARE YOU STILL HOLDING ON", "", patter.opening, ""])
+  tell_all(display.rules)
+  play_laps(edit voice, edit pupils, laps) catch _ {}
 
   Player.tell("")
   for each in pupils { Player.tell(display.score(each)) }

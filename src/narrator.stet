@@ -1,0 +1,159 @@
+// Turns what happens into prose, including the clues to each child's habit.
+import random
+import ./father { Answer, Father, Grip }
+import ./mind { Belief }
+import ./patter
+import ./pupil { Finish, Pupil, Stretch, Turn }
+
+// It has dice of its own, so that the wording can't affect the game.
+pub type Narrator { rng: random.Rng, next_by_topic: Map<Text, Int> = Map() }
+
+pub fn Narrator.new(seed: u64) -> Narrator { Narrator { rng: random.stream(seed, 1) } }
+
+// Goes round a topic's lines from a random start, so that none repeats until all have been used.
+fn Narrator.pick(edit self, topic: Str, lines: [Text]) -> Text {
+  index = @next_by_topic.get(topic) else @rng.below(lines.size)
+  @next_by_topic[topic] = (index + 1) % lines.size
+  lines[index]
+}
+
+pub fn ride_opening(rider: Pupil, lap: Int) -> Text {
+  name = rider.child.title
+  if lap == 1 { return patter.introduction(rider.child) }
+  if rider.mind.needs_biscuit() { return "{name} has to be coaxed back on with a biscuit." }
+  "{name} climbs back on. You take hold of the seat, and of yourself."
+}
+
+// A habit shows wherever it has something to go on. Fidgets are there to mislead.
+fn Narrator.gesture(edit self, rider: Pupil, stretch: Stretch) -> Text? {
+  name = rider.child.title
+  if rider.mind.habit == :checks_shadow and stretch.place.light != :shade {
+    @pick("shadow", [
+      "{name}'s helmet tips toward the sunlit ground.",
+      "{name} is studying the sunlit ground beside the front wheel.",
+      "{name} sneaks a glance at the sunlit ground.",
+    ])
+  } else if rider.mind.habit == :listens and stretch.place.sound == :hushed {
+    @pick("ear", [
+      "{name} tilts one ear back toward you.",
+      "{name} nudges the helmet strap clear of one ear.",
+      "{name} rides with one ear cocked, like a terrier.",
+    ])
+  } else if stretch.whims.daydream >= 9 {
+    @pick("fidget", [
+      "{name} rings the bell at a pigeon.",
+      "{name} risks a quick scratch of the nose.",
+      "{name} steers carefully round a leaf.",
+      "{name} nods to a passing baby.",
+    ])
+  } else {
+    none
+  }
+}
+
+// What the father can see and hear before he chooses.
+pub fn Narrator.scene(edit self, rider: Pupil, stretch: Stretch) -> List<Text> {
+  name = rider.child.title
+  var lines: List<Text> = [patter.scenery(stretch.place)]
+  if @gesture(rider, stretch) is some(gesture) { lines.push(gesture) }
+
+  lines.push(match rider.manner(stretch) {
+    :chatting => "{name}: \"{@pick(name, patter.chatter(rider.child))}\""
+    :quiet => @pick("quiet", [
+      "{name} has gone quiet.",
+      "{name} starts to say something, and goes quiet.",
+      "{name} is being unusually quiet.",
+    ])
+  })
+
+  lines
+}
+
+pub fn hands(dad: Father, grip: Grip) -> Str {
+  match (dad.grip, grip) {
+    (:hold, :hold) => "You keep hold."
+    (:hold, :let_go) => "One finger at a time, you let go."
+    (:let_go, :hold) => "You put on a horrible spurt and grab the seat."
+    (:let_go, :let_go) => "You keep your hands to yourself."
+  }
+}
+
+// The tone gives away how likely a hunch is.
+pub fn question(rider: Pupil) -> Text {
+  odds = rider.mind.hunch_odds()
+  tone = if odds <= 1 { 0 } else if odds <= 4 { 1 } else { 2 }
+  "{rider.child.title}: \"{patter.questions(rider.child)[tone]}\""
+}
+
+pub fn Narrator.answer(edit self, answer: Answer) -> Text {
+  line = match answer {
+    :yes => @pick("yes", patter.reassurances)
+    :promise => @pick("promise", patter.promises)
+    :no => @pick("no", patter.denials)
+  }
+
+  "You: \"{line}\""
+}
+
+fn look(name: Str, belief: Belief) -> Text {
+  match belief {
+    :knows(:shadow_apart) => "{name} frowns down at a lone shadow on a bicycle, and looks back."
+    :knows(:distant_wheeze) => "Your wheeze arrives from some way off. {name} looks back."
+    :suspects(:no_shadow) =>
+      "{name} hunts for something on the path, can't find it, and looks back."
+    :suspects(:no_wheeze) => "You're breathing beautifully, without a sound. {name} looks back."
+    :suspects(:hunch) | :content | :reassured => "{name} looks back."
+  }
+}
+
+// What the father sees come of it. What a child knows and keeps quiet about isn't told here.
+pub fn Narrator.outcome(edit self, rider: Pupil, turn: Turn) -> Text {
+  name = rider.child.title
+  looks = look(name, turn.belief)
+  match turn.outcome {
+    :rode_on => match turn.grip {
+      :hold => @pick("holding", patter.holding)
+      :let_go => @pick("coasting", patter.coasting)
+    }
+    :wounded => "{looks} There's your hand, on the seat. {@pick("wound", patter.wounds)} "
+      + "\"Sorry,\" says {name}."
+    :teased => "{name} shrieks, looks back, and finds you holding on. \"That is NOT funny.\""
+    :caught => "{looks} Caught! \"{@pick("{name} accuses", patter.accusations(rider.child))}\""
+    :owned_up => "{name} looks back, and slams both feet down. " + @pick("owned up", [
+      "\"Well. At least you said.\"",
+      "\"That doesn't count, then. But thank you for telling me.\"",
+      "\"On my OWN? Don't do it again. How far was it?\"",
+    ])
+  }
+}
+
+pub fn sulk(rider: Pupil) -> Text {
+  "{rider.child.title} gets off, lays the bicycle down, and walks the rest of the way."
+}
+
+pub fn finish(rider: Pupil, ending: Finish) -> Text {
+  brakes = "{rider.child.title} brakes at the bench."
+  match ending {
+    :no_pile => "{brakes} You lean on it for a while."
+    :lunged => "{brakes} You lunge, and are holding the seat, casually, when the helmet turns."
+    :stranded => "{brakes} The helmet turns. You haven't the puff for a lunge, and are discovered "
+      + "some way back, holding a lamppost."
+  }
+}
+
+test "no line repeats until its topic has run out" (seed: u64) {
+  var narrator = Narrator.new(seed), heard = Set<Text>()
+  for _ in patter.wounds { heard.add(narrator.pick("wound", patter.wounds)) }
+  expect heard.size == patter.wounds.size
+}
+
+test "a gesture points to its own habit, wherever that habit has something to go on" (
+  habit: mind.Habit,
+  stretch: Stretch,
+) {
+  var narrator = Narrator.new(0)
+  text = narrator.scene(Pupil.new(:otto, habit), stretch).join(" ")
+  is_sunny = stretch.place.light is :sun_behind | :sun_ahead
+  expect text.contains("sunlit ground") == (habit == :checks_shadow and is_sunny)
+  expect text.contains("one ear") == (habit == :listens and stretch.place.sound == :hushed)
+}
