@@ -18,6 +18,7 @@ pub const rules: List<Text> = [
   "A PROMISE can talk a trusting child out of a doubt, once a ride, but not out of evidence. Get "
     + "caught breaking one and it costs double. NO makes them look: owning up loses the pile, but "
     + "earns 1 trust.",
+  "WOBBLES cost 1 more puff to hold. Leave a real one to itself, and it ends in a hedge.",
   "HABITS: one child checks your shadow, one listens for wheezing, and one goes quiet just before "
     + "turning. Watch them to find out who is who.",
   "",
@@ -27,7 +28,10 @@ pub const rules: List<Text> = [
 
 pub const answer_prompt = "(y)es, (p)romise or (n)o?"
 
-fn conditions(place: Place) -> Text { "{place.light.name.replace("_", " ")}, {place.sound.name}" }
+fn conditions(place: Place) -> Text {
+  surroundings = "{place.light.name.replace("_", " ")}, {place.sound.name}"
+  if park.hazard(place) is some(hazard) { "{surroundings}, {hazard}" } else { surroundings }
+}
 
 pub fn heading(stretch: Stretch, number: Int, count: Int) -> Text {
   place = stretch.place

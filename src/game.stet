@@ -63,16 +63,17 @@ fn play_stretch(
   tell_all(voice.scene(rider, stretch))
   Player.tell(display.status(rider, dad))
   Player.tell(display.preview(next))
-  (grip, early_answer) = ask_grip(dad, false)
+  must_sprint = rider.needs_sprint(stretch)
+  (grip, early_answer) = ask_grip(dad, must_sprint)
   Player.tell(narrator.hands(dad, grip))
-  Player.tell(narrator.question(rider))
+  Player.tell(narrator.question(rider, is_wobbling: must_sprint))
   answer = early_answer else ask_answer()
   Player.tell(voice.answer(answer))
 
   // The child hears the wind that the status line showed, before this stretch has changed it.
   before = copy rider
   turn = rider.ride(stretch, dad.wind(), grip, answer)
-  dad.run(grip, false)
+  dad.run(grip, must_sprint)
   Player.tell(voice.outcome(rider, turn))
   tell_changes(before, rider)
 }

@@ -14,14 +14,14 @@ pub type Roll = Int where 0 <= it < 12
 pub type Habit = checks_shadow | listens | goes_quiet
 
 // How the child seems from behind, before the father chooses.
-pub type Manner = chatting | quiet
+pub type Manner = chatting | quiet | wobbling
 
 pub type Evidence = shadow_apart | distant_wheeze
 pub type Doubt = no_shadow | no_wheeze | hunch
 pub type Belief = content | reassured | suspects(Doubt) | knows(Evidence)
 
-// What the child finds by looking back.
-pub type Sight = hand_on_seat | empty_hands
+// What the child finds by looking back, or by looking up from the ground.
+pub type Sight = hand_on_seat | empty_hands | fell
 
 pub data Whims { hunch: Roll, daydream: Roll }
 
@@ -56,7 +56,9 @@ pub fn Mind.hunch_odds(self) -> Int {
 }
 
 // The other two children fall quiet now and then as well, but it means nothing.
-pub fn Mind.manner(self, whims: Whims) -> Manner {
+pub fn Mind.manner(self, whims: Whims, is_upset: Bool) -> Manner {
+  if is_upset { return :wobbling }
+
   is_quiet = if @habit == :goes_quiet { whims.hunch < @hunch_odds() } else { whims.daydream < 2 }
   if is_quiet { :quiet } else { :chatting }
 }
@@ -80,7 +82,8 @@ fn read_clues(habit: Habit, senses: Senses) -> Belief? {
   }
 }
 
-pub fn Mind.belief(self, whims: Whims, senses: Senses) -> Belief {
+pub fn Mind.belief(self, manner: Manner, whims: Whims, senses: Senses) -> Belief {
+  if manner == :wobbling { return :content }  // There's no attention to spare.
   if read_clues(@habit, senses) is some(belief) { return belief }
   if whims.hunch < @hunch_odds() { :suspects(:hunch) } else { :content }
 }
@@ -108,9 +111,12 @@ table trust_change(sight: Sight, answer: Answer) -> Int {
   :empty_hands  | :yes             => -2
   :empty_hands  | :promise         => -4
   :empty_hands  | :no              => 1
+  :fell         | :yes             => -2
+  :fell         | :promise         => -4
+  :fell         | :no              => 0
 }
 
-// `sight` is none if the child didn't look back.
+// `sight` is none if the child rode on without looking back.
 pub fn Mind.remember(edit self, belief: Belief, answer: Answer, sight: Sight?) {
   @unease = if sight is not none or belief is :reassured { 0 } else { @unease + 1 }
   @has_just_seen_hand = sight is some(:hand_on_seat)
@@ -118,5 +124,5 @@ pub fn Mind.remember(edit self, belief: Belief, answer: Answer, sight: Sight?) {
 
   seen = sight else return
   @trust = (@trust + trust_change(seen, answer)).clamp(0, max_trust)
-  if seen == :empty_hands and answer == :promise { @has_seen_broken_promise = true }
+  if seen != :hand_on_seat and answer == :promise { @has_seen_broken_promise = true }
 }

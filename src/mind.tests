@@ -4,23 +4,23 @@ const nothing = Senses { shadow: :unlit, breath: :drowned_out }
 const everything = Senses { shadow: :apart, breath: :distant }
 
 test "each child attends only to their own kind of clue" {
-  expect Mind.new(:checks_shadow).belief(calm, everything) == :knows(:shadow_apart)
-  expect Mind.new(:listens).belief(calm, everything) == :knows(:distant_wheeze)
-  expect Mind.new(:goes_quiet).belief(calm, everything) == :content
+  expect Mind.new(:checks_shadow).belief(:chatting, calm, everything) == :knows(:shadow_apart)
+  expect Mind.new(:listens).belief(:chatting, calm, everything) == :knows(:distant_wheeze)
+  expect Mind.new(:goes_quiet).belief(:chatting, calm, everything) == :content
 }
 
 test "a clue that's missing raises a doubt" {
   senses = Senses { shadow: :missing, breath: :unheard }
-  expect Mind.new(:checks_shadow).belief(calm, senses) == :suspects(:no_shadow)
-  expect Mind.new(:listens).belief(calm, senses) == :suspects(:no_wheeze)
+  expect Mind.new(:checks_shadow).belief(:chatting, calm, senses) == :suspects(:no_shadow)
+  expect Mind.new(:listens).belief(:chatting, calm, senses) == :suspects(:no_wheeze)
 }
 
 test "hunches grow likelier with no sign of him, and a sign settles them" {
   var mind = Mind.new(:listens)
-  expect mind.belief(jumpy, nothing) == :content
+  expect mind.belief(:chatting, jumpy, nothing) == :content
   mind.remember(:content, :yes, none)
   expect mind.hunch_odds() == 3
-  expect mind.belief(jumpy, nothing) == :suspects(:hunch)
+  expect mind.belief(:chatting, jumpy, nothing) == :suspects(:hunch)
   mind.remember(:content, :yes, none)
   expect mind.hunch_odds() == 6
   mind.remember(:reassured, :yes, none)
@@ -30,7 +30,8 @@ test "hunches grow likelier with no sign of him, and a sign settles them" {
 test "one child goes quiet just when a hunch is coming" (hunch: Roll, daydream: Roll) {
   mind = Mind.new(:goes_quiet)
   whims = Whims { hunch, daydream }
-  expect (mind.manner(whims) == :quiet) == (mind.belief(whims, nothing) == :suspects(:hunch))
+  expect (mind.manner(whims, false) == :quiet)
+    == (mind.belief(:chatting, whims, nothing) == :suspects(:hunch))
 }
 
 test "a promise beats a doubt once a ride, and never beats evidence" {

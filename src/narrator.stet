@@ -51,6 +51,15 @@ fn Narrator.gesture(edit self, rider: Pupil, stretch: Stretch) -> Text? {
   }
 }
 
+fn Narrator.wobble(edit self, name: Str) -> Text {
+  @pick("wobble", [
+    "WOBBLE! \"Whoa-oa-oa!\" cries {name}.",
+    "WOBBLE! {name}'s handlebars are all over the place.",
+    "WOBBLE! \"I'm going! I'm going!\" yells {name}.",
+    "WOBBLE! {name} is drawing a large S on the path.",
+  ])
+}
+
 // What the father can see and hear before he chooses.
 pub fn Narrator.scene(edit self, rider: Pupil, stretch: Stretch) -> List<Text> {
   name = rider.child.title
@@ -63,6 +72,11 @@ pub fn Narrator.scene(edit self, rider: Pupil, stretch: Stretch) -> List<Text> {
       "{name} has gone quiet.",
       "{name} starts to say something, and goes quiet.",
       "{name} is being unusually quiet.",
+    ])
+    :wobbling => @wobble(name) + " " + @pick("real", [
+      "Both feet fly off the pedals.",
+      "One foot is off its pedal and feeling for the floor.",
+      "The pedals spin with nobody's feet on them.",
     ])
   })
 
@@ -79,9 +93,9 @@ pub fn hands(dad: Father, grip: Grip) -> Str {
 }
 
 // The tone gives away how likely a hunch is.
-pub fn question(rider: Pupil) -> Text {
+pub fn question(rider: Pupil, is_wobbling: Bool) -> Text {
   odds = rider.mind.hunch_odds()
-  tone = if odds <= 1 { 0 } else if odds <= 4 { 1 } else { 2 }
+  tone = if is_wobbling or odds > 4 { 2 } else if odds > 1 { 1 } else { 0 }
   "{rider.child.title}: \"{patter.questions(rider.child)[tone]}\""
 }
 
@@ -111,12 +125,15 @@ pub fn Narrator.outcome(edit self, rider: Pupil, turn: Turn) -> Text {
   name = rider.child.title
   looks = look(name, turn.belief)
   match turn.outcome {
+    :rode_on if turn.manner == :wobbling => "You haul the bicycle upright. {name} breathes again."
     :rode_on => match turn.grip {
       :hold => @pick("holding", patter.holding)
       :let_go => @pick("coasting", patter.coasting)
     }
     :wounded => "{looks} There's your hand, on the seat. {@pick("wound", patter.wounds)} "
       + "\"Sorry,\" says {name}."
+    :toppled => "{name} keels gently over into {@pick("landing", patter.landings)}, unhurt, and "
+      + "has an excellent view of your empty hands."
     :teased => "{name} shrieks, looks back, and finds you holding on. \"That is NOT funny.\""
     :caught => "{looks} Caught! \"{@pick("{name} accuses", patter.accusations(rider.child))}\""
     :owned_up => "{name} looks back, and slams both feet down. " + @pick("owned up", [

@@ -25,6 +25,18 @@ pub table Place  | title: Str           | yards: Yards | light: Light | sound: S
   keepers_shed   | "the keeper's shed"  | 25           | :shade       | :noisy
 }
 
+// Only these places can upset a bicycle.
+pub table hazard(place: Place) -> Str? {
+  :rose_garden    => "a hosepipe"
+  :railway_arch   => "a puddle"
+  :chestnuts      => "conkers"
+  :lime_walk      => "tree roots"
+  :duck_pond      => "a goose"
+  :football_pitch => "a stray ball"
+  :keepers_shed   => "loose gravel"
+  else            => none
+}
+
 // A route takes one place from each group, so that every ride gives each habit a chance to show
 // itself and a chance to be fooled.
 const groups: [[Place; 3]; 5] = [

@@ -176,3 +176,11 @@ pub const coasting: List<Text> = [
   "A woman on a bench sees everything. You put a finger to your lips.",
   "It stays up. It actually stays up.",
 ]
+
+pub const landings: List<Text> = [
+  "a hedge",
+  "a heap of grass cuttings",
+  "somebody's picnic",
+  "a large and forgiving Labrador",
+  "the municipal begonias",
+]

@@ -21,9 +21,10 @@ fn roll(edit rng: random.Rng) -> Roll { rng.below(12) }
 fn plan_ride(edit rng: random.Rng, lap: Int, puff: Puff, route: [Place]) -> Ride {
   var stretches = List<Stretch>()
   for place in route {
+    bump = roll(edit rng)
     hunch = roll(edit rng)
     daydream = roll(edit rng)
-    stretches.push(Stretch { lap, place, whims: Whims { hunch, daydream } })
+    stretches.push(Stretch { lap, place, bump, whims: Whims { hunch, daydream } })
   }
 
   Ride { puff, stretches }

@@ -1,7 +1,7 @@
 // One child's lesson. This is where the father's secret choice meets the child's decision, and
 // where the result is written down.
 import ./father { Answer, Father, Grip, Wind }
-import ./mind { Belief, Habit, Manner, Mind, Sight, Whims }
+import ./mind { Belief, Habit, Manner, Mind, Roll, Sight, Whims }
 import ./park { Place }
 import ./senses
 import ./stake { Stake }
@@ -12,9 +12,9 @@ pub table Child | title: Str {
   winnie        | "Winnie"
 }
 
-pub data Stretch { lap: Int, place: Place, whims: Whims }
+pub data Stretch { lap: Int, place: Place, bump: Roll, whims: Whims }
 
-pub type Outcome = rode_on | wounded | teased | caught | owned_up
+pub type Outcome = rode_on | wounded | teased | caught | owned_up | toppled
 
 // What became of the pile when the child braked at the bench.
 pub type Finish = no_pile | lunged | stranded
@@ -31,6 +31,8 @@ pub type Turn {
   // A child who knows is never wrong.
   claim if @belief is :knows(_) { @grip == :let_go }
   claim if @outcome is :caught | :owned_up { @grip == :let_go }
+  // A child falls just when he leaves a real wobble to itself.
+  claim (@outcome == :toppled) == (@manner == :wobbling and @grip == :let_go)
   claim if @outcome is :wounded | :teased { @grip == :hold }
 
 pub type Pupil {
@@ -44,7 +46,19 @@ pub fn Pupil.new(child: Child, habit: Habit) -> Pupil { Pupil { child, mind: Min
 
 pub fn Pupil.start_ride(edit self) { @mind.start_ride() }
 
-pub fn Pupil.manner(self, stretch: Stretch) -> Manner { @mind.manner(stretch.whims) }
+// Banked yards are what teach balance.
+table upset_odds(banked: Size) -> Int {
+  0..=49   => 6
+  50..=119 => 4
+  else     => 2
+}
+
+pub fn Pupil.manner(self, stretch: Stretch) -> Manner {
+  has_hazard = park.hazard(stretch.place) is not none
+  @mind.manner(stretch.whims, is_upset: has_hazard and stretch.bump < upset_odds(@stake.banked))
+}
+
+pub fn Pupil.needs_sprint(self, stretch: Stretch) -> Bool { @manner(stretch) == :wobbling }
 
 table outcome_of(sight: Sight?, answer: Answer) -> Outcome {
   none                | _                => :rode_on
@@ -52,6 +66,7 @@ table outcome_of(sight: Sight?, answer: Answer) -> Outcome {
   some(:hand_on_seat) | :no              => :teased
   some(:empty_hands)  | :yes or :promise => :caught
   some(:empty_hands)  | :no              => :owned_up
+  some(:fell)         | _                => :toppled
 }
 
 pub fn Pupil.ride(edit self, stretch: Stretch, wind: Wind, grip: Grip, answer: Answer) -> Turn {
@@ -68,19 +83,24 @@ pub fn Pupil.ride(edit self, stretch: Stretch, wind: Wind, grip: Grip, answer: A
   claim if result.outcome == :rode_on { @stake.lost == (old @stake).lost }
 
   // Being caught costs trust, and being wrongly doubted earns it, as far as the scale goes.
-  claim if result.outcome == :caught { @mind.trust < (old @mind).trust or @mind.trust == 0 }
+  claim if grip == :let_go and answer != :no and result.outcome != :rode_on {
+    @mind.trust < (old @mind).trust or @mind.trust == 0
+  }
+
   claim if result.outcome == :wounded { @mind.trust > (old @mind).trust or @mind.trust == 10 }
   claim if result.outcome == :rode_on { @mind.trust == (old @mind).trust }
   claim if (grip == :hold) == (answer != :no) { @mind.trust >= (old @mind).trust }
 
   // Unless he tells them to, the child who goes quiet never turns without going quiet first.
   claim if @mind.habit == :goes_quiet and answer != :no and result.manner != :quiet {
-    result.outcome == :rode_on
+    result.outcome is :rode_on | :toppled
   }
 
   manner = @manner(stretch)
-  belief = @mind.belief(stretch.whims, senses.perceive(stretch.place, wind, grip))
-  sight: Sight? = if not @mind.looks_back(belief, answer) {
+  belief = @mind.belief(manner, stretch.whims, senses.perceive(stretch.place, wind, grip))
+  sight: Sight? = if manner == :wobbling and grip == :let_go {
+    :fell
+  } else if not @mind.looks_back(belief, answer) {
     none
   } else if grip == :hold {
     :hand_on_seat
@@ -95,7 +115,7 @@ pub fn Pupil.ride(edit self, stretch: Stretch, wind: Wind, grip: Grip, answer: A
     :let_go => @stake.add(stretch.place.yards)
   }
 
-  if sight is some(:empty_hands) { @stake.forfeit() }
+  if sight is some(:empty_hands | :fell) { @stake.forfeit() }
 
   turn = Turn { stretch, manner, grip, belief, answer, outcome: outcome_of(sight, answer) }
   @diary.push(turn)
@@ -128,7 +148,8 @@ pub fn Pupil.finish_ride(edit self, father: Father) -> Finish {
 
 // Whether this child has no way to tell a held seat from an empty one here. It's worded from the
 // park and the habits, and doesn't use the senses that it checks.
-spec fn is_hidden(habit: Habit, place: Place, wind: Wind) -> Bool {
+spec fn is_hidden(habit: Habit, manner: Manner, place: Place, wind: Wind) -> Bool {
+  if manner == :wobbling { return false }
   match habit {
     :checks_shadow => place.light != :sun_behind
     :listens => place.sound == :noisy or wind != :wheezing
@@ -138,7 +159,7 @@ spec fn is_hidden(habit: Habit, place: Place, wind: Wind) -> Bool {
 
 // The children don't cheat. This rides one stretch both ways, and compares the two children.
 pub fn secret_is_kept(pupil: Pupil, stretch: Stretch, wind: Wind, answer: Answer) -> Bool {
-  claim if is_hidden(pupil.mind.habit, stretch.place, wind) { result }
+  claim if is_hidden(pupil.mind.habit, pupil.manner(stretch), stretch.place, wind) { result }
 
   var held = copy pupil, alone = copy pupil
   held_turn = held.ride(stretch, wind, :hold, answer)

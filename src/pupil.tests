@@ -1,6 +1,6 @@
-// A stretch on which nobody has a hunch.
+// A stretch on which nobody has a hunch or a wobble.
 fn calm(place: Place) -> Stretch {
-  Stretch { lap: 1, place, whims: Whims { hunch: 11, daydream: 11 } }
+  Stretch { lap: 1, place, bump: 11, whims: Whims { hunch: 11, daydream: 11 } }
 }
 
 // The child who checks shadows, after 45 unnoticed yards in the shade.
@@ -79,4 +79,24 @@ test "a child with no trust left sulks until the next ride's biscuit" {
   expect pupil.mind.is_sulking()
   pupil.start_ride()
   expect pupil.mind.trust == 3
+}
+
+fn bumpy(place: Place, bump: Roll) -> Stretch { Stretch { ..calm(place), bump } }
+
+test "a real wobble needs a hand, or it ends in a fall" {
+  var held = with_pile(), dropped = with_pile()
+  expect held.needs_sprint(bumpy(:duck_pond, 0))
+  expect held.ride(bumpy(:duck_pond, 0), :fresh, :hold, :yes).outcome == :rode_on
+  expect held.score() == (0, 45, 6)
+  expect dropped.ride(bumpy(:duck_pond, 0), :fresh, :let_go, :yes).outcome == :toppled
+  expect dropped.score() == (0, 0, 4)
+}
+
+test "real wobbles need a hazard, and grow rarer as yards are banked" {
+  var pupil = with_pile()
+  expect pupil.manner(bumpy(:weir, 0)) != :wobbling
+  expect pupil.manner(bumpy(:duck_pond, 5)) == :wobbling
+  _ = pupil.ride(calm(:weir), :fresh, :let_go, :yes)
+  _ = pupil.ride(calm(:weir), :fresh, :hold, :yes)
+  expect pupil.manner(bumpy(:duck_pond, 5)) != :wobbling
 }
