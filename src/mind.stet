@@ -14,20 +14,22 @@ pub type Roll = Int where 0 <= it < 12
 pub type Habit = checks_shadow | listens | goes_quiet
 
 // How the child seems from behind, before the father chooses.
-pub type Manner = chatting | quiet | wobbling
+pub type Manner = chatting | quiet | wobbling | faking
 
-pub type Evidence = shadow_apart | distant_wheeze
+pub type Evidence = shadow_apart | distant_wheeze | no_footsteps
 pub type Doubt = no_shadow | no_wheeze | hunch
 pub type Belief = content | reassured | suspects(Doubt) | knows(Evidence)
 
 // What the child finds by looking back, or by looking up from the ground.
 pub type Sight = hand_on_seat | empty_hands | fell
 
-pub data Whims { hunch: Roll, daydream: Roll }
+pub data Whims { hunch: Roll, daydream: Roll, mischief: Roll }
 
 pub type Mind {
   pub readonly habit: Habit,
   pub readonly trust: Trust = 6,
+  // One for each stretch without a fall, and one more for each that the child knows was unaided.
+  pub readonly confidence: Size = 0,
   // The stretches in a row that have gone by with no sign of him.
   unease: Size = 0,
   has_just_seen_hand: Bool = false,
@@ -55,12 +57,20 @@ pub fn Mind.hunch_odds(self) -> Int {
   3 * (@unease + 1) - @trust / 2 + (if @habit == :goes_quiet { 3 } else { 0 })
 }
 
-// The other two children fall quiet now and then as well, but it means nothing.
-pub fn Mind.manner(self, whims: Whims, is_upset: Bool) -> Manner {
-  if is_upset { return :wobbling }
+// Early fakes are on smooth ground, which gives them away. Later ones use the hazards for cover.
+table fake_odds(confidence: Size, has_hazard: Bool) -> Int {
+  0..=5  | _    => 0
+  6..=10 | true => 0
+  _      | _    => 4
+}
 
-  is_quiet = if @habit == :goes_quiet { whims.hunch < @hunch_odds() } else { whims.daydream < 2 }
-  if is_quiet { :quiet } else { :chatting }
+pub fn Mind.manner(self, whims: Whims, has_hazard: Bool, is_upset: Bool) -> Manner {
+  if is_upset { return :wobbling }
+  if @habit == :goes_quiet and whims.hunch < @hunch_odds() { return :quiet }
+  if whims.mischief < fake_odds(@confidence, has_hazard) { return :faking }
+
+  // The other two children fall quiet now and then as well, but it means nothing.
+  if @habit != :goes_quiet and whims.daydream < 2 { :quiet } else { :chatting }
 }
 
 // Returns none if the child's habit has nothing to go on.
@@ -84,6 +94,11 @@ fn read_clues(habit: Habit, senses: Senses) -> Belief? {
 
 pub fn Mind.belief(self, manner: Manner, whims: Whims, senses: Senses) -> Belief {
   if manner == :wobbling { return :content }  // There's no attention to spare.
+
+  // The point of a fake is to hear him come running.
+  if manner == :faking and senses.footsteps == :absent { return :knows(:no_footsteps) }
+  if manner == :faking and senses.footsteps == :pounding { return :reassured }
+
   if read_clues(@habit, senses) is some(belief) { return belief }
   if whims.hunch < @hunch_odds() { :suspects(:hunch) } else { :content }
 }
@@ -92,8 +107,11 @@ pub fn Mind.would_take_promise(self) -> Bool {
   @trust >= 4 and not @has_had_promise and not @has_seen_broken_promise
 }
 
-pub fn Mind.looks_back(self, belief: Belief, answer: Answer) -> Bool {
+pub fn Mind.looks_back(self, manner: Manner, belief: Belief, answer: Answer) -> Bool {
   if answer == :no { return true }
+
+  // Nobody who was really wobbling could turn round, so looking would give the act away.
+  if manner == :faking { return false }
 
   // It would be too embarrassing to be wrong twice running.
   if @has_just_seen_hand { return false }
@@ -121,6 +139,9 @@ pub fn Mind.remember(edit self, belief: Belief, answer: Answer, sight: Sight?) {
   @unease = if sight is not none or belief is :reassured { 0 } else { @unease + 1 }
   @has_just_seen_hand = sight is some(:hand_on_seat)
   if answer == :promise { @has_had_promise = true }
+  if sight is not some(:fell) {
+    @confidence += if belief is :knows(_) or sight is some(:empty_hands) { 2 } else { 1 }
+  }
 
   seen = sight else return
   @trust = (@trust + trust_change(seen, answer)).clamp(0, max_trust)

@@ -78,6 +78,11 @@ pub fn Narrator.scene(edit self, rider: Pupil, stretch: Stretch) -> List<Text> {
       "One foot is off its pedal and feeling for the floor.",
       "The pedals spin with nobody's feet on them.",
     ])
+    :faking => @wobble(name) + " " + @pick("fake", [
+      "Both feet keep pedaling.",
+      "Down below, two feet go on pedaling.",
+      "Those feet are pedaling very nicely, considering.",
+    ])
   })
 
   lines
@@ -116,7 +121,7 @@ fn look(name: Str, belief: Belief) -> Text {
     :suspects(:no_shadow) =>
       "{name} hunts for something on the path, can't find it, and looks back."
     :suspects(:no_wheeze) => "You're breathing beautifully, without a sound. {name} looks back."
-    :suspects(:hunch) | :content | :reassured => "{name} looks back."
+    :knows(:no_footsteps) | :suspects(:hunch) | :content | :reassured => "{name} looks back."
   }
 }
 
@@ -126,6 +131,18 @@ pub fn Narrator.outcome(edit self, rider: Pupil, turn: Turn) -> Text {
   looks = look(name, turn.belief)
   match turn.outcome {
     :rode_on if turn.manner == :wobbling => "You haul the bicycle upright. {name} breathes again."
+    :rode_on if turn.manner == :faking => match turn.grip {
+      :hold => "You sprint like a man on fire. " + @pick("fooled", [
+        "The wobble stops at once. {name}'s shoulders are shaking.",
+        "\"Phew,\" says {name}. \"That was close.\" Was that a snigger?",
+        "\"You saved my life,\" says {name}, in a suspiciously level voice.",
+      ])
+      :let_go => @pick("unfooled", [
+        "The wobble goes on for a bit, hopefully, and then clears up by itself.",
+        "\"I said WHOA,\" says {name}, and then rides on in a dead straight line.",
+        "{name} makes a miraculous recovery.",
+      ])
+    }
     :rode_on => match turn.grip {
       :hold => @pick("holding", patter.holding)
       :let_go => @pick("coasting", patter.coasting)

@@ -24,7 +24,8 @@ fn plan_ride(edit rng: random.Rng, lap: Int, puff: Puff, route: [Place]) -> Ride
     bump = roll(edit rng)
     hunch = roll(edit rng)
     daydream = roll(edit rng)
-    stretches.push(Stretch { lap, place, bump, whims: Whims { hunch, daydream } })
+    mischief = roll(edit rng)
+    stretches.push(Stretch { lap, place, bump, whims: Whims { hunch, daydream, mischief } })
   }
 
   Ride { puff, stretches }

@@ -55,10 +55,13 @@ table upset_odds(banked: Size) -> Int {
 
 pub fn Pupil.manner(self, stretch: Stretch) -> Manner {
   has_hazard = park.hazard(stretch.place) is not none
-  @mind.manner(stretch.whims, is_upset: has_hazard and stretch.bump < upset_odds(@stake.banked))
+  is_upset = has_hazard and stretch.bump < upset_odds(@stake.banked)
+  @mind.manner(stretch.whims, has_hazard, is_upset)
 }
 
-pub fn Pupil.needs_sprint(self, stretch: Stretch) -> Bool { @manner(stretch) == :wobbling }
+pub fn Pupil.needs_sprint(self, stretch: Stretch) -> Bool {
+  @manner(stretch) is :wobbling | :faking
+}
 
 table outcome_of(sight: Sight?, answer: Answer) -> Outcome {
   none                | _                => :rode_on
@@ -91,6 +94,9 @@ pub fn Pupil.ride(edit self, stretch: Stretch, wind: Wind, grip: Grip, answer: A
   claim if result.outcome == :rode_on { @mind.trust == (old @mind).trust }
   claim if (grip == :hold) == (answer != :no) { @mind.trust >= (old @mind).trust }
 
+  // Fakes come with practice, and do no harm.
+  claim if result.manner == :faking { (old @mind).confidence >= 6 and result.outcome != :toppled }
+
   // Unless he tells them to, the child who goes quiet never turns without going quiet first.
   claim if @mind.habit == :goes_quiet and answer != :no and result.manner != :quiet {
     result.outcome is :rode_on | :toppled
@@ -100,7 +106,7 @@ pub fn Pupil.ride(edit self, stretch: Stretch, wind: Wind, grip: Grip, answer: A
   belief = @mind.belief(manner, stretch.whims, senses.perceive(stretch.place, wind, grip))
   sight: Sight? = if manner == :wobbling and grip == :let_go {
     :fell
-  } else if not @mind.looks_back(belief, answer) {
+  } else if not @mind.looks_back(manner, belief, answer) {
     none
   } else if grip == :hold {
     :hand_on_seat
@@ -149,7 +155,7 @@ pub fn Pupil.finish_ride(edit self, father: Father) -> Finish {
 // Whether this child has no way to tell a held seat from an empty one here. It's worded from the
 // park and the habits, and doesn't use the senses that it checks.
 spec fn is_hidden(habit: Habit, manner: Manner, place: Place, wind: Wind) -> Bool {
-  if manner == :wobbling { return false }
+  if manner == :wobbling or (manner == :faking and place.sound == :hushed) { return false }
   match habit {
     :checks_shadow => place.light != :sun_behind
     :listens => place.sound == :noisy or wind != :wheezing

@@ -1,6 +1,6 @@
 // A stretch on which nobody has a hunch or a wobble.
 fn calm(place: Place) -> Stretch {
-  Stretch { lap: 1, place, bump: 11, whims: Whims { hunch: 11, daydream: 11 } }
+  Stretch { lap: 1, place, bump: 11, whims: Whims { hunch: 11, daydream: 11, mischief: 11 } }
 }
 
 // The child who checks shadows, after 45 unnoticed yards in the shade.

@@ -6,8 +6,9 @@ import ./park { Light, Place, Sound }
 // `unlit` means that nothing casts a shadow here, and `missing` that his can't be found in the sun.
 pub type Shadow = unlit | missing | joined | apart
 pub type Breath = drowned_out | unheard | close | distant
+pub type Footsteps = drowned_out | pounding | absent
 
-pub data Senses { shadow: Shadow, breath: Breath }
+pub data Senses { shadow: Shadow, breath: Breath, footsteps: Footsteps }
 
 table shadow(light: Light, grip: Grip) -> Shadow {
   :shade      | _       => :unlit
@@ -25,11 +26,27 @@ table breath(sound: Sound, wind: Wind, grip: Grip) -> Breath {
   :hushed | :wheezing | :let_go => :distant
 }
 
-pub fn perceive(place: Place, wind: Wind, grip: Grip) -> Senses {
-  Senses { shadow: shadow(place.light, grip), breath: breath(place.sound, wind, grip) }
+table footsteps(sound: Sound, grip: Grip) -> Footsteps {
+  :noisy  | _       => :drowned_out
+  :hushed | :hold   => :pounding
+  :hushed | :let_go => :absent
 }
 
-expect perceive(:rose_garden, :wheezing, :let_go) == Senses { shadow: :apart, breath: :distant }
-expect perceive(:rose_garden, :honking, :let_go) == Senses { shadow: :apart, breath: :close }
-expect perceive(:sundial, :fresh, :hold) == Senses { shadow: :missing, breath: :unheard }
+pub fn perceive(place: Place, wind: Wind, grip: Grip) -> Senses {
+  Senses {
+    shadow: shadow(place.light, grip),
+    breath: breath(place.sound, wind, grip),
+    footsteps: footsteps(place.sound, grip),
+  }
+}
+
+expect perceive(:rose_garden, :wheezing, :let_go)
+  == Senses { shadow: :apart, breath: :distant, footsteps: :absent }
+
+expect perceive(:rose_garden, :honking, :let_go)
+  == Senses { shadow: :apart, breath: :close, footsteps: :absent }
+
+expect perceive(:sundial, :fresh, :hold)
+  == Senses { shadow: :missing, breath: :unheard, footsteps: :pounding }
+
 expect perceive(:weir, :wheezing, :hold) == perceive(:weir, :wheezing, :let_go)
