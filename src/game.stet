@@ -96,8 +96,15 @@ fn play_ride(edit voice: Narrator, edit rider: Pupil, ride: Ride) {
   tell_changes(before, rider)
 }
 
+fn boldest(pupils: [Pupil]) -> Int {
+  pupils.find_max_by(each => (each.mind.confidence, each.mind.trust))
+    else panic("there are no children")
+}
+
 fn play_laps(edit voice: Narrator, edit pupils: List<Pupil>, laps: [Lap]) {
   for lap in laps {
+    if lap.number == laps.size { pupils[boldest(pupils)].grow_ready() }
+
     for index, ride in lap.rides {
       edit rider = pupils[index]
       tell_all(["", "=== Lap {lap.number} of {laps.size}: {rider.child.title} ==="])

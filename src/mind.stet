@@ -23,11 +23,16 @@ pub type Belief = content | reassured | suspects(Doubt) | knows(Evidence)
 // What the child finds by looking back, or by looking up from the ground.
 pub type Sight = hand_on_seat | empty_hands | fell
 
+// A child who is `ready` will take the next sure sign of riding alone as good news, and from then
+// on is `in_on_it`.
+pub type Stage = learning | ready | in_on_it
+
 pub data Whims { hunch: Roll, daydream: Roll, mischief: Roll }
 
 pub type Mind {
   pub readonly habit: Habit,
   pub readonly trust: Trust = 6,
+  pub readonly stage: Stage = :learning,
   // One for each stretch without a fall, and one more for each that the child knows was unaided.
   pub readonly confidence: Size = 0,
   // The stretches in a row that have gone by with no sign of him.
@@ -38,6 +43,10 @@ pub type Mind {
 }
 
 pub fn Mind.new(habit: Habit) -> Mind { Mind { habit } }
+
+pub fn Mind.grow_ready(edit self) {
+  if @stage == :learning { @stage = :ready }
+}
 
 pub fn Mind.is_sulking(self) -> Bool { @trust == 0 }
 
@@ -53,7 +62,7 @@ pub fn Mind.start_ride(edit self) {
 
 // The child who goes quiet has nothing but hunches to go on, and so has more of them.
 pub fn Mind.hunch_odds(self) -> Int {
-  if @has_just_seen_hand { return 0 }
+  if @has_just_seen_hand or @stage == :in_on_it { return 0 }
   3 * (@unease + 1) - @trust / 2 + (if @habit == :goes_quiet { 3 } else { 0 })
 }
 
@@ -107,7 +116,12 @@ pub fn Mind.would_take_promise(self) -> Bool {
   @trust >= 4 and not @has_had_promise and not @has_seen_broken_promise
 }
 
+fn Mind.is_content_to_know(self, belief: Belief) -> Bool {
+  @stage == :in_on_it or (@stage == :ready and belief is :knows(_))
+}
+
 pub fn Mind.looks_back(self, manner: Manner, belief: Belief, answer: Answer) -> Bool {
+  if @is_content_to_know(belief) { return false }
   if answer == :no { return true }
 
   // Nobody who was really wobbling could turn round, so looking would give the act away.
@@ -136,6 +150,7 @@ table trust_change(sight: Sight, answer: Answer) -> Int {
 
 // `sight` is none if the child rode on without looking back.
 pub fn Mind.remember(edit self, belief: Belief, answer: Answer, sight: Sight?) {
+  if @is_content_to_know(belief) { @stage = :in_on_it }
   @unease = if sight is not none or belief is :reassured { 0 } else { @unease + 1 }
   @has_just_seen_hand = sight is some(:hand_on_seat)
   if answer == :promise { @has_had_promise = true }

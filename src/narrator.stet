@@ -99,6 +99,10 @@ pub fn hands(dad: Father, grip: Grip) -> Str {
 
 // The tone gives away how likely a hunch is.
 pub fn question(rider: Pupil, is_wobbling: Bool) -> Text {
+  if rider.mind.stage == :in_on_it {
+    return "{rider.child.title}, almost singing it: \"Have you still go-ot me?\""
+  }
+
   odds = rider.mind.hunch_odds()
   tone = if is_wobbling or odds > 4 { 2 } else if odds > 1 { 1 } else { 0 }
   "{rider.child.title}: \"{patter.questions(rider.child)[tone]}\""
@@ -130,6 +134,10 @@ pub fn Narrator.outcome(edit self, rider: Pupil, turn: Turn) -> Text {
   name = rider.child.title
   looks = look(name, turn.belief)
   match turn.outcome {
+    :rode_on if turn.answer == :no => {
+      reply = if turn.belief is :knows(_) { "I know" } else { "That's all right" }
+      "\"{reply},\" says {name}, and keeps pedaling."
+    }
     :rode_on if turn.manner == :wobbling => "You haul the bicycle upright. {name} breathes again."
     :rode_on if turn.manner == :faking => match turn.grip {
       :hold => "You sprint like a man on fire. " + @pick("fooled", [
@@ -143,6 +151,11 @@ pub fn Narrator.outcome(edit self, rider: Pupil, turn: Turn) -> Text {
         "{name} makes a miraculous recovery.",
       ])
     }
+    :rode_on if turn.is_in_on_it and turn.belief is :knows(_) => @pick("knowing", [
+      "{name}'s head starts to turn, and then doesn't. The pedals keep going round.",
+      "You can see the edge of {name}'s cheek. It's the shape it goes for a smile.",
+      "\"You're doing very well,\" calls {name}, rather loudly, and keeps pedaling.",
+    ])
     :rode_on => match turn.grip {
       :hold => @pick("holding", patter.holding)
       :let_go => @pick("coasting", patter.coasting)
@@ -170,6 +183,8 @@ pub fn finish(rider: Pupil, ending: Finish) -> Text {
   match ending {
     :no_pile => "{brakes} You lean on it for a while."
     :lunged => "{brakes} You lunge, and are holding the seat, casually, when the helmet turns."
+    :waited_for => "{brakes} The helmet stays facing front, for a remarkably long time, until you "
+      + "have staggered up and taken hold of the seat."
     :stranded => "{brakes} The helmet turns. You haven't the puff for a lunge, and are discovered "
       + "some way back, holding a lamppost."
   }

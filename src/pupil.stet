@@ -17,7 +17,7 @@ pub data Stretch { lap: Int, place: Place, bump: Roll, whims: Whims }
 pub type Outcome = rode_on | wounded | teased | caught | owned_up | toppled
 
 // What became of the pile when the child braked at the bench.
-pub type Finish = no_pile | lunged | stranded
+pub type Finish = no_pile | lunged | waited_for | stranded
 
 // What really happened on one stretch.
 pub type Turn {
@@ -27,10 +27,12 @@ pub type Turn {
   pub readonly belief: Belief,
   pub readonly answer: Answer,
   pub readonly outcome: Outcome,
+  pub readonly is_in_on_it: Bool,
 }
   // A child who knows is never wrong.
   claim if @belief is :knows(_) { @grip == :let_go }
   claim if @outcome is :caught | :owned_up { @grip == :let_go }
+  claim if @is_in_on_it { @outcome == :rode_on }
   // A child falls just when he leaves a real wobble to itself.
   claim (@outcome == :toppled) == (@manner == :wobbling and @grip == :let_go)
   claim if @outcome is :wounded | :teased { @grip == :hold }
@@ -44,6 +46,8 @@ pub type Pupil {
 
 pub fn Pupil.new(child: Child, habit: Habit) -> Pupil { Pupil { child, mind: Mind.new(habit) } }
 
+pub fn Pupil.grow_ready(edit self) { @mind.grow_ready() }
+
 pub fn Pupil.start_ride(edit self) { @mind.start_ride() }
 
 // Banked yards are what teach balance.
@@ -55,7 +59,7 @@ table upset_odds(banked: Size) -> Int {
 
 pub fn Pupil.manner(self, stretch: Stretch) -> Manner {
   has_hazard = park.hazard(stretch.place) is not none
-  is_upset = has_hazard and stretch.bump < upset_odds(@stake.banked)
+  is_upset = has_hazard and @mind.stage != :in_on_it and stretch.bump < upset_odds(@stake.banked)
   @mind.manner(stretch.whims, has_hazard, is_upset)
 }
 
@@ -97,6 +101,14 @@ pub fn Pupil.ride(edit self, stretch: Stretch, wind: Wind, grip: Grip, answer: A
   // Fakes come with practice, and do no harm.
   claim if result.manner == :faking { (old @mind).confidence >= 6 and result.outcome != :toppled }
 
+  // It takes real knowledge to get in on it, and after that there's no looking back.
+  claim result.is_in_on_it == (@mind.stage == :in_on_it)
+  claim if (old @mind).stage == :in_on_it {
+    result.is_in_on_it
+  } else {
+    result.is_in_on_it == ((old @mind).stage == :ready and result.belief is :knows(_))
+  }
+
   // Unless he tells them to, the child who goes quiet never turns without going quiet first.
   claim if @mind.habit == :goes_quiet and answer != :no and result.manner != :quiet {
     result.outcome is :rode_on | :toppled
@@ -123,7 +135,9 @@ pub fn Pupil.ride(edit self, stretch: Stretch, wind: Wind, grip: Grip, answer: A
 
   if sight is some(:empty_hands | :fell) { @stake.forfeit() }
 
-  turn = Turn { stretch, manner, grip, belief, answer, outcome: outcome_of(sight, answer) }
+  outcome = outcome_of(sight, answer)
+  is_in_on_it = @mind.stage == :in_on_it
+  turn = Turn { stretch, manner, grip, belief, answer, outcome, is_in_on_it }
   @diary.push(turn)
   turn
 }
@@ -132,6 +146,8 @@ pub fn Pupil.ride(edit self, stretch: Stretch, wind: Wind, grip: Grip, answer: A
 pub fn Pupil.finish_ride(edit self, father: Father) -> Finish {
   claim @stake.pile == 0 and @stake.alone == (old @stake).alone
   claim (result == :no_pile) == ((old @stake).pile == 0)
+  claim if (old @mind).stage == :in_on_it { result != :stranded }
+  claim if result == :waited_for { @mind.stage == :in_on_it }
   claim if result == :lunged { father.can_hold(true) }
   claim @stake.banked
     == (old @stake).banked + if result == :stranded { 0 } else { (old @stake).pile }
@@ -145,6 +161,11 @@ pub fn Pupil.finish_ride(edit self, father: Father) -> Finish {
   if father.can_hold(must_sprint: true) {
     @stake.bank()
     return :lunged
+  }
+
+  if @mind.stage == :in_on_it {
+    @stake.bank()
+    return :waited_for
   }
 
   @stake.forfeit()

@@ -100,3 +100,13 @@ test "real wobbles need a hazard, and grow rarer as yards are banked" {
   _ = pupil.ride(calm(:weir), :fresh, :hold, :yes)
   expect pupil.manner(bumpy(:duck_pond, 5)) != :wobbling
 }
+
+test "a ready child who sees the truth keeps pedaling, and goes on keeping it to themselves" {
+  var pupil = with_pile()
+  pupil.grow_ready()
+  expect not pupil.ride(calm(:weir), :fresh, :let_go, :yes).is_in_on_it
+  expect pupil.ride(calm(:rose_garden), :fresh, :let_go, :yes).is_in_on_it
+  expect pupil.ride(bumpy(:duck_pond, 0), :fresh, :let_go, :no).outcome == :rode_on
+  expect pupil.finish_ride(trailing_with(1)) == :waited_for
+  expect pupil.score() == (0, 105, 6)
+}
