@@ -31,7 +31,8 @@ pub const answer_prompt = "(y)es, (p)romise or (n)o?"
 
 fn conditions(place: Place) -> Text {
   surroundings = "{place.light.name.replace("_", " ")}, {place.sound.name}"
-  if park.hazard(place) is some(hazard) { "{surroundings}, {hazard}" } else { surroundings }
+  if park.hazard(place) is some(hazard) { return "{surroundings}, {hazard}" }
+  if park.has_windows(place) { "{surroundings}, windows" } else { surroundings }
 }
 
 pub fn heading(stretch: Stretch, number: Int, count: Int) -> Text {

@@ -78,7 +78,8 @@ fn play_stretch(
   tell_changes(before, rider)
 }
 
-fn play_ride(edit voice: Narrator, edit rider: Pupil, ride: Ride) {
+// Plays the stretches of a ride, up to a sulk if `may_sulk`, and returns what's left of the father.
+fn play_stretches(edit voice: Narrator, edit rider: Pupil, ride: Ride, may_sulk: Bool) -> Father {
   var dad = Father.new(ride.puff)
   rested = copy rider
   rider.start_ride()
@@ -87,13 +88,29 @@ fn play_ride(edit voice: Narrator, edit rider: Pupil, ride: Ride) {
   for index, stretch in ride.stretches {
     tell_all(["", display.heading(stretch, index + 1, ride.stretches.size)])
     play_stretch(edit voice, edit rider, edit dad, stretch, ride.stretches.get(index + 1))
-    if rider.mind.is_sulking() { return Player.tell(narrator.sulk(rider)) }
+    if may_sulk and rider.mind.is_sulking() { break }
   }
+
+  dad
+}
+
+fn play_ride(edit voice: Narrator, edit rider: Pupil, ride: Ride) {
+  dad = play_stretches(edit voice, edit rider, ride, may_sulk: true)
+  if rider.mind.is_sulking() { return Player.tell(narrator.sulk(rider)) }
 
   before = copy rider
   ending = rider.finish_ride(dad)
   tell_all(["", narrator.finish(rider, ending)])
   tell_changes(before, rider)
+}
+
+// Nobody sulks with an ice cream van in sight.
+fn play_finale(edit voice: Narrator, edit pupils: List<Pupil>, ride: Ride) {
+  edit rider = pupils.first_where(each => each.mind.stage != :learning)
+    else panic("the last lap made one child ready")
+  tell_all(["", "=== The home straight: {rider.child.title} ===", narrator.finale_opening(rider)])
+  _ = play_stretches(edit voice, edit rider, ride, may_sulk: false)
+  tell_all(["", narrator.finale_ending(rider)])
 }
 
 fn boldest(pupils: [Pupil]) -> Int {
@@ -116,12 +133,17 @@ fn play_laps(edit voice: Narrator, edit pupils: List<Pupil>, laps: [Lap]) {
 
 // Plays one whole game, and returns the children as it leaves them.
 pub fn play(seed: u64) -> List<Pupil> {
-  Plan { pupils: beginners, laps } = take Plan.new(seed)
+  Plan { pupils: beginners, laps, finale } = take Plan.new(seed)
   var pupils = beginners, voice = Narrator.new(seed)
 
   tell_all(["ARE YOU STILL HOLDING ON", "", patter.opening, ""])
   tell_all(display.rules)
-  play_laps(edit voice, edit pupils, laps) catch _ {}
+  {
+    play_laps(edit voice, edit pupils, laps)
+    play_finale(edit voice, edit pupils, finale)
+  } catch StoppedEarly(_) {
+    tell_all(["", "You announce that the bicycle needs a rest."])
+  }
 
   Player.tell("")
   for each in pupils { Player.tell(display.score(each)) }

@@ -16,7 +16,7 @@ pub type Habit = checks_shadow | listens | goes_quiet
 // How the child seems from behind, before the father chooses.
 pub type Manner = chatting | quiet | wobbling | faking
 
-pub type Evidence = shadow_apart | distant_wheeze | no_footsteps
+pub type Evidence = shadow_apart | distant_wheeze | no_footsteps | reflection
 pub type Doubt = no_shadow | no_wheeze | hunch
 pub type Belief = content | reassured | suspects(Doubt) | knows(Evidence)
 
@@ -103,6 +103,10 @@ fn read_clues(habit: Habit, senses: Senses) -> Belief? {
 
 pub fn Mind.belief(self, manner: Manner, whims: Whims, senses: Senses) -> Belief {
   if manner == :wobbling { return :content }  // There's no attention to spare.
+
+  // It takes a good rider to look sideways.
+  if @stage != :learning and senses.reflection == :apart { return :knows(:reflection) }
+  if @stage != :learning and senses.reflection == :joined { return :reassured }
 
   // The point of a fake is to hear him come running.
   if manner == :faking and senses.footsteps == :absent { return :knows(:no_footsteps) }

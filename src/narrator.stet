@@ -125,7 +125,8 @@ fn look(name: Str, belief: Belief) -> Text {
     :suspects(:no_shadow) =>
       "{name} hunts for something on the path, can't find it, and looks back."
     :suspects(:no_wheeze) => "You're breathing beautifully, without a sound. {name} looks back."
-    :knows(:no_footsteps) | :suspects(:hunch) | :content | :reassured => "{name} looks back."
+    :knows(:no_footsteps | :reflection) | :suspects(:hunch) | :content | :reassured =>
+      "{name} looks back."
   }
 }
 
@@ -188,6 +189,22 @@ pub fn finish(rider: Pupil, ending: Finish) -> Text {
     :stranded => "{brakes} The helmet turns. You haven't the puff for a lunge, and are discovered "
       + "some way back, holding a lamppost."
   }
+}
+
+pub fn finale_opening(rider: Pupil) -> Text {
+  "Somewhere ahead, an ice cream van is playing Greensleeves. {rider.child.title} bags the last go. "
+    + "You have almost nothing left, and there'll be no lunging at the end of this one."
+}
+
+pub fn finale_ending(rider: Pupil) -> Text {
+  name = rider.child.title
+  if rider.stake.pile == 0 {
+    return "You arrive together, with your hand on the seat. \"Thanks for holding on,\" says {name}, "
+      + "kindly."
+  }
+
+  "You stop running. {name} doesn't look back, and rides all the way to the van, getting smaller. "
+    + "Those {rider.stake.pile} yards will never be banked. They aren't yours."
 }
 
 test "no line repeats until its topic has run out" (seed: u64) {

@@ -23,7 +23,15 @@ pub table Place  | title: Str           | yards: Yards | light: Light | sound: S
   football_pitch | "the football pitch" | 30           | :sun_behind  | :noisy
   aviary         | "the aviary"         | 20           | :shade       | :noisy
   keepers_shed   | "the keeper's shed"  | 25           | :shade       | :noisy
+  orangery       | "the orangery"       | 20           | :shade       | :hushed
+  palm_house     | "the palm house"     | 25           | :shade       | :noisy
+  pavilion       | "the pavilion"       | 30           | :sun_ahead   | :hushed
 }
+
+// The way to the ice cream van, which no lap takes.
+pub const home_straight: [Place; 3] = [:orangery, :palm_house, :pavilion]
+
+pub fn has_windows(place: Place) -> Bool { place is :orangery | :palm_house | :pavilion }
 
 // Only these places can upset a bicycle.
 pub table hazard(place: Place) -> Str? {
@@ -73,3 +81,5 @@ test "every route has each kind of light and of sound" (seed: u64) {
     expect Sound.all.all(sound => route.any(place => place.sound == sound))
   }
 }
+
+expect Place.all.filter(place => has_windows(place)) == home_straight

@@ -27,6 +27,9 @@ pub table scenery(place: Place) -> Str {
   :football_pitch => "The under-nines are losing, and their parents have advice."
   :aviary         => "In the shadow of the cages, a parrot is doing a car alarm."
   :keepers_shed   => "Behind the shed, the keeper is blowing one leaf around with an engine."
+  :orangery       => "Tall dark windows slide by, with the whole path in them."
+  :palm_house     => "Sprinklers drum behind a wall of glass, as good as any mirror."
+  :pavilion       => "One last row of windows. Beyond it, in a blaze of light, the van."
 }
 
 pub fn chatter(child: Child) -> List<Text> {

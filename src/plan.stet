@@ -9,12 +9,15 @@ import ./pupil { Child, Pupil, Stretch }
 // The father's puff at the start of each ride, lap by lap.
 const puff_by_lap: [Puff; 3] = [5, 4, 4]
 
+// This is too little to hold on for the whole of the home straight.
+const finale_puff = 2
+
 pub data Ride { puff: Puff, stretches: List<Stretch> }
 
 // There's one ride for each pupil, in the same order.
 pub data Lap { number: Int, rides: List<Ride> }
 
-pub data Plan { pupils: List<Pupil>, laps: List<Lap> }
+pub data Plan { pupils: List<Pupil>, laps: List<Lap>, finale: Ride }
 
 fn roll(edit rng: random.Rng) -> Roll { rng.below(12) }
 
@@ -41,7 +44,8 @@ pub fn Plan.new(seed: u64) -> Plan {
     laps.push(Lap { number, rides: routes.map(route => plan_ride(edit rng, number, puff, route)) })
   }
 
-  Plan { pupils, laps }
+  finale = plan_ride(edit rng, laps.size + 1, finale_puff, park.home_straight)
+  Plan { pupils, laps, finale }
 }
 
 test "each child has a different habit, and a ride on every lap" (seed: u64) {

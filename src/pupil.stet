@@ -109,6 +109,11 @@ pub fn Pupil.ride(edit self, stretch: Stretch, wind: Wind, grip: Grip, answer: A
     result.is_in_on_it == ((old @mind).stage == :ready and result.belief is :knows(_))
   }
 
+  // Letting go by a window is all that it takes for a child who's ready.
+  claim if (old @mind).stage == :ready and grip == :let_go and park.has_windows(stretch.place) {
+    result.is_in_on_it
+  }
+
   // Unless he tells them to, the child who goes quiet never turns without going quiet first.
   claim if @mind.habit == :goes_quiet and answer != :no and result.manner != :quiet {
     result.outcome is :rode_on | :toppled
@@ -176,6 +181,7 @@ pub fn Pupil.finish_ride(edit self, father: Father) -> Finish {
 // Whether this child has no way to tell a held seat from an empty one here. It's worded from the
 // park and the habits, and doesn't use the senses that it checks.
 spec fn is_hidden(habit: Habit, manner: Manner, place: Place, wind: Wind) -> Bool {
+  if park.has_windows(place) { return false }
   if manner == :wobbling or (manner == :faking and place.sound == :hushed) { return false }
   match habit {
     :checks_shadow => place.light != :sun_behind

@@ -7,8 +7,14 @@ import ./park { Light, Place, Sound }
 pub type Shadow = unlit | missing | joined | apart
 pub type Breath = drowned_out | unheard | close | distant
 pub type Footsteps = drowned_out | pounding | absent
+pub type Reflection = no_glass | joined | apart
 
-pub data Senses { shadow: Shadow, breath: Breath, footsteps: Footsteps }
+pub data Senses {
+  shadow: Shadow,
+  breath: Breath,
+  footsteps: Footsteps,
+  reflection: Reflection = :no_glass,
+}
 
 table shadow(light: Light, grip: Grip) -> Shadow {
   :shade      | _       => :unlit
@@ -32,11 +38,18 @@ table footsteps(sound: Sound, grip: Grip) -> Footsteps {
   :hushed | :let_go => :absent
 }
 
+table reflection(has_windows: Bool, grip: Grip) -> Reflection {
+  false | _       => :no_glass
+  true  | :hold   => :joined
+  true  | :let_go => :apart
+}
+
 pub fn perceive(place: Place, wind: Wind, grip: Grip) -> Senses {
   Senses {
     shadow: shadow(place.light, grip),
     breath: breath(place.sound, wind, grip),
     footsteps: footsteps(place.sound, grip),
+    reflection: reflection(park.has_windows(place), grip),
   }
 }
 
@@ -50,3 +63,4 @@ expect perceive(:sundial, :fresh, :hold)
   == Senses { shadow: :missing, breath: :unheard, footsteps: :pounding }
 
 expect perceive(:weir, :wheezing, :hold) == perceive(:weir, :wheezing, :let_go)
+expect perceive(:palm_house, :fresh, :let_go).reflection == :apart

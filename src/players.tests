@@ -1,0 +1,36 @@
+// Stand-ins for the person at the keyboard. They're given only the printed text.
+import ./game { Player }
+import ./pupil { Pupil }
+
+pub data Played { pupils: List<Pupil>, printed: List<Text> }
+
+pub table Move   | line: Str {
+  hold_yes       | "h y"
+  hold_promise   | "h p"
+  hold_no        | "h n"
+  let_go_yes     | "l y"
+  let_go_promise | "l p"
+  let_go_no      | "l n"
+}
+
+// Goes round a list of moves, and lets go whenever it has to.
+type Repeater { moves: List<Move>, count: Size = 0, printed: List<Text> = [] }
+
+Repeater is Player {
+  fn tell(edit self, paragraph: Str) { @printed.push(paragraph) }
+
+  fn reply(edit self) -> Player.reply {
+    move = @moves[@count % @moves.size]
+    @count += 1
+    is_spent = @printed[@printed.size - 1].starts_with("Holding on would take")
+    :line(if is_spent { move.line.replace("h", "l") } else { move.line })
+  }
+}
+
+pub type Moves = List<Move> where it.size > 0
+
+pub fn play_moves(seed: u64, moves: Moves) -> Played {
+  var player = Repeater { moves }, pupils = List<Pupil>()
+  with Player = edit player { pupils = game.play(seed) }
+  Played { pupils, printed: player.printed }
+}
