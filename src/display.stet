@@ -24,7 +24,7 @@ pub const rules: List<Text> = [
     + "turning. Watch them to find out who is who.",
   "",
   "Type h or l, and then y, p or n, or both at once, as in \"l y\". Type help to see this again, "
-    + "or quit to stop early.",
+    + "or quit to go straight for ice cream.",
 ]
 
 pub const answer_prompt = "(y)es, (p)romise or (n)o?"
@@ -78,4 +78,17 @@ pub fn changes(before: Pupil, after: Pupil) -> Text? {
 pub fn score(rider: Pupil) -> Text {
   "{rider.child.title}: {rider.stake.banked} yards banked, {rider.stake.lost} lost, "
     + "trust {rider.mind.trust}/{mind.max_trust}"
+}
+
+table rank(banked: Int) -> Str {
+  0..=149   => "Human Stabilizer"
+  150..=299 => "Well-Meaning Wheezer"
+  300..=449 => "Promising Fibber"
+  450..=599 => "Seasoned Fraud"
+  else      => "Invisible Hand"
+}
+
+pub fn verdict(pupils: [Pupil]) -> Text {
+  banked = pupils.sum(rider => rider.stake.banked)
+  "That's {banked} yards in all. The family awards you the title of {rank(banked)}."
 }

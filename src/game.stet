@@ -2,6 +2,7 @@
 import ./command { Command }
 import ./display
 import ./father { Answer, Father, Grip }
+import ./ice_cream
 import ./narrator { Narrator }
 import ./patter
 import ./plan { Lap, Plan, Ride }
@@ -94,12 +95,12 @@ fn play_stretches(edit voice: Narrator, edit rider: Pupil, ride: Ride, may_sulk:
   dad
 }
 
-fn play_ride(edit voice: Narrator, edit rider: Pupil, ride: Ride) {
+fn play_ride(edit voice: Narrator, edit rider: Pupil, lap: Int, ride: Ride) {
   dad = play_stretches(edit voice, edit rider, ride, may_sulk: true)
   if rider.mind.is_sulking() { return Player.tell(narrator.sulk(rider)) }
 
   before = copy rider
-  ending = rider.finish_ride(dad)
+  ending = rider.finish_ride(lap, dad)
   tell_all(["", narrator.finish(rider, ending)])
   tell_changes(before, rider)
 }
@@ -126,7 +127,7 @@ fn play_laps(edit voice: Narrator, edit pupils: List<Pupil>, laps: [Lap]) {
       edit rider = pupils[index]
       tell_all(["", "=== Lap {lap.number} of {laps.size}: {rider.child.title} ==="])
       Player.tell(narrator.ride_opening(rider, lap.number))
-      play_ride(edit voice, edit rider, ride)
+      play_ride(edit voice, edit rider, lap.number, ride)
     }
   }
 }
@@ -145,8 +146,10 @@ pub fn play(seed: u64) -> List<Pupil> {
     tell_all(["", "You announce that the bicycle needs a rest."])
   }
 
-  Player.tell("")
+  tell_all(ice_cream.chat(pupils))
+  tell_all(["", "=== The score ==="])
   for each in pupils { Player.tell(display.score(each)) }
+  tell_all([display.verdict(pupils), ""])
   Player.tell("To have this afternoon over again, use --seed {seed}.")
   pupils
 }

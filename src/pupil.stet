@@ -42,6 +42,7 @@ pub type Pupil {
   pub readonly mind: Mind,
   pub readonly stake: Stake = Stake.new(),
   pub readonly diary: List<Turn> = [],
+  pub readonly stranded_laps: List<Int> = [],
 }
 
 pub fn Pupil.new(child: Child, habit: Habit) -> Pupil { Pupil { child, mind: Mind.new(habit) } }
@@ -148,7 +149,9 @@ pub fn Pupil.ride(edit self, stretch: Stretch, wind: Wind, grip: Grip, answer: A
 }
 
 // At the end of a ride the child brakes and looks round, so a pile takes a sprint to save.
-pub fn Pupil.finish_ride(edit self, father: Father) -> Finish {
+pub fn Pupil.finish_ride(edit self, lap: Int, father: Father) -> Finish {
+  claim @stranded_laps
+    == if result == :stranded { old @stranded_laps + [lap] } else { old @stranded_laps }
   claim @stake.pile == 0 and @stake.alone == (old @stake).alone
   claim (result == :no_pile) == ((old @stake).pile == 0)
   claim if (old @mind).stage == :in_on_it { result != :stranded }
@@ -175,6 +178,7 @@ pub fn Pupil.finish_ride(edit self, father: Father) -> Finish {
 
   @stake.forfeit()
   @mind.remember(:content, :yes, :empty_hands)
+  @stranded_laps.push(lap)
   :stranded
 }
 

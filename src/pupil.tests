@@ -63,10 +63,10 @@ fn trailing_with(puff: Int) -> Father {
 
 test "at the bench, three puff saves the pile and two doesn't" {
   var saved = with_pile(), dropped = with_pile()
-  expect saved.finish_ride(trailing_with(3)) == :lunged
+  expect saved.finish_ride(1, trailing_with(3)) == :lunged
   expect saved.score() == (0, 45, 6)
-  expect saved.finish_ride(trailing_with(2)) == :no_pile
-  expect dropped.finish_ride(trailing_with(2)) == :stranded
+  expect saved.finish_ride(1, trailing_with(2)) == :no_pile
+  expect dropped.finish_ride(1, trailing_with(2)) == :stranded
   expect dropped.score() == (0, 0, 4)
 }
 
@@ -107,6 +107,6 @@ test "a ready child who sees the truth keeps pedaling, and goes on keeping it to
   expect not pupil.ride(calm(:weir), :fresh, :let_go, :yes).is_in_on_it
   expect pupil.ride(calm(:rose_garden), :fresh, :let_go, :yes).is_in_on_it
   expect pupil.ride(bumpy(:duck_pond, 0), :fresh, :let_go, :no).outcome == :rode_on
-  expect pupil.finish_ride(trailing_with(1)) == :waited_for
+  expect pupil.finish_ride(1, trailing_with(1)) == :waited_for
   expect pupil.score() == (0, 105, 6)
 }
