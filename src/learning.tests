@@ -1,0 +1,103 @@
+// Checks that the habits can be learned from the printed clues, and that learning them pays.
+import ./game { Player }
+import ./mind { Habit }
+import ./players { Moves, play_moves }
+import ./pupil { Pupil }
+
+// A father who watches each child, and rules out the habits that don't fit.
+type Watcher {
+  name: Text = "",
+  stretch: Text = "",  // What has been printed about this stretch so far.
+  is_forgiven: Bool = false,
+  suspected: Map<Text, List<Habit>> = Map(),
+  after_first_lap: Map<Text, List<Habit>> = Map(),
+}
+
+fn Watcher.sees(self, words: Str) -> Bool { @stretch.contains(words) }
+
+fn Watcher.study(edit self) {
+  (is_sunny, looks_down) = (@sees(", sun "), @sees("sunlit ground"))
+  (is_hushed, cocks_ear) = (@sees(", hushed"), @sees("one ear"))
+  edit habits = @suspected.get_or_insert(@name, copy Habit.all)
+  if is_sunny {
+    habits.retain(habit => (habit == :checks_shadow) == looks_down)
+  }
+
+  if is_hushed { habits.retain(habit => (habit == :listens) == cocks_ear) }
+}
+
+fn Watcher.expects_look(self, habit: Habit) -> Bool {
+  match habit {
+    :checks_shadow => @sees(", sun ")
+    :listens => @sees(", hushed") and not @sees("] honking")
+    :goes_quiet => @sees(" quiet.")
+  }
+}
+
+fn Watcher.choose(self) -> Str {
+  is_fake = @sees("WOBBLE!") and @sees("pedaling")
+  is_safe = is_fake
+    or (not @sees("WOBBLE!")
+      and (@is_forgiven or not @suspected[@name].any(habit => @expects_look(habit))))
+  is_spent = @sees("Holding on would take")
+  can_lunge = not @sees("5 of 5") or not @sees("] honking")
+
+  if is_safe and can_lunge and not @sees("3 of 3") {
+    if @sees("| Pile 0 ") { "l y" } else { "l p" }
+  } else if is_spent {
+    "l n"
+  } else {
+    "h y"
+  }
+}
+
+Watcher is Player {
+  fn tell(edit self, paragraph: Str) {
+    if paragraph.starts_with("=== ") and paragraph.cut_text(": ").1 is some(rest) {
+      if paragraph.starts_with("=== Lap 2 of 3: Mabel") { @after_first_lap = @suspected }
+      @name = rest.trim_suffix(" ===")
+      @stretch = ""
+    } else if paragraph.starts_with("--- ") {
+      @is_forgiven = @sees("There's your hand")
+      @stretch = paragraph
+    } else if not paragraph.starts_with("Next: ") {
+      @stretch.add("\n{paragraph}")
+    }
+  }
+
+  fn reply(edit self) -> Player.reply {
+    @study()
+    :line(@choose())
+  }
+}
+
+fn watch(seed: u64) -> (Watcher, List<Pupil>) {
+  var watcher = Watcher {}, pupils = List<Pupil>()
+  with Player = edit watcher { pupils = game.play(seed) }
+  (watcher, pupils)
+}
+
+fn banked(pupils: [Pupil]) -> Int { pupils.sum(rider => rider.stake.banked) }
+
+test "one lap of watching is enough to name every habit" (seed: u64) {
+  (watcher, pupils) = watch(seed)
+  for rider in pupils {
+    expect watcher.after_first_lap[rider.child.title] == [rider.mind.habit]
+  }
+}
+
+test "a father who watches banks far more than one who follows a routine" {
+  routine: Moves = match each(0..3) {
+    0 => [:let_go_yes]
+    1 => [:let_go_yes, :hold_yes]
+    else => [:let_go_yes, :let_go_promise, :hold_yes]
+  }
+
+  var watched = 0, blind = 0
+  for seed in 0..20 {
+    watched += banked(watch(u64(seed)).1)
+    blind += banked(play_moves(u64(seed), routine).pupils)
+  }
+
+  expect watched > blind * 3 / 2
+}
