@@ -40,8 +40,12 @@ pub fn heading(stretch: Stretch, number: Int, count: Int) -> Text {
   "--- {number} of {count}: {place.title} ({place.yards} yards, {conditions(place)})"
 }
 
-pub fn preview(next: Stretch?) -> Text {
-  place = next?.place else return "Next: the end of the ride"
+pub fn preview(stretch: Stretch, next: Stretch?) -> Text {
+  place = next?.place else {
+    if park.home_straight.has(stretch.place) { return "Next: the ice cream van" }
+    return "Next: the bench (it takes 3 puff there to save a pile)"
+  }
+
   "Next: {place.title} ({conditions(place)})"
 }
 

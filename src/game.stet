@@ -63,7 +63,7 @@ fn play_stretch(
 ) {
   tell_all(voice.scene(rider, stretch))
   Player.tell(display.status(rider, dad))
-  Player.tell(display.preview(next))
+  Player.tell(display.preview(stretch, next))
   must_sprint = rider.needs_sprint(stretch)
   (grip, early_answer) = ask_grip(dad, must_sprint)
   Player.tell(narrator.hands(dad, grip))
@@ -82,6 +82,7 @@ fn play_stretch(
 // Plays the stretches of a ride, up to a sulk if `may_sulk`, and returns what's left of the father.
 fn play_stretches(edit voice: Narrator, edit rider: Pupil, ride: Ride, may_sulk: Bool) -> Father {
   var dad = Father.new(ride.puff)
+  if rider.mind.needs_biscuit() { Player.tell(narrator.biscuit(rider)) }
   rested = copy rider
   rider.start_ride()
   tell_changes(rested, rider)

@@ -40,9 +40,9 @@ test "a mistake costs nothing, and the question is asked again" with scenarios {
 test "he can't hold on without the puff" with scenarios {
   with_game(() => {
     text = transcript("h y\n".repeat(20))
-    expect text.contains("Puff 1 [#....] honking")
-    expect text.contains("Holding on would take 2 puff. (l)et go?\nYour legs decline.")
-    expect not text.contains("--- 5 of 5")
+    expect text.contains("Puff 0 [.....] honking")
+    expect text.contains("Holding on would take 1 puff. (l)et go?\nYour legs decline.")
+    expect not text.contains("brakes at the bench")
   })
 }
 

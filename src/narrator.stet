@@ -19,9 +19,15 @@ fn Narrator.pick(edit self, topic: Str, lines: [Text]) -> Text {
 
 pub fn ride_opening(rider: Pupil, lap: Int) -> Text {
   name = rider.child.title
-  if lap == 1 { return patter.introduction(rider.child) }
-  if rider.mind.needs_biscuit() { return "{name} has to be coaxed back on with a biscuit." }
-  "{name} climbs back on. You take hold of the seat, and of yourself."
+  match lap {
+    1 => patter.introduction(rider.child)
+    2 => "{name} climbs back on. You take hold of the seat, and of yourself."
+    else => "{name} swings a leg over like an old hand. Your knees have started to click."
+  }
+}
+
+pub fn biscuit(rider: Pupil) -> Text {
+  "{rider.child.title} won't set off until you've handed over a biscuit."
 }
 
 // A habit shows wherever it has something to go on. Fidgets are there to mislead.
@@ -136,7 +142,12 @@ pub fn Narrator.outcome(edit self, rider: Pupil, turn: Turn) -> Text {
   looks = look(name, turn.belief)
   match turn.outcome {
     :rode_on if turn.answer == :no => {
-      reply = if turn.belief is :knows(_) { "I know" } else { "That's all right" }
+      reply = match turn.belief {
+        :knows(_) => "I know"
+        :reassured => "I think you have"
+        :suspects(_) | :content => "That's all right"
+      }
+
       "\"{reply},\" says {name}, and keeps pedaling."
     }
     :rode_on if turn.manner == :wobbling => "You haul the bicycle upright. {name} breathes again."

@@ -53,8 +53,8 @@ pub fn Pupil.start_ride(edit self) { @mind.start_ride() }
 
 // Banked yards are what teach balance.
 table upset_odds(banked: Size) -> Int {
-  0..=49   => 6
-  50..=119 => 4
+  0..=49   => 4
+  50..=119 => 3
   else     => 2
 }
 

@@ -95,10 +95,10 @@ test "a real wobble needs a hand, or it ends in a fall" {
 test "real wobbles need a hazard, and grow rarer as yards are banked" {
   var pupil = with_pile()
   expect pupil.manner(bumpy(:weir, 0)) != :wobbling
-  expect pupil.manner(bumpy(:duck_pond, 5)) == :wobbling
+  expect pupil.manner(bumpy(:duck_pond, 3)) == :wobbling
   _ = pupil.ride(calm(:weir), :fresh, :let_go, :yes)
   _ = pupil.ride(calm(:weir), :fresh, :hold, :yes)
-  expect pupil.manner(bumpy(:duck_pond, 5)) != :wobbling
+  expect pupil.manner(bumpy(:duck_pond, 3)) != :wobbling
 }
 
 test "a ready child who sees the truth keeps pedaling, and goes on keeping it to themselves" {
