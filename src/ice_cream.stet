@@ -23,8 +23,15 @@ fn account(turn: Turn) -> Account {
   // A child owns up to knowing just when the child knew and didn't let on.
   claim (result is :knew_secretly | :knew_gladly)
     == (turn.belief is :knows(_) and turn.outcome == :rode_on)
-  claim (result is :caught | :was_told | :fell)
-    == (turn.grip == :let_go and turn.outcome != :rode_on)
+  claim if turn.grip == :let_go and turn.outcome != :rode_on {
+    result is :caught | :was_told | :fell
+  }
+
+  claim if result is :caught | :fell { turn.outcome != :rode_on }
+  claim if result == :was_told { turn.answer == :no }
+
+  // A child who was told never pleads ignorance.
+  claim if result is :did_not_check | :wondered | :had_no_idea { turn.answer != :no }
   claim if result == :had_no_idea {
     turn.belief is :content | :reassured and not turn.is_in_on_it
   }
@@ -38,6 +45,7 @@ fn account(turn: Turn) -> Account {
     :rode_on if turn.grip == :hold => :held
     :rode_on => match turn.belief {
       :knows(_) => if turn.is_in_on_it { :knew_gladly } else { :knew_secretly }
+      _ if turn.answer == :no => :was_told
       _ if turn.is_in_on_it => :did_not_check
       :suspects(_) => :wondered
       :content | :reassured => :had_no_idea
@@ -156,7 +164,8 @@ fn what_was_missed(rider: Pupil) -> List<Text> {
   if occasions(missed) is some(places) {
     yards = missed.sum(turn => Int(turn.stretch.place.yards))
     lines.push(
-      "You admit to letting go at {places}. {name} had no idea at the time. \"That's {yards} yards! By MYSELF?\""
+      "You admit to letting go at {places}. {name} had no idea at the time. "
+        + "\"That's {yards} yards! By MYSELF?\""
     )
   }
 

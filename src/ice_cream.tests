@@ -1,4 +1,5 @@
 // Audits the closing chat against the rest of the printed game, without looking at any diary.
+import ./patter
 import ./players { Moves, play_moves }
 
 // All that was printed on one stretch. `label` is how the chat would name it.
@@ -58,6 +59,8 @@ fn Scene.expected_mentions(self, confessed: Str) -> Set<Text> {
     openings.add("I was wrong")
   } else if @gave_proof(confessed) {
     openings.add("I knew")
+  } else if @is_alone() and patter.denials.any(denial => @says("You: \"{denial}\"")) {
+    openings.add("You told me")
   } else if @is_alone() {
     openings.add("You admit")
   }

@@ -203,15 +203,15 @@ pub fn finish(rider: Pupil, ending: Finish) -> Text {
 }
 
 pub fn finale_opening(rider: Pupil) -> Text {
-  "Somewhere ahead, an ice cream van is playing Greensleeves. {rider.child.title} bags the last go. "
-    + "You have almost nothing left, and there'll be no lunging at the end of this one."
+  "Somewhere ahead, an ice cream van is playing Greensleeves. {rider.child.title} bags the last "
+    + "go. You have almost nothing left, and there'll be no lunging at the end of this one."
 }
 
 pub fn finale_ending(rider: Pupil) -> Text {
   name = rider.child.title
   if rider.stake.pile == 0 {
-    return "You arrive together, with your hand on the seat. \"Thanks for holding on,\" says {name}, "
-      + "kindly."
+    return "You arrive together, with your hand on the seat. \"Thanks for holding on,\" says "
+      + "{name}, kindly."
   }
 
   "You stop running. {name} doesn't look back, and rides all the way to the van, getting smaller. "

@@ -32,10 +32,13 @@ pub type Turn {
   // A child who knows is never wrong.
   claim if @belief is :knows(_) { @grip == :let_go }
   claim if @outcome is :caught | :owned_up { @grip == :let_go }
-  claim if @is_in_on_it { @outcome == :rode_on }
+  claim if @outcome is :wounded | :teased { @grip == :hold }
+  claim if @outcome is :owned_up | :teased { @answer == :no }
+  claim if @outcome is :caught | :wounded { @answer != :no }
   // A child falls just when he leaves a real wobble to itself.
   claim (@outcome == :toppled) == (@manner == :wobbling and @grip == :let_go)
-  claim if @outcome is :wounded | :teased { @grip == :hold }
+  // A child who's in on it keeps pedaling.
+  claim if @is_in_on_it { @outcome == :rode_on }
 
 pub type Pupil {
   pub readonly child: Child,
