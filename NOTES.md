@@ -21,3 +21,32 @@
 6. **In the end one child knows, and keeps pedaling.** That child never looks back again.
 7. **Nobody fibs over ice cream.** What's said there happened, where and when it's said to have, and
    nothing that a child knew is left out.
+
+## Other rules that a player would notice
+The game's `help` gives the costs in puff and trust. These are left for the player to find out.
+- Each ride starts with 5 puff on the first lap, 4 on the others and 2 on the home straight.
+- Trust starts at 6 of 10. At 0 the child walks the rest of that ride. A child who starts a ride
+  below 3 is brought up to 3 with a biscuit.
+- The shadow checker sees the truth with the sun behind, has doubts with it ahead, and learns nothing
+  in the shade.
+- The listener learns nothing in a noisy place. In a hushed one, a wheezing father (2 to 4 puff) gives
+  away where he is, a honking one (0 or 1) always sounds close, and a fresh one raises doubts. What
+  counts is the puff that's shown before he chooses.
+- With nothing to go on, any child may have a hunch. The odds in twelfths are 3 for each stretch
+  with no sign of him, counting this one, less half the trust. The child who goes quiet adds 3.
+  The tone of the question hints at them.
+- The other two children fall quiet at random, and all three fidget. Neither means anything.
+- A promise needs 4 trust to work, and never works again on a child who has seen one broken.
+- Saying no while holding on makes the child look, and costs 1 trust. Like any look that finds his
+  hand, it buys one stretch without a check, though the child may still notice and say nothing.
+- Real wobbles happen only at hazards, take the feet off the pedals, and get rarer as yards are
+  banked. A fall counts as being caught, except that saying no leaves trust as it was. A father who
+  hasn't the puff to hold can't prevent one.
+- A faker's feet keep pedaling. Fakes start on smooth ground, about the second lap, and spread to
+  the hazards about the third. A faker doesn't look back unless he says no, but in a hushed place
+  hears whether he came running.
+- Before the third lap, the most confident child becomes the one who will know. At the next sure
+  sign of riding alone, that child stops looking back and really wobbling, and waits at the bench
+  for him to take hold. The home straight is that child's, and its windows show everything.
+- Nobody sulks or lunges on the home straight, and a pile that's left there is never banked.
+- If standard input can't be read, the game goes to the ice cream and then exits with 1.
