@@ -27,14 +27,14 @@ The game's `help` gives the costs in puff and trust. These are left for the play
 - Each ride starts with 5 puff on the first lap, 4 on the others and 2 on the home straight.
 - Trust starts at 6 of 10. At 0 the child walks the rest of that ride. A child who starts a ride
   below 3 is brought up to 3 with a biscuit.
-- The shadow checker sees the truth with the sun behind, has doubts with it ahead, and learns nothing
-  in the shade.
-- The listener learns nothing in a noisy place. In a hushed one, a wheezing father (2 to 4 puff) gives
-  away where he is, a honking one (0 or 1) always sounds close, and a fresh one raises doubts. What
-  counts is the puff that's shown before he chooses.
+- The shadow checker sees the truth with the sun behind, has doubts with it ahead, and learns
+  nothing in the shade.
+- The listener learns nothing in a noisy place. In a hushed one, a wheezing father (2 to 4 puff)
+  gives away where he is, a honking one (0 or 1) always sounds close, and a fresh one raises doubts.
+  What counts is the puff that's shown before he chooses.
 - With nothing to go on, any child may have a hunch. The odds in twelfths are 3 for each stretch
-  with no sign of him, counting this one, less half the trust. The child who goes quiet adds 3.
-  The tone of the question hints at them.
+  with no sign of him, counting this one, less half the trust. The child who goes quiet adds 3. The
+  tone of the question hints at them.
 - The other two children fall quiet at random, and all three fidget. Neither means anything.
 - A promise needs 4 trust to work, and never works again on a child who has seen one broken.
 - Saying no while holding on makes the child look, and costs 1 trust. Like any look that finds his

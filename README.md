@@ -32,7 +32,9 @@ src/stake.stet and src/ice_cream.stet.
   the whole pile, letting go banks nothing, and a look at empty hands loses the pile.
 - **Trust is fair.** A fib that's found out lowers it and a wrong doubt raises it, as far as the
   scale goes. The truth never lowers it, and a stretch with no look or fall leaves it alone.
-- The child who goes quiet never turns in mid-ride without going quiet first, unless you say no.
+- **The habits are dependable.** Short of a real wobble, the shadow checker and the listener always
+  notice a clue that gives you away. The child who goes quiet never turns in mid-ride without going
+  quiet first, unless you say no, and on a lap a plain yes never stops that turn.
 - Only a child who has gained confidence fakes a wobble, and a fake never ends in a fall.
 - A child gets in on the secret only by really knowing, and after that always keeps pedaling.
 - For the closing chat, a stretch is filed under "I knew" just when the child knew and didn't let

@@ -98,6 +98,7 @@ pub fn Pupil.ride(edit self, stretch: Stretch, wind: Wind, grip: Grip, answer: A
     @mind.trust < (old @mind).trust or @mind.trust == 0
   }
 
+  claim if result.outcome == :teased { @mind.trust < (old @mind).trust or @mind.trust == 0 }
   claim if result.outcome == :wounded { @mind.trust > (old @mind).trust or @mind.trust == 10 }
   claim if result.outcome == :rode_on { @mind.trust == (old @mind).trust }
   claim if (grip == :hold) == (answer != :no) { @mind.trust >= (old @mind).trust }
@@ -116,6 +117,20 @@ pub fn Pupil.ride(edit self, stretch: Stretch, wind: Wind, grip: Grip, answer: A
   // Letting go by a window is all that it takes for a child who's ready.
   claim if (old @mind).stage == :ready and grip == :let_go and park.has_windows(stretch.place) {
     result.is_in_on_it
+  }
+
+  // The habits have teeth: short of a real wobble, a clue that gives him away is always noticed.
+  claim if grip == :let_go and result.manner != :wobbling {
+    match @mind.habit {
+      :checks_shadow => stretch.place.light != :sun_behind or result.belief is :knows(_)
+      :listens => stretch.place.sound == :noisy or wind != :wheezing or result.belief is :knows(_)
+      :goes_quiet => true
+    }
+  }
+
+  // On a lap, a plain yes never stops the child who has gone quiet from turning.
+  claim if @mind.habit == :goes_quiet and result.manner == :quiet and answer == :yes {
+    park.has_windows(stretch.place) or result.outcome != :rode_on
   }
 
   // Unless he tells them to, the child who goes quiet never turns without going quiet first.
