@@ -37,7 +37,7 @@ pub type Mind {
   pub readonly confidence: Size = 0,
   // The stretches in a row that have gone by with no sign of him.
   unease: Size = 0,
-  has_just_seen_hand: Bool = false,
+  pub readonly has_just_seen_hand: Bool = false,
   has_had_promise: Bool = false,
   has_seen_broken_promise: Bool = false,
 }

@@ -47,6 +47,12 @@ pub type Pupil {
   pub readonly diary: List<Turn> = [],
   pub readonly stranded_laps: List<Int> = [],
 }
+  // A look that finds his hand excuses him for the next stretch, and no longer.
+  claim if @mind.has_just_seen_hand { has_just_found_hand(@diary) }
+
+spec fn has_just_found_hand(diary: [Turn]) -> Bool {
+  diary.last() is some(turn) and turn.outcome is :wounded | :teased
+}
 
 pub fn Pupil.new(child: Child, habit: Habit) -> Pupil { Pupil { child, mind: Mind.new(habit) } }
 
@@ -127,6 +133,28 @@ pub fn Pupil.ride(edit self, stretch: Stretch, wind: Wind, grip: Grip, answer: A
       :goes_quiet => true
     }
   }
+
+  // A child who knows turns round, unless in on it, busy faking or only just proved wrong.
+  claim if result.belief is :knows(_) and result.outcome == :rode_on {
+    result.is_in_on_it or result.manner == :faking or has_just_found_hand(old @diary)
+  }
+
+  // So does a child who has doubts, though a promise may settle those.
+  claim if result.belief is :suspects(_) and result.outcome == :rode_on and answer != :promise {
+    result.is_in_on_it or result.manner == :faking or has_just_found_hand(old @diary)
+  }
+
+  // Saying no makes any child look who isn't in on it.
+  claim if answer == :no and result.outcome == :rode_on { result.is_in_on_it }
+
+  // Otherwise it takes a doubt or a clue, and a child who has one of those excuses never looks.
+  claim if result.outcome is :caught | :wounded {
+    result.belief is :suspects(_) | :knows(_)
+      and result.manner != :faking
+      and not (old @mind).has_just_seen_hand
+  }
+
+  claim @mind.has_just_seen_hand == (result.outcome is :wounded | :teased)
 
   // On a lap, a plain yes never stops the child who has gone quiet from turning.
   claim if @mind.habit == :goes_quiet and result.manner == :quiet and answer == :yes {
