@@ -120,6 +120,14 @@ fn boldest(pupils: [Pupil]) -> Int {
     else panic("there are no children")
 }
 
+// Who gets to know depends on what the children remember, and not on what he has got away with.
+pub proof fn boldest_keeps_secrets(a: [Pupil], b: [Pupil]) {
+  require a.size > 0 and a.size == b.size
+  require every index in 0..a.size { a[index].mind == b[index].mind }
+
+  claim boldest(a) == boldest(b)
+}
+
 fn play_laps(edit voice: Narrator, edit pupils: List<Pupil>, laps: [Lap]) {
   for lap in laps {
     if lap.number == laps.size { pupils[boldest(pupils)].grow_ready() }

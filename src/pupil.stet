@@ -1,5 +1,7 @@
 // One child's lesson. This is where the father's secret choice meets the child's decision, and
 // where the result is written down.
+part secrets
+
 import ./father { Answer, Father, Grip, Wind }
 import ./mind { Belief, Habit, Manner, Mind, Roll, Sight, Whims }
 import ./park { Place }
@@ -68,6 +70,8 @@ table upset_odds(banked: Size) -> Int {
 }
 
 pub fn Pupil.manner(self, stretch: Stretch) -> Manner {
+  claim if result == :wobbling { park.hazard(stretch.place) is not none }
+
   has_hazard = park.hazard(stretch.place) is not none
   is_upset = has_hazard and @mind.stage != :in_on_it and stretch.bump < upset_odds(@stake.banked)
   @mind.manner(stretch.whims, has_hazard, is_upset)
@@ -226,30 +230,4 @@ pub fn Pupil.finish_ride(edit self, lap: Int, father: Father) -> Finish {
   @mind.remember(:content, :yes, :empty_hands)
   @stranded_laps.push(lap)
   :stranded
-}
-
-// Whether this child has no way to tell a held seat from an empty one here. It's worded from the
-// park and the habits, and doesn't use the senses that it checks.
-spec fn is_hidden(habit: Habit, manner: Manner, place: Place, wind: Wind) -> Bool {
-  if park.has_windows(place) { return false }
-  if manner == :wobbling or (manner == :faking and place.sound == :hushed) { return false }
-  match habit {
-    :checks_shadow => place.light != :sun_behind
-    :listens => place.sound == :noisy or wind != :wheezing
-    :goes_quiet => true
-  }
-}
-
-// The children don't cheat. This rides one stretch both ways, and compares the two children.
-pub fn secret_is_kept(pupil: Pupil, stretch: Stretch, wind: Wind, answer: Answer) -> Bool {
-  claim if is_hidden(pupil.mind.habit, pupil.manner(stretch), stretch.place, wind) { result }
-
-  var held = copy pupil, alone = copy pupil
-  held_turn = held.ride(stretch, wind, :hold, answer)
-  alone_turn = alone.ride(stretch, wind, :let_go, answer)
-  did_ride_on = held_turn.outcome == :rode_on
-
-  held_turn.belief == alone_turn.belief
-    and did_ride_on == (alone_turn.outcome == :rode_on)
-    and (not did_ride_on or held.mind == alone.mind)
 }

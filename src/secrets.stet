@@ -1,0 +1,106 @@
+// Proofs that the children don't cheat. The game calls nothing here.
+part of pupil
+
+// Whether this child has no way to tell a held seat from an empty one here. It's worded from the
+// park and the habits, and doesn't use the senses that it checks.
+spec fn is_hidden(habit: Habit, manner: Manner, place: Place, wind: Wind) -> Bool {
+  if park.has_windows(place) { return false }
+  if manner == :wobbling or (manner == :faking and place.sound == :hushed) { return false }
+  match habit {
+    :checks_shadow => place.light != :sun_behind
+    :listens => place.sound == :noisy or wind != :wheezing
+    :goes_quiet => true
+  }
+}
+
+// This rides one stretch both ways, and compares the two children.
+pub fn secret_is_kept(pupil: Pupil, stretch: Stretch, wind: Wind, answer: Answer) -> Bool {
+  claim if is_hidden(pupil.mind.habit, pupil.manner(stretch), stretch.place, wind) { result }
+
+  var held = copy pupil, alone = copy pupil
+  held_turn = held.ride(stretch, wind, :hold, answer)
+  alone_turn = alone.ride(stretch, wind, :let_go, answer)
+  did_ride_on = held_turn.outcome == :rode_on
+
+  held_turn.belief == alone_turn.belief
+    and did_ride_on == (alone_turn.outcome == :rode_on)
+    and (not did_ride_on or held.mind == alone.mind)
+}
+
+// The rest is about two afternoons in which he has made different secret choices. The child's
+// yards and diary record those, so they may differ in any way. What the child remembers is the
+// same.
+
+// No earlier secret shows in a child's manner, except that banked yards make real wobbles rarer.
+pub proof fn manner_keeps_secrets(a: Pupil, b: Pupil, stretch: Stretch) {
+  require a.mind == b.mind
+
+  claim if a.manner(stretch) != :wobbling and b.manner(stretch) != :wobbling {
+    a.manner(stretch) == b.manner(stretch)
+  }
+
+  claim if a.stake.banked <= b.stake.banked and b.manner(stretch) == :wobbling {
+    a.manner(stretch) == :wobbling
+  }
+}
+
+// The father in one of the two afternoons.
+pub data Follower { wind: Wind, grip: Grip }
+
+spec fn seem_alike(habit: Habit, manner: Manner, place: Place, a: Follower, b: Follower) -> Bool {
+  is_heard = habit == :listens and place.sound == :hushed
+  (a.wind == b.wind or not is_heard)
+    and (a.grip == b.grip or is_hidden(habit, manner, place, a.wind))
+}
+
+// Nor does one show in what the child believes or decides. The two children end up remembering the
+// same, so this applies again on the next stretch, until a look finds something different.
+pub fn ride_keeps_secrets(
+  a: Pupil,
+  b: Pupil,
+  behind_a: Follower,
+  behind_b: Follower,
+  stretch: Stretch,
+  answer: Answer,
+) -> Bool {
+  claim if a.mind == b.mind
+      and a.manner(stretch) == b.manner(stretch)
+      and seem_alike(a.mind.habit, a.manner(stretch), stretch.place, behind_a, behind_b) {
+    result
+  }
+
+  var one = copy a, other = copy b
+  turn = one.ride(stretch, behind_a.wind, behind_a.grip, answer)
+  other_turn = other.ride(stretch, behind_b.wind, behind_b.grip, answer)
+  did_ride_on = turn.outcome == :rode_on
+  did_see_difference = not did_ride_on and behind_a.grip != behind_b.grip
+
+  turn.belief == other_turn.belief
+    and did_ride_on == (other_turn.outcome == :rode_on)
+    and (did_see_difference or one.mind == other.mind)
+}
+
+// Nor between rides, unless the child finds him stranded in just one of the afternoons.
+pub fn bench_keeps_secrets(
+  a: Pupil,
+  b: Pupil,
+  dad_a: Father,
+  dad_b: Father,
+  lap: Int,
+  grows: Bool,
+) -> Bool {
+  claim if a.mind == b.mind { result }
+
+  var one = copy a, other = copy b
+  is_stranded = one.finish_ride(lap, dad_a) == :stranded
+  if is_stranded != (other.finish_ride(lap, dad_b) == :stranded) { return true }
+
+  if grows {
+    one.grow_ready()
+    other.grow_ready()
+  }
+
+  one.start_ride()
+  other.start_ride()
+  one.mind == other.mind
+}
