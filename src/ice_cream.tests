@@ -1,38 +1,6 @@
 // Audits the closing chat against the rest of the printed game, without looking at any diary.
-import ./patter
 import ./players { Moves, play_moves }
-
-// All that was printed on one stretch. `label` is how the chat would name it.
-data Scene { name: Text, label: Text, text: Text }
-
-fn read_scenes(printed: [Text]) -> List<Scene> {
-  var scenes = List<Scene>(), name = "", lap = ""
-  for line in printed {
-    if line == "=== Ice cream ===" { break }
-    if line.starts_with("Next: ") { continue }  // This describes a different stretch.
-
-    (before, after) = line.cut_text(": ")
-    if line.starts_with("=== ") and after is some(rest) {
-      name = rest.trim_suffix(" ===")
-      lap = if before.starts_with("=== Lap") { " (lap {before[8..9]})" } else { "" }
-    } else if line.starts_with("--- ") and after is some(rest) {
-      (place, _) = rest.cut_text(" (")
-      scenes.push(Scene { name, label: place + lap, text: line })
-    } else if edit scenes.last() is some(scene) {
-      scene.text.add("\n{line}")
-    }
-  }
-
-  scenes
-}
-
-fn Scene.says(self, words: Str) -> Bool { @text.contains(words) }
-
-fn Scene.is_alone(self) -> Bool { @says("you let go.") or @says("hands to yourself") }
-
-fn Scene.is_fake(self) -> Bool {
-  @text.lines().any(line => line.starts_with("WOBBLE!") and line.contains("pedaling"))
-}
+import ./transcript { Scene, names, read_scenes }
 
 // Whether a child with the confessed habit had proof that the seat was empty.
 fn Scene.gave_proof(self, confessed: Str) -> Bool {
@@ -53,13 +21,13 @@ fn Scene.expected_mentions(self, confessed: Str) -> Set<Text> {
     openings.add("I caught you")
   } else if @says("slams both feet") {
     openings.add("You told me")
-  } else if @says("keels gently over") {
+  } else if @has_fall() {
     openings.add("I found out")
   } else if @says("There's your hand") {
     openings.add("I was wrong")
   } else if @gave_proof(confessed) {
     openings.add("I knew")
-  } else if @is_alone() and patter.denials.any(denial => @says("You: \"{denial}\"")) {
+  } else if @is_alone() and @answer() == :no {
     openings.add("You told me")
   } else if @is_alone() {
     openings.add("You admit")
@@ -87,7 +55,7 @@ fn audit(printed: [Text]) {
   scenes = read_scenes(printed)
   expect scenes.size >= 12
 
-  for name in ["Mabel", "Otto", "Winnie"] {
+  for name in names {
     theirs = chat.filter(paragraph => paragraph.contains(name))
     said = theirs.join("\n")
     own_scenes = scenes.filter(scene => scene.name == name)

@@ -1,4 +1,5 @@
 // Stand-ins for the person at the keyboard. They're given only the printed text.
+import random
 import ./game { Player }
 import ./pupil { Pupil }
 
@@ -14,12 +15,14 @@ pub table Move   | line: Str {
 }
 
 // Goes round a list of moves, and lets go whenever it has to.
-type Repeater { moves: List<Move>, count: Size = 0, printed: List<Text> = [] }
+type Repeater { moves: List<Move>, quit_after: Int?, count: Size = 0, printed: List<Text> = [] }
 
 Repeater is Player {
   fn tell(edit self, paragraph: Str) { @printed.push(paragraph) }
 
   fn reply(edit self) -> Player.reply {
+    if @count == @quit_after { return :gone }
+
     move = @moves[@count % @moves.size]
     @count += 1
     is_spent = @printed[@printed.size - 1].starts_with("Holding on would take")
@@ -29,8 +32,15 @@ Repeater is Player {
 
 pub type Moves = List<Move> where it.size > 0
 
-pub fn play_moves(seed: u64, moves: Moves) -> Played {
-  var player = Repeater { moves }, pupils = List<Pupil>()
+// A move for each stretch of a game. It's mostly plain yeses, so that few rides end in a sulk.
+pub fn mixed_moves(seed: u64) -> Moves {
+  var rng = random.stream(seed, 2)
+  bag: List<Move> = [:hold_yes, :let_go_yes, :hold_yes, :let_go_yes] + Move.all[..]
+  List.filled_by(48, _ => bag[rng.below(bag.size)])
+}
+
+pub fn play_moves(seed: u64, moves: Moves, quit_after: Int? = none) -> Played {
+  var player = Repeater { moves, quit_after }, pupils = List<Pupil>()
   with Player = edit player { pupils = game.play(seed) }
   Played { pupils, printed: player.printed }
 }

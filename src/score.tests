@@ -1,0 +1,134 @@
+// Keeps the score by hand, from what the transcript says happened and the rules in `help`, and
+// checks every figure that the game prints against it.
+import ./father { Answer }
+import ./players { Moves, mixed_moves, play_moves }
+import ./transcript { Scene, names, read_scenes }
+
+data Tally { pile: Int = 0, banked: Int = 0, lost: Int = 0, trust: Int = 6 }
+
+fn Tally.bank(edit self) {
+  @banked += @pile
+  @pile = 0
+}
+
+fn Tally.lose(edit self) {
+  @lost += @pile
+  @pile = 0
+}
+
+fn Tally.add_trust(edit self, change: Int) { @trust = (@trust + change).clamp(0, 10) }
+
+table trust_when_seen(is_alone: Bool, has_fall: Bool, answer: Answer) -> Int {
+  false | _     | :yes or :promise => 2
+  false | _     | :no              => -1
+  true  | _     | :yes             => -2
+  true  | _     | :promise         => -4
+  true  | false | :no              => 1
+  true  | true  | :no              => 0
+}
+
+fn Tally.ride(edit self, scene: Scene) {
+  if scene.is_alone() { @pile += scene.yards() } else { @bank() }
+  if scene.has_look() or scene.has_fall() {
+    @lose()
+    @add_trust(trust_when_seen(scene.is_alone(), scene.has_fall(), scene.answer()))
+  }
+}
+
+fn Tally.stop(edit self, scene: Scene) {
+  if scene.says("You lunge") or scene.says("taken hold of the seat") { @bank() }
+  if scene.is_stranded() {
+    @lose()
+    @add_trust(-2)
+  }
+}
+
+// The note in brackets that should follow a change, if there was one.
+fn notes(before: Tally, after: Tally) -> List<Text> {
+  var parts = List<Text>()
+  if after.banked != before.banked { parts.push("{after.banked - before.banked} yards banked") }
+  if after.lost != before.lost { parts.push("{after.lost - before.lost} yards lost") }
+  if after.pile != before.pile and after.pile > 0 { parts.push("{after.pile} yards on the pile") }
+  if after.trust > before.trust { parts.push("trust up to {after.trust}") }
+  if after.trust < before.trust { parts.push("trust down to {after.trust}") }
+  if parts.is_empty() { [] } else { ["[{parts.join(", ")}]"] }
+}
+
+fn audit_child(scenes: [Scene]) -> Tally {
+  var tally = Tally {}
+  for scene in scenes {
+    if scene.says("--- 1 of ") {
+      expect tally.pile == 0
+      tally.trust = max(tally.trust, 3)
+    }
+
+    expect scene.status().cut_text(" | ").1
+      == "Pile {tally.pile} | Banked {tally.banked} | Trust {tally.trust}/10"
+
+    before = copy tally
+    tally.ride(scene)
+    expect scene.says("walks the rest of the way") == (tally.trust == 0 and scene.lap is not none)
+
+    ridden = copy tally
+    tally.stop(scene)
+    expect scene.lines.filter(line => line.starts_with("["))
+      == notes(before, ridden) + notes(ridden, tally)
+  }
+
+  tally
+}
+
+fn audit_puff(scenes: [Scene]) {
+  var puff = 0, is_behind = false
+  for scene in scenes {
+    if scene.says("--- 1 of ") {
+      puff = match scene.lap {
+        some(1) => 5
+        some(_) => 4
+        none => 2
+      }
+
+      is_behind = false
+    }
+
+    expect scene.number_after("Puff ") == puff
+    cost = (if is_behind { 2 } else { 1 }) + (if scene.says("WOBBLE!") { 1 } else { 0 })
+    expect scene.says(" {cost} puff")
+    expect scene.says("Holding on would take") == (cost > puff)
+
+    is_behind = scene.is_alone()
+    puff = if is_behind { min(puff + 1, 5) } else { puff - cost }
+    if is_behind and scene.says("brakes at the bench") and not scene.says("You lean on it") {
+      expect scene.says("You lunge") == (puff >= 3)
+    }
+  }
+}
+
+fn audit(printed: [Text]) {
+  scenes = read_scenes(printed)
+  audit_puff(scenes)
+
+  var total = 0
+  for name in names {
+    tally = audit_child(scenes.filter(scene => scene.name == name))
+    total += tally.banked
+    expect printed.has(
+      "{name}: {tally.banked} yards banked, {tally.lost} lost, trust {tally.trust}/10"
+    )
+  }
+
+  expect printed.any(line => line.starts_with("That's {total} yards in all."))
+}
+
+test "every printed figure follows from what happened" (seed: u64, moves: Moves) {
+  audit(play_moves(seed, moves).printed)
+}
+
+test "so it does in long and varied games" {
+  seed = u64(each(0..40))
+  audit(play_moves(seed, mixed_moves(seed)).printed)
+}
+
+test "and in games that he gives up, where a pile counts for nothing" {
+  audit(play_moves(1, mixed_moves(1), quit_after: each(0..20)).printed)
+}

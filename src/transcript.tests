@@ -1,0 +1,69 @@
+// Reads a printed game back a stretch at a time, for the tests that audit it. It goes by the words
+// alone, as a player would.
+import ./father { Answer }
+import ./patter
+
+pub const names: List<Text> = ["Mabel", "Otto", "Winnie"]
+
+// All that was printed on one stretch, and at the bench if the ride ended there. `label` is how the
+// chat would name it, and `lap` is none on the home straight.
+pub data Scene { name: Text, lap: Int?, label: Text, lines: List<Text> }
+
+// Leaves out a stretch that he quit before answering.
+pub fn read_scenes(printed: [Text]) -> List<Scene> {
+  var scenes = List<Scene>(), name = "", lap: Int? = none, has_set_off = false
+  for line in printed {
+    if line == "=== Ice cream ===" { break }
+    if line.starts_with("Next: ") { continue }  // This describes a different stretch.
+
+    (before, after) = line.cut_text(": ")
+    if line.starts_with("=== ") and after is some(rest) {
+      name = rest.trim_suffix(" ===")
+      lap = if before.starts_with("=== Lap") { before[8..9].to_int() } else { none }
+      has_set_off = false
+    } else if line.starts_with("--- ") and after is some(rest) {
+      (place, _) = rest.cut_text(" (")
+      label = if lap is some(number) { "{place} (lap {number})" } else { "{place}" }
+      scenes.push(Scene { name, lap, label, lines: [line] })
+      has_set_off = true
+    } else if has_set_off and edit scenes.last() is some(scene) {
+      scene.lines.push(line)
+    }
+  }
+
+  scenes.filter(scene => scene.says("You: \""))
+}
+
+pub fn Scene.says(self, words: Str) -> Bool { @lines.any(line => line.contains(words)) }
+
+fn Scene.status_at(self) -> Int {
+  @lines.find_where(line => line.starts_with("Puff ")) else panic("every stretch has a status line")
+}
+
+pub fn Scene.status(self) -> Str { @lines[@status_at()] }
+
+// The number that comes straight after the first `words`.
+pub fn Scene.number_after(self, words: Str) -> Int {
+  rest = @lines.first_where(line => line.contains(words))?.cut_text(words).1
+  rest?.cut(' ').0.to_int() else panic("there's no number after those words")
+}
+
+pub fn Scene.yards(self) -> Int { @number_after(" (") }
+
+pub fn Scene.is_alone(self) -> Bool { @says("you let go.") or @says("hands to yourself") }
+
+pub fn Scene.is_fake(self) -> Bool {
+  @lines.any(line => line.starts_with("WOBBLE!") and line.contains("pedaling"))
+}
+
+pub fn Scene.answer(self) -> Answer {
+  if patter.denials.any(denial => @says("You: \"{denial}\"")) { return :no }
+  if patter.promises.any(promise => @says("You: \"{promise}\"")) { :promise } else { :yes }
+}
+
+pub fn Scene.has_fall(self) -> Bool { @says("keels gently over") }
+
+// Whether the child turned round in mid-ride.
+pub fn Scene.has_look(self) -> Bool { @says("looks back") }
+
+pub fn Scene.is_stranded(self) -> Bool { @says("holding a lamppost") }
