@@ -1,8 +1,9 @@
 // Checks that the habits can be learned from the printed clues, and that learning them pays.
 import ./game { Player }
 import ./mind { Habit }
-import ./players { Moves, play_moves }
+import ./players { Moves, mixed_moves, play_moves }
 import ./pupil { Pupil }
+import ./transcript { Scene, names, read_scenes }
 
 // A father who watches each child, and rules out the habits that don't fit.
 type Watcher {
@@ -100,4 +101,51 @@ test "a father who watches banks far more than one who follows a routine" {
   }
 
   expect watched > blind * 3 / 2
+}
+
+// Whether this stretch fits a child who goes quiet just before turning. A promise may stop the
+// turn, a no causes one, and the windows on the home straight tell the child more than any hunch.
+fn Scene.fits_going_quiet(self) -> Bool {
+  if @has_look() { return @shows(" quiet.") or @answer() == :no }
+  not (@shows(" quiet.") and @answer() == :yes and @lap is not none)
+}
+
+fn expect_habits_to_show(played: players.Played) {
+  for scene in read_scenes(played.printed) {
+    habit = played.pupils.first_where(rider => rider.child.title == scene.name)?.mind.habit
+    if habit == :goes_quiet { expect scene.fits_going_quiet() }
+    expect scene.shows("sunlit ground") == (habit == :checks_shadow and scene.shows(", sun "))
+    expect scene.shows("one ear") == (habit == :listens and scene.shows(", hushed"))
+
+    // A look that has a clue behind it says which, so that he can learn from his mistakes.
+    if not scene.has_look() or scene.answer() == :no { continue }
+    (is_watching, is_listening) = (scene.shows("sunlit ground"), scene.shows("one ear"))
+    expect scene.says("lone shadow") == (is_watching and scene.shows("sun behind"))
+    expect scene.says("can't find it") == (is_watching and scene.shows("sun ahead"))
+    expect scene.says("Your wheeze arrives") == (is_listening and scene.says("] wheezing"))
+    expect scene.says("breathing beautifully") == (is_listening and scene.says("] fresh"))
+  }
+}
+
+test "every habit shows before he has to choose, all afternoon" (seed: u64, moves: Moves) {
+  expect_habits_to_show(play_moves(seed, moves))
+}
+
+test "it does in long and varied games too" {
+  seed = u64(each(0..40))
+  expect_habits_to_show(play_moves(seed, mixed_moves(seed)))
+}
+
+test "the child who goes quiet can be named by that alone, with no other habit to rule out" {
+  played = play_moves(u64(each(0..20)), [:hold_yes])
+  scenes = read_scenes(played.printed)
+  fitting =
+    names.filter(name => scenes.all(scene => scene.name != name or scene.fits_going_quiet()))
+  expect fitting.size == 1
+  expect played.pupils.any(
+    rider => rider.child.title == fitting[0] and rider.mind.habit == :goes_quiet
+  )
+  expect scenes.any(
+    scene => scene.name == fitting[0] and scene.shows(" quiet.") and scene.has_look()
+  )
 }

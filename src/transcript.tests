@@ -42,6 +42,11 @@ fn Scene.status_at(self) -> Int {
 
 pub fn Scene.status(self) -> Str { @lines[@status_at()] }
 
+// What he has been shown by the time that he has to choose.
+pub fn Scene.clues(self) -> [Text] { @lines[..@status_at()] }
+
+pub fn Scene.shows(self, words: Str) -> Bool { @clues().any(line => line.contains(words)) }
+
 // The number that comes straight after the first `words`.
 pub fn Scene.number_after(self, words: Str) -> Int {
   rest = @lines.first_where(line => line.contains(words))?.cut_text(words).1
