@@ -6,13 +6,20 @@ import ./patter
 import ./pupil { Finish, Pupil, Stretch, Turn }
 
 // It has dice of its own, so that the wording can't affect the game.
-pub type Narrator { rng: random.Rng, next_by_topic: Map<Text, Int> = Map() }
+pub type Narrator { seed: u64, next_by_topic: Map<Text, Int> = Map() }
 
-pub fn Narrator.new(seed: u64) -> Narrator { Narrator { rng: random.stream(seed, 1) } }
+pub fn Narrator.new(seed: u64) -> Narrator { Narrator { seed } }
+
+// Each topic throws its own dice. If they shared, a line about his secret choice would change what
+// a child said next.
+fn first_line(seed: u64, topic: Str, count: Int) -> Int {
+  var rng = random.stream(seed, topic.bytes.sum(byte => Int(byte)))
+  rng.below(count)
+}
 
 // Goes round a topic's lines from a random start, so that none repeats until all have been used.
 fn Narrator.pick(edit self, topic: Str, lines: [Text]) -> Text {
-  index = @next_by_topic.get(topic) else @rng.below(lines.size)
+  index = @next_by_topic.get(topic) else first_line(@seed, topic, lines.size)
   @next_by_topic[topic] = (index + 1) % lines.size
   lines[index]
 }
@@ -222,6 +229,12 @@ test "no line repeats until its topic has run out" (seed: u64) {
   var narrator = Narrator.new(seed), heard = Set<Text>()
   for _ in patter.wounds { heard.add(narrator.pick("wound", patter.wounds)) }
   expect heard.size == patter.wounds.size
+}
+
+test "a line on one topic doesn't change the next on another" (seed: u64) {
+  var one = Narrator.new(seed), other = Narrator.new(seed)
+  _ = one.pick("coasting", patter.coasting)
+  expect one.pick("Otto", patter.chatter(:otto)) == other.pick("Otto", patter.chatter(:otto))
 }
 
 test "a gesture points to its own habit, wherever that habit has something to go on" (
