@@ -112,7 +112,7 @@ fn Scene.fits_going_quiet(self) -> Bool {
 
 fn expect_habits_to_show(played: players.Played) {
   for scene in read_scenes(played.printed) {
-    habit = played.pupils.first_where(rider => rider.child.title == scene.name)?.mind.habit
+    habit = played.habit_of(scene.name)
     if habit == :goes_quiet { expect scene.fits_going_quiet() }
     expect scene.shows("sunlit ground") == (habit == :checks_shadow and scene.shows(", sun "))
     expect scene.shows("one ear") == (habit == :listens and scene.shows(", hushed"))
@@ -142,9 +142,7 @@ test "the child who goes quiet can be named by that alone, with no other habit t
   fitting =
     names.filter(name => scenes.all(scene => scene.name != name or scene.fits_going_quiet()))
   expect fitting.size == 1
-  expect played.pupils.any(
-    rider => rider.child.title == fitting[0] and rider.mind.habit == :goes_quiet
-  )
+  expect played.habit_of(fitting[0]) == :goes_quiet
   expect scenes.any(
     scene => scene.name == fitting[0] and scene.shows(" quiet.") and scene.has_look()
   )

@@ -158,16 +158,22 @@ pub fn Narrator.outcome(edit self, rider: Pupil, turn: Turn) -> Text {
       "\"{reply},\" says {name}, and keeps pedaling."
     }
     :rode_on if turn.manner == :wobbling => "You haul the bicycle upright. {name} breathes again."
-    :rode_on if turn.manner == :faking => match turn.grip {
-      :hold => "You sprint like a man on fire. " + @pick("fooled", [
+    // A faker can only gloat or grumble about what could be seen or heard.
+    :rode_on if turn.manner == :faking => match turn.belief {
+      :reassured => "You sprint like a man on fire. " + @pick("fooled", [
         "The wobble stops at once. {name}'s shoulders are shaking.",
         "\"Phew,\" says {name}. \"That was close.\" Was that a snigger?",
         "\"You saved my life,\" says {name}, in a suspiciously level voice.",
       ])
-      :let_go => @pick("unfooled", [
+      :knows(_) => @pick("unfooled", [
         "The wobble goes on for a bit, hopefully, and then clears up by itself.",
         "\"I said WHOA,\" says {name}, and then rides on in a dead straight line.",
         "{name} makes a miraculous recovery.",
+      ])
+      :suspects(_) | :content => @pick("unsure", [
+        "The wobble stops as suddenly as it began.",
+        "{name} throws in one more swerve, for luck, and rides on.",
+        "\"That was a big one,\" says {name}, who isn't even out of breath.",
       ])
     }
     :rode_on if turn.is_in_on_it and turn.belief is :knows(_) => @pick("knowing", [

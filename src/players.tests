@@ -1,9 +1,14 @@
 // Stand-ins for the person at the keyboard. They're given only the printed text.
 import random
 import ./game { Player }
+import ./mind { Habit }
 import ./pupil { Pupil }
 
 pub data Played { pupils: List<Pupil>, printed: List<Text> }
+
+pub fn Played.habit_of(self, name: Str) -> Habit {
+  @pupils.first_where(rider => rider.child.title == name)?.mind.habit else panic("no such child")
+}
 
 pub table Move   | line: Str {
   hold_yes       | "h y"

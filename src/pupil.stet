@@ -33,6 +33,8 @@ pub type Turn {
 }
   // A child who knows is never wrong.
   claim if @belief is :knows(_) { @grip == :let_go }
+  // Nor is a faker who thinks that he came running.
+  claim if @manner == :faking and @belief == :reassured { @grip == :hold }
   claim if @outcome is :caught | :owned_up { @grip == :let_go }
   claim if @outcome is :wounded | :teased { @grip == :hold }
   claim if @outcome is :owned_up | :teased { @answer == :no }

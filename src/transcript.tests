@@ -61,6 +61,12 @@ pub fn Scene.is_fake(self) -> Bool {
   @lines.any(line => line.starts_with("WOBBLE!") and line.contains("pedaling"))
 }
 
+pub fn Scene.is_real_wobble(self) -> Bool { @shows("WOBBLE!") and not @is_fake() }
+
+pub fn Scene.answer_at(self) -> Int {
+  @lines.find_where(line => line.starts_with("You: ")) else panic("every scene has an answer")
+}
+
 pub fn Scene.answer(self) -> Answer {
   if patter.denials.any(denial => @says("You: \"{denial}\"")) { return :no }
   if patter.promises.any(promise => @says("You: \"{promise}\"")) { :promise } else { :yes }
