@@ -28,6 +28,7 @@ pub fn Father.can_hold(self, must_sprint: Bool) -> Bool { @cost_to_hold(must_spr
 
 pub fn Father.run(edit self, grip: Grip, must_sprint: Bool) {
   require grip == :let_go or @can_hold(must_sprint)
+  proved require grip == :let_go or @can_hold(must_sprint)
 
   claim @grip == grip
   claim if grip == :hold { @puff < old @puff } else { @puff >= old @puff }

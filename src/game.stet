@@ -34,6 +34,8 @@ fn ask(prompt: Str) -> Command {
 }
 
 fn ask_grip(dad: Father, must_sprint: Bool) -> (Grip, Answer?) {
+  claim if succeeds { result.0 == :let_go or dad.can_hold(must_sprint) }
+
   loop {
     match ask(display.grip_prompt(dad, must_sprint)) {
       :grip(:hold, _) if not dad.can_hold(must_sprint) => Player.tell("Your legs decline.")
@@ -61,6 +63,21 @@ fn play_stretch(
   stretch: Stretch,
   next: Stretch?,
 ) {
+  // The clues are worked out before he chooses, and the question owes nothing to his choice.
+  claim before ask_grip(_, _) { Narrator.scene called }
+  claim before Narrator.scene(_, shown, shown_on) { shown == old rider and shown_on == stretch }
+  claim before narrator.question(asker, is_wobbling) {
+    asker == old rider and is_wobbling == (old rider).needs_sprint(stretch)
+  }
+
+  // The child meets the grip that he chose, and the wind that he had when he chose it.
+  claim before Pupil.ride(_, ridden, wind, grip, _) {
+    ridden == stretch
+      and wind == (old dad).wind()
+      and last ask_grip returned (chosen, _)
+      and chosen == grip
+  }
+
   tell_all(voice.scene(rider, stretch))
   Player.tell(display.status(rider, dad))
   Player.tell(display.preview(stretch, next))

@@ -121,6 +121,24 @@ pub fn question(rider: Pupil, is_wobbling: Bool) -> Text {
   "{rider.child.title}: \"{patter.questions(rider.child)[tone]}\""
 }
 
+// What a child does and says before the answer comes from memory and manner, and never from the
+// yards or the diary. The game doesn't call this.
+pub fn words_keep_secrets(
+  voice: Narrator,
+  a: Pupil,
+  b: Pupil,
+  stretch: Stretch,
+  is_wobbling: Bool,
+) -> Bool {
+  claim if a.child == b.child and a.mind == b.mind and a.manner(stretch) == b.manner(stretch) {
+    result
+  }
+
+  var one = copy voice, other = copy voice
+  one.scene(a, stretch) == other.scene(b, stretch)
+    and question(a, is_wobbling) == question(b, is_wobbling)
+}
+
 pub fn Narrator.answer(edit self, answer: Answer) -> Text {
   line = match answer {
     :yes => @pick("yes", patter.reassurances)

@@ -58,3 +58,12 @@ test "every wording of a gesture points to its own habit, and no scenery does" {
     expect not text.contains("quiet")
   }
 }
+
+test "the question grows more urgent as a hunch grows likelier, or in a wobble" {
+  var rider = Pupil.new(:otto, :listens)
+  expect question(rider, is_wobbling: true).contains("DAD.")
+  for tone in patter.questions(:otto) {
+    expect question(rider, is_wobbling: false) == "Otto: \"{tone}\""
+    _ = rider.ride(Stretch { lap: 1, place: :weir, bump: 11, whims: calm }, :fresh, :hold, :yes)
+  }
+}
