@@ -4,6 +4,7 @@ import ./display
 import ./father { Answer, Father, Grip }
 import ./ice_cream
 import ./narrator { Narrator }
+import ./park
 import ./patter
 import ./plan { Lap, Plan, Ride }
 import ./pupil { Pupil, Stretch }
@@ -56,6 +57,16 @@ fn tell_changes(before: Pupil, after: Pupil) {
   if display.changes(before, after) is some(line) { Player.tell(line) }
 }
 
+// Riding never makes a child ready, and never takes back what a child has come to know.
+spec fn keeps_stage(before: Pupil, after: Pupil) -> Bool {
+  after.mind.stage == before.mind.stage
+    or (before.mind.stage == :ready and after.mind.stage == :in_on_it)
+}
+
+spec fn count_chosen(pupils: [Pupil]) -> Int { pupils.count(each => each.mind.stage != :learning) }
+
+spec fn count_knowing(pupils: [Pupil]) -> Int { pupils.count(each => each.mind.stage == :in_on_it) }
+
 fn play_stretch(
   edit voice: Narrator,
   edit rider: Pupil,
@@ -78,6 +89,11 @@ fn play_stretch(
       and chosen == grip
   }
 
+  claim keeps_stage(old rider, rider)
+  claim if succeeds and rider.mind.stage == :ready and park.has_windows(stretch.place) {
+    dad.puff < (old dad).puff
+  }
+
   tell_all(voice.scene(rider, stretch))
   Player.tell(display.status(rider, dad))
   Player.tell(display.preview(stretch, next))
@@ -98,6 +114,9 @@ fn play_stretch(
 
 // Plays the stretches of a ride, up to a sulk if `may_sulk`, and returns what's left of the father.
 fn play_stretches(edit voice: Narrator, edit rider: Pupil, ride: Ride, may_sulk: Bool) -> Father {
+  claim keeps_stage(old rider, rider)
+  claim if succeeds and not may_sulk and plan.gives_him_away(ride) { rider.mind.stage != :ready }
+
   var dad = Father.new(ride.puff)
   if rider.mind.needs_biscuit() { Player.tell(narrator.biscuit(rider)) }
   rested = copy rider
@@ -105,6 +124,11 @@ fn play_stretches(edit voice: Narrator, edit rider: Pupil, ride: Ride, may_sulk:
   tell_changes(rested, rider)
 
   for index, stretch in ride.stretches {
+    invariant keeps_stage(old rider, rider)
+    invariant if rider.mind.stage == :ready and plan.gives_him_away(ride) {
+      dad.puff <= ride.puff - index
+    }
+
     tell_all(["", display.heading(stretch, index + 1, ride.stretches.size)])
     play_stretch(edit voice, edit rider, edit dad, stretch, ride.stretches.get(index + 1))
     if may_sulk and rider.mind.is_sulking() { break }
@@ -114,6 +138,8 @@ fn play_stretches(edit voice: Narrator, edit rider: Pupil, ride: Ride, may_sulk:
 }
 
 fn play_ride(edit voice: Narrator, edit rider: Pupil, lap: Int, ride: Ride) {
+  claim keeps_stage(old rider, rider)
+
   dad = play_stretches(edit voice, edit rider, ride, may_sulk: true)
   if rider.mind.is_sulking() { return Player.tell(narrator.sulk(rider)) }
 
@@ -125,6 +151,11 @@ fn play_ride(edit voice: Narrator, edit rider: Pupil, lap: Int, ride: Ride) {
 
 // Nobody sulks with an ice cream van in sight.
 fn play_finale(edit voice: Narrator, edit pupils: List<Pupil>, ride: Ride) {
+  proved require count_chosen(pupils) == 1 and plan.gives_him_away(ride)
+
+  claim count_chosen(pupils) == 1
+  claim if succeeds { count_knowing(pupils) == 1 }
+
   edit rider = pupils.first_where(each => each.mind.stage != :learning)
     else panic("the last lap made one child ready")
   tell_all(["", "=== The home straight: {rider.child.title} ===", narrator.finale_opening(rider)])
@@ -146,10 +177,22 @@ pub proof fn boldest_keeps_secrets(a: [Pupil], b: [Pupil]) {
 }
 
 fn play_laps(edit voice: Narrator, edit pupils: List<Pupil>, laps: [Lap]) {
-  for lap in laps {
+  proved require count_chosen(pupils) == 0 and pupils.size > 0
+  proved require laps.size > 0 and plan.are_in_order(laps, pupils.size)
+
+  claim count_chosen(pupils) <= 1
+  claim if succeeds { count_chosen(pupils) == 1 }
+
+  for done, lap in laps {
+    invariant pupils.size == (old pupils).size
+    invariant count_chosen(pupils) == if done == laps.size { 1 } else { 0 }
+
     if lap.number == laps.size { pupils[boldest(pupils)].grow_ready() }
 
     for index, ride in lap.rides {
+      invariant pupils.size == (old pupils).size
+      invariant count_chosen(pupils) == if lap.number == laps.size { 1 } else { 0 }
+
       edit rider = pupils[index]
       tell_all(["", "=== Lap {lap.number} of {laps.size}: {rider.child.title} ==="])
       Player.tell(narrator.ride_opening(rider, lap.number))
@@ -160,6 +203,10 @@ fn play_laps(edit voice: Narrator, edit pupils: List<Pupil>, laps: [Lap]) {
 
 // Plays one whole game, and returns the children as it leaves them.
 pub fn play(seed: u64) -> List<Pupil> {
+  // Unless he quits, exactly one child ends up knowing. It's never more than one.
+  claim ask failed _ or count_knowing(result) == 1
+  claim count_knowing(result) <= 1
+
   Plan { pupils: beginners, laps, finale } = take Plan.new(seed)
   var pupils = beginners, voice = Narrator.new(seed)
 

@@ -57,6 +57,8 @@ const groups: [[Place; 3]; 5] = [
 
 // Deals the park out into the three routes of one lap.
 pub fn deal_routes(edit rng: random.Rng) -> List<List<Place>> {
+  claim result.size == 3
+
   var routes = List.filled(3, List<Place>())
   for group in groups {
     for index, place in rng.sample(group, 3) { routes[index].push(place) }

@@ -14,6 +14,16 @@ const finale_puff = 2
 
 pub data Ride { puff: Puff, stretches: List<Stretch> }
 
+// Holding on costs at least one puff a stretch, so on such a ride he has to let go by a window.
+pub spec fn gives_him_away(ride: Ride) -> Bool {
+  ride.puff < ride.stretches.size
+    and every stretch in ride.stretches { park.has_windows(stretch.place) }
+}
+
+pub spec fn are_in_order(laps: [Lap], children: Int) -> Bool {
+  every index, lap in laps { lap.number == index + 1 and lap.rides.size == children }
+}
+
 // There's one ride for each pupil, in the same order.
 pub data Lap { number: Int, rides: List<Ride> }
 
@@ -22,6 +32,11 @@ pub data Plan { pupils: List<Pupil>, laps: List<Lap>, finale: Ride }
 fn roll(edit rng: random.Rng) -> Roll { rng.below(12) }
 
 fn plan_ride(edit rng: random.Rng, lap: Int, puff: Puff, route: [Place]) -> Ride {
+  claim result.puff == puff and result.stretches.size == route.size
+  claim every index, stretch in result.stretches {
+    stretch.place == route[index] and stretch.lap == lap
+  }
+
   var stretches = List<Stretch>()
   for place in route {
     bump = roll(edit rng)
@@ -35,6 +50,14 @@ fn plan_ride(edit rng: random.Rng, lap: Int, puff: Puff, route: [Place]) -> Ride
 }
 
 pub fn Plan.new(seed: u64) -> Plan {
+  claim result.pupils.size == 3 and every each in result.pupils { each.mind.stage == :learning }
+  claim every j in 0..result.pupils.size {
+    every i in 0..j { result.pupils[i].mind.habit != result.pupils[j].mind.habit }
+  }
+
+  claim result.laps.size > 0 and are_in_order(result.laps, result.pupils.size)
+  claim gives_him_away(result.finale)
+
   var rng = random.new(seed), pupils = List<Pupil>(), laps = List<Lap>()
   for index, habit in rng.sample(Habit.all, 3) { pupils.push(Pupil.new(Child.all[index], habit)) }
 

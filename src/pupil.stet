@@ -126,6 +126,8 @@ pub fn Pupil.ride(edit self, stretch: Stretch, wind: Wind, grip: Grip, answer: A
     result.is_in_on_it == ((old @mind).stage == :ready and result.belief is :knows(_))
   }
 
+  claim (@mind.stage == :learning) == ((old @mind).stage == :learning)
+
   // Letting go by a window is all that it takes for a child who's ready.
   claim if (old @mind).stage == :ready and grip == :let_go and park.has_windows(stretch.place) {
     result.is_in_on_it
