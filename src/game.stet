@@ -1,4 +1,6 @@
 // Runs the afternoon, a line at a time.
+must only panic explicitly
+
 import ./command { Command }
 import ./display
 import ./father { Answer, Father, Grip }
@@ -156,16 +158,16 @@ fn play_finale(edit voice: Narrator, edit pupils: List<Pupil>, ride: Ride) {
   claim count_chosen(pupils) == 1
   claim if succeeds { count_knowing(pupils) == 1 }
 
-  edit rider = pupils.first_where(each => each.mind.stage != :learning)
-    else panic("the last lap made one child ready")
+  edit rider = pupils.first_where(each => each.mind.stage != :learning) else never
   tell_all(["", "=== The home straight: {rider.child.title} ===", narrator.finale_opening(rider)])
   _ = play_stretches(edit voice, edit rider, ride, may_sulk: false)
   tell_all(["", narrator.finale_ending(rider)])
 }
 
 fn boldest(pupils: [Pupil]) -> Int {
-  pupils.find_max_by(each => (each.mind.confidence, each.mind.trust))
-    else panic("there are no children")
+  require pupils.size > 0
+
+  pupils.find_max_by(each => (each.mind.confidence, each.mind.trust)) else never
 }
 
 // Who gets to know depends on what the children remember, and not on what he has got away with.
