@@ -1,5 +1,5 @@
 // Audits the closing chat against the rest of the printed game, without looking at any diary.
-import ./players { Moves, play_moves }
+import ./players { Moves, mixed_moves, play_moves }
 import ./transcript { Scene, names, read_scenes }
 
 // Whether a child with the confessed habit had proof that the seat was empty.
@@ -50,11 +50,125 @@ fn actual_mentions(chat: [Text], scene: Scene) -> Set<Text> {
   openings
 }
 
-fn audit(printed: [Text]) {
+// The plainest proof that there was, in a child's words.
+fn Scene.giveaway(self, confessed: Str) -> Str {
+  if @shows(", windows)") { return "I could see you in the window" }
+  if @is_fake() and @shows(", hushed") { return "I did my best wobble and nobody came running" }
+  if confessed.contains("I listen") {
+    "Your wheezing was miles away"
+  } else {
+    "Your shadow had come off"
+  }
+}
+
+// Whether the child had doubts, or none if that was down to dice that he can't see.
+fn Scene.had_doubts(self, confessed: Str) -> Bool? {
+  if confessed.contains("I go quiet") { return @shows(" quiet.") }
+  if @shows("sunlit ground") { return true }
+  if @shows("one ear") { @says("] fresh") } else { none }
+}
+
+fn is_forgiven(scenes: [Scene], index: Int) -> Bool {
+  not scenes[index].says("--- 1 of ")
+    and scenes[index - 1].has_look()
+    and not scenes[index - 1].is_alone()
+}
+
+fn audit_confession(said: Str, scenes: [Scene]) {
+  expect ["I check your shadow", "I listen", "I go quiet"].count(habit => said.contains(habit)) == 1
+  for scene in scenes {
+    if scene.shows(", sun ") {
+      expect said.contains("I check your shadow") == scene.shows("sunlit ground")
+    }
+
+    if scene.shows(", hushed") { expect said.contains("I listen") == scene.shows("one ear") }
+  }
+
+  expect said.contains("Not that I ever got a go") == scenes.is_empty()
+}
+
+fn audit_benches(said: Str, scenes: [Scene]) {
+  laps = said.cut_text("at the end of ").1?.cut('.').0 else ""
+  expect laps.replace(" and ", ", ")
+    == scenes
+      .filter(scene => scene.is_stranded())
+      .filter_map(scene => scene.lap)
+      .map(lap => "lap {lap}")
+      .join(", ")
+}
+
+fn audit_gloat(said: Str, scenes: [Scene]) {
+  fakes = scenes.filter(scene => scene.is_fake())
+  expect said.count("You never even ran") + said.count("I made you run") == min(fakes.size, 1)
+  last = fakes.last() else return
+
+  runs = fakes.count(scene => not scene.is_alone())
+  gloats = ["You never even ran", "I made you run once", "I made you run twice"]
+  gloat: Text = if runs < 3 { gloats[runs] } else { "I made you run {runs} times" }
+  expect said.contains("{last.label}. {gloat}.")
+}
+
+// These are the stretches before the child was in on it, if that ever came.
+fn audit_secrets(theirs: [Text], scenes: [Scene]) {
+  said = theirs.join("\n")
+  missed = theirs.first_where(line => line.contains("had no idea at the time")) else ""
+  wondered = theirs.first_where(line => line.contains("had wondered, but didn't know")) else ""
+  var missed_yards = 0
+  for index, scene in scenes {
+    expect not scene.says("almost singing")
+    if not scene.is_alone() or scene.has_look() or scene.has_fall() { continue }
+
+    has_excuse = scene.is_fake() or is_forgiven(scenes, index)
+    if scene.gave_proof(said) {
+      excuse = if scene.is_fake() { "I was busy pretending" } else { "I'd only just looked" }
+      expect has_excuse
+      expect said.contains(
+        "I knew at {scene.label}. {scene.giveaway(said)}. But {excuse}, so I didn't say."
+      )
+      continue
+    }
+
+    did_wonder = wondered.contains(scene.label)
+    expect missed.contains(scene.label) != did_wonder
+    if scene.had_doubts(said) is some(had_doubts) { expect did_wonder == had_doubts }
+    if did_wonder {
+      expect has_excuse or scene.answer() == :promise
+    } else {
+      missed_yards += scene.yards()
+    }
+  }
+
+  expect if missed_yards == 0 {
+    missed == ""
+  } else {
+    missed.contains("That's {missed_yards} yards!")
+  }
+}
+
+// These begin with the stretch where the child claims to have stopped looking back.
+fn audit_last_word(theirs: [Text], scenes: [Scene]) {
+  said = theirs.join("\n")
+  first = scenes.first() else return
+  expect first.lap is some(3) | none
+  expect first.gave_proof(said) and not first.says("almost singing")
+  expect said.contains("at {first.label}. {first.giveaway(said)}, so I knew.")
+  expect scenes.all(
+    scene => not (scene.has_look() or scene.is_real_wobble() or scene.is_stranded())
+  )
+
+  could_tell = said.cut_text("I could tell at ").1?.cut('.').0 else ""
+  could_not = theirs.first_where(line => line.contains("couldn't tell, and didn't mind")) else ""
+  for scene in scenes[1..] {
+    expect scene.says("almost singing")
+    expect could_tell.contains(scene.label) == scene.gave_proof(said)
+    expect could_not.contains(scene.label)
+      == (scene.is_alone() and not scene.gave_proof(said) and scene.answer() != :no)
+  }
+}
+
+fn audit_chat(printed: [Text]) {
   chat = printed[(printed.find("=== Ice cream ===") else panic("there's always ice cream"))..]
   scenes = read_scenes(printed)
-  expect scenes.size >= 12
-
   for name in names {
     theirs = chat.filter(paragraph => paragraph.contains(name))
     said = theirs.join("\n")
@@ -68,9 +182,23 @@ fn audit(printed: [Text]) {
       .filter(scene => scene.label.contains("(lap "))
       .sum(scene => scene.expected_mentions(said).size)
     expect said.contains("at the end of lap") == own_scenes.any(scene => scene.says("lamppost"))
-  }
 
-  expect chat.count(paragraph => paragraph.contains("I stopped looking back")) == 1
+    audit_confession(said, own_scenes)
+    audit_benches(said, own_scenes)
+    audit_gloat(said, own_scenes)
+    stopped =
+      own_scenes.find_where(scene => said.contains("I stopped looking back at {scene.label}."))
+    expect said.contains("I stopped looking back") == (stopped is not none)
+    audit_secrets(theirs, own_scenes[..stopped else own_scenes.size])
+    audit_last_word(theirs, own_scenes[stopped else own_scenes.size..])
+  }
+}
+
+// This is for a game that was played to its end.
+fn audit(printed: [Text]) {
+  audit_chat(printed)
+  expect read_scenes(printed).size >= 12
+  expect printed.count(paragraph => paragraph.contains("I stopped looking back")) == 1
 }
 
 test "the chat tells what happened, and all that each child knew" (seed: u64, moves: Moves) {
@@ -88,6 +216,39 @@ test "so it does in games that run to their full length" {
     :hold_yes,
   ]
   audit(play_moves(u64(each(0..30)), moves).printed)
+}
+
+test "so it does in varied games, which between them use every kind of remark" {
+  var all_said = ""
+  for seed in 0..60 {
+    printed = play_moves(u64(seed), mixed_moves(u64(seed))).printed
+    audit(printed)
+    all_said.add(printed.join(" "))
+  }
+
+  remarks = [
+    "Your shadow had come off. But",
+    "Your wheezing was miles away. But",
+    "nobody came running. But",
+    "I could see you in the window, so I knew",
+    "But I was busy pretending",
+    "But I'd only just looked",
+    "You never even ran",
+    "I made you run once",
+    "I made you run twice",
+    "I made you run 3 times",
+    "at the end of lap 1 and lap",
+    "at the end of lap 3",
+    "had wondered",
+    "I could tell at",
+    "couldn't tell",
+  ]
+  expect remarks.filter(remark => not all_said.contains(remark)) == []
+}
+
+test "so it does wherever he quits" {
+  seed = u64(each(0..3))
+  audit_chat(play_moves(seed, mixed_moves(seed), quit_after: each(0..48)).printed)
 }
 
 test "a child who never rode has nothing to tell but a habit" {
