@@ -36,6 +36,14 @@ fn account(turn: Turn) -> Account {
     turn.belief is :content | :reassured and not turn.is_in_on_it
   }
 
+  // Nor is one thing passed off as another.
+  claim (result == :caught) == (turn.outcome == :caught)
+  claim (result == :fell) == (turn.outcome == :toppled)
+  claim (result == :wrongly_doubted) == (turn.outcome == :wounded)
+  claim if result is :knew_gladly | :did_not_check { turn.is_in_on_it }
+  claim if result is :knew_secretly | :wondered { not turn.is_in_on_it }
+  claim if result == :wondered { turn.belief is :suspects(_) }
+
   match turn.outcome {
     :wounded => :wrongly_doubted
     :teased => :held

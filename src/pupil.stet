@@ -58,7 +58,11 @@ spec fn has_just_found_hand(diary: [Turn]) -> Bool {
   diary.last() is some(turn) and turn.outcome is :wounded | :teased
 }
 
-pub fn Pupil.new(child: Child, habit: Habit) -> Pupil { Pupil { child, mind: Mind.new(habit) } }
+pub fn Pupil.new(child: Child, habit: Habit) -> Pupil {
+  claim result.mind.confidence == 0
+
+  Pupil { child, mind: Mind.new(habit) }
+}
 
 pub fn Pupil.grow_ready(edit self) { @mind.grow_ready() }
 
@@ -117,6 +121,7 @@ pub fn Pupil.ride(edit self, stretch: Stretch, wind: Wind, grip: Grip, answer: A
 
   // Fakes come with practice, and do no harm.
   claim if result.manner == :faking { (old @mind).confidence >= 6 and result.outcome != :toppled }
+  claim @mind.confidence <= (old @mind).confidence + if result.outcome == :toppled { 0 } else { 2 }
 
   // It takes real knowledge to get in on it, and after that there's no looking back.
   claim result.is_in_on_it == (@mind.stage == :in_on_it)
@@ -139,6 +144,17 @@ pub fn Pupil.ride(edit self, stretch: Stretch, wind: Wind, grip: Grip, answer: A
       :checks_shadow => stretch.place.light != :sun_behind or result.belief is :knows(_)
       :listens => stretch.place.sound == :noisy or wind != :wheezing or result.belief is :knows(_)
       :goes_quiet => true
+    }
+  }
+
+  // The evidence that goes in the diary was there for this child to see or hear.
+  claim if result.belief is :knows(evidence) {
+    match evidence {
+      :shadow_apart => @mind.habit == :checks_shadow and stretch.place.light == :sun_behind
+      :distant_wheeze =>
+        @mind.habit == :listens and stretch.place.sound == :hushed and wind == :wheezing
+      :no_footsteps => result.manner == :faking and stretch.place.sound == :hushed
+      :reflection => park.has_windows(stretch.place)
     }
   }
 
