@@ -167,6 +167,8 @@ fn play_finale(edit voice: Narrator, edit pupils: List<Pupil>, ride: Ride) {
 fn boldest(pupils: [Pupil]) -> Int {
   require pupils.size > 0
 
+  claim every each in pupils { each.mind.confidence <= pupils[result].mind.confidence }
+
   pupils.find_max_by(each => (each.mind.confidence, each.mind.trust)) else never
 }
 

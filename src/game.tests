@@ -1,4 +1,5 @@
-import ./players { Move, Moves, play_moves }
+import ./players { Move, Moves, mixed_moves, play_moves }
+import ./transcript { read_scenes }
 
 fn expect_one_child_knows(pupils: [Pupil]) {
   expect pupils.count(each => each.mind.stage == :in_on_it) == 1
@@ -18,4 +19,25 @@ test "a pile that's left on the home straight is never banked" {
   expect played.pupils.sum(rider => rider.stake.pile) == 75
   expect played.printed.any(line => line.contains("Those 75 yards will never be banked."))
   expect played.printed.any(line => line.starts_with("\"I know,\" says"))
+}
+
+test "the preview shows the stretch that does come next" (seed: u64) {
+  var promised: Str? = none
+  for line in play_moves(seed, mixed_moves(seed)).printed {
+    if line.starts_with("Next: ") { promised = line.strip_prefix("Next: ") }
+    if line.starts_with("--- ") and not line.starts_with("--- 1 of") {
+      (place, rest) = (line.cut_text(": ").1 else "").cut_text(" (")
+      expect promised == "{place} ({rest?.cut_text(" yards, ").1 else ""}"
+    }
+  }
+}
+
+test "he's never told that he did one thing when he did the other" {
+  seed = u64(each(0..20))
+  for scene in read_scenes(play_moves(seed, mixed_moves(seed)).printed) {
+    held = patter.holding + ["You sprint", "You haul", "There's your hand", "finds you holding on"]
+    alone = patter.coasting + ["Caught!", "slams both feet", "your empty hands", "I said WHOA"]
+    untrue = if scene.is_alone() { held } else { alone }
+    expect untrue.filter(words => scene.says(words)) == []
+  }
 }

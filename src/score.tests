@@ -4,6 +4,15 @@ import ./father { Answer }
 import ./players { Moves, mixed_moves, play_moves }
 import ./transcript { Scene, names, read_scenes }
 
+// There's a new one for every 150 yards.
+const titles: List<Text> = [
+  "Human Stabilizer",
+  "Well-Meaning Wheezer",
+  "Promising Fibber",
+  "Seasoned Fraud",
+  "Invisible Hand",
+]
+
 data Tally { pile: Int = 0, banked: Int = 0, lost: Int = 0, trust: Int = 6 }
 
 fn Tally.bank(edit self) {
@@ -73,6 +82,10 @@ fn audit_child(scenes: [Scene]) -> Tally {
     tally.stop(scene)
     expect scene.lines.filter(line => line.starts_with("["))
       == notes(before, ridden) + notes(ridden, tally)
+    if scene.says("--- 3 of 3") {
+      expect scene.says("Thanks for holding on") == not scene.is_alone()
+      expect scene.says("Those {tally.pile} yards will never be banked") == scene.is_alone()
+    }
   }
 
   tally
@@ -117,7 +130,8 @@ fn audit(printed: [Text]) {
     )
   }
 
-  expect printed.any(line => line.starts_with("That's {total} yards in all."))
+  title = titles[min(total / 150, titles.size - 1)]
+  expect printed.has("That's {total} yards in all. The family awards you the title of {title}.")
 }
 
 test "every printed figure follows from what happened" (seed: u64, moves: Moves) {
