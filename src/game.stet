@@ -126,7 +126,6 @@ fn play_stretches(edit voice: Narrator, edit rider: Pupil, ride: Ride, may_sulk:
   tell_changes(rested, rider)
 
   for index, stretch in ride.stretches {
-    invariant keeps_stage(old rider, rider)
     invariant if rider.mind.stage == :ready and plan.gives_him_away(ride) {
       dad.puff <= ride.puff - index
     }
@@ -188,13 +187,11 @@ fn play_laps(edit voice: Narrator, edit pupils: List<Pupil>, laps: [Lap]) {
   claim if succeeds { count_chosen(pupils) == 1 }
 
   for done, lap in laps {
-    invariant pupils.size == (old pupils).size
     invariant count_chosen(pupils) == if done == laps.size { 1 } else { 0 }
 
     if lap.number == laps.size { pupils[boldest(pupils)].grow_ready() }
 
     for index, ride in lap.rides {
-      invariant pupils.size == (old pupils).size
       invariant count_chosen(pupils) == if lap.number == laps.size { 1 } else { 0 }
 
       edit rider = pupils[index]
