@@ -7,6 +7,13 @@
   remembers, and the dice are all thrown before the game starts, so no choice can touch them.
 - **Does "eventually one knows" mean in every game?** Taken as yes: exactly one child, in every game
   that's played to its end.
+- **May secret riding improve a child's balance?** Taken as yes. Banked yards make real wobbles
+  rarer even if the child never knew of them. A real wobble isn't the child's decision, so this
+  isn't counted as cheating under rule 1.
+- **May a child say over ice cream what only he could have known?** Taken as yes, so long as it's
+  true. "I made you run twice" counts every sprint for a fake, even one that the child couldn't hear.
+- **Is turning round at the bench looking back?** Taken as no for the child who knows, whose helmet
+  only turns once he has the seat again.
 
 ## Rules that must always hold
 1. **The children don't cheat.** If holding on and letting go would look and sound the same to a
@@ -44,9 +51,10 @@ The game's `help` gives the costs in puff and trust. These are left for the play
   hasn't the puff to hold can't prevent one.
 - A faker's feet keep pedaling. Fakes start on smooth ground, about the second lap, and spread to
   the hazards about the third. A faker doesn't look back unless he says no, but in a hushed place
-  hears whether he came running.
+  hears whether he came running. A faker who couldn't tell carries on the same either way.
 - Before the third lap, the most confident child becomes the one who will know. At the next sure
   sign of riding alone, that child stops looking back and really wobbling, and waits at the bench
   for him to take hold. The home straight is that child's, and its windows show everything.
 - Nobody sulks or lunges on the home straight, and a pile that's left there is never banked.
+- A stretch that he quits before answering wasn't ridden, and isn't mentioned over ice cream.
 - If standard input can't be read, the game goes to the ice cream and then exits with 1.

@@ -24,28 +24,52 @@ The habits are dealt afresh in each game. NOTES.md has the fine print, which is 
 
 ## What's proved
 These hold for any one stretch, whatever has gone before. The claims are in src/pupil.stet,
-src/stake.stet and src/ice_cream.stet.
-- **The children don't cheat.** Where a child has no way to see or hear the difference, holding on
-  and letting go lead to the same belief and the same decision to look. If the child doesn't look,
-  they leave the same memory too. A child who is sure that you've let go is never wrong.
+src/secrets.stet, src/stake.stet, src/narrator.stet and src/ice_cream.stet.
+- **The children don't cheat.** Take two afternoons in which a child remembers the same, whatever
+  you did in secret. The child chats, goes quiet or fakes alike in both, in the same words, and asks
+  in the same tone. Where there's no difference to see or hear, the child believes the same and
+  makes the same decision to look. Unless a look, in mid-ride or at the bench, finds something
+  different, the child then remembers the same, so this goes for the next stretch too. There's one
+  exception: banked yards make real wobbles rarer, even if the child never knew of them.
+- A child who is sure that you've let go is never wrong, and the evidence was there to see or hear.
 - **No yard goes missing.** Each one ridden alone is in the pile, banked or lost. Holding on banks
   the whole pile, letting go banks nothing, and a look at empty hands loses the pile.
 - **Trust is fair.** A fib that's found out lowers it and a wrong doubt raises it, as far as the
   scale goes. The truth never lowers it, and a stretch with no look or fall leaves it alone.
 - **The habits are dependable.** Short of a real wobble, the shadow checker and the listener always
-  notice a clue that gives you away. The child who goes quiet never turns in mid-ride without going
-  quiet first, unless you say no, and on a lap a plain yes never stops that turn.
+  notice a clue that gives you away. A child who notices one then looks, unless busy faking, in on
+  the secret, or fresh from finding your hand on the stretch before. So does a child with a doubt,
+  unless you promise. The child who goes quiet never turns in mid-ride without going quiet first,
+  unless you say no, and on a lap a plain yes never stops that turn.
 - Only a child who has gained confidence fakes a wobble, and a fake never ends in a fall.
 - A child gets in on the secret only by really knowing, and after that always keeps pedaling.
 - For the closing chat, a stretch is filed under "I knew" just when the child knew and didn't let
-  on, and as ridden alone just when it was.
+  on, and as ridden alone, caught, a fall or a wrong doubt just when it was.
+
+These hold for every seed, whatever you type. The claims are in src/game.stet, src/plan.stet and
+src/father.stet.
+- **Exactly one child ends up knowing,** unless you quit or the input ends, and never more than one.
+  There's always a child for the home straight, and the choice of which goes by memory alone.
+- The three children are dealt three different habits.
+- The game's loop asks for the clues and the question with the child as he or she was before you
+  chose. It hands the rules the grip that you chose, and the wind that you had then.
+- You never hold on without the puff.
 
 ## What's only tested
-- That the game's loop hands your moves to those rules, and prints the right clues and results.
-- That every habit can be learned: a player that reads only the printed text names all three within
-  a lap, and banks over half as much again as each of three fixed routines.
-- That exactly one child ends up knowing in every finished game.
-- The words of the closing chat, which are audited against the rest of the printed game.
+The proofs don't say which words get printed. Most of these tests play whole games, and read the
+transcript.
+- That the children don't cheat in print, including how they react after you've answered. A game is
+  played twice with one secret choice changed, and has to match until a child could tell.
+- That every habit can be learned. Each wording of a clue is checked, and is printed before you
+  choose. The child who goes quiet can be named by that alone. A player that reads only the printed
+  text names all three within a lap, and banks over half as much again as each of three routines.
+- The printed figures for puff, yards and trust, and the final total, against a score kept by hand.
+  That also checks that your answer reaches the rules, and how much trust each outcome is worth.
+- The words of the closing chat, in finished games and abandoned ones: the habits, the places and
+  laps, how each child knew, the excuses and the counts. Where only a hunch tells "had wondered"
+  from "had no idea", the transcript can't, so that rests on the proof of how a stretch is filed.
 - The prompts, mistyped and oversized lines, and replay by seed.
 
-That you have the puff to hold on is checked as the game runs.
+## What's checked as the game runs
+That no count overflows, that the narrator has a line to pick, and that only a child who knew is
+asked how.
