@@ -11,7 +11,7 @@
   rarer even if the child never knew of them. A real wobble isn't the child's decision, so this
   isn't counted as cheating under rule 1.
 - **May a child say over ice cream what only he could have known?** Taken as yes, so long as it's
-  true. "I made you run twice" counts every sprint for a fake, even one that the child couldn't hear.
+  true. "I made you run twice" counts every sprint for a fake, even one that went unheard.
 - **Is turning round at the bench looking back?** Taken as no for the child who knows, whose helmet
   only turns once he has the seat again.
 
