@@ -1,6 +1,6 @@
 // Audits the closing chat against the rest of the printed game, without looking at any diary.
-import ./players { Moves, mixed_moves, play_moves }
-import ./transcript { Scene, names, read_scenes }
+import ./players { Moves, mixed_moves, play_moves, play_typed }
+import ./transcript { Scene, names, read_scenes, read_testimony }
 
 // Whether a child with the confessed habit had proof that the seat was empty.
 fn Scene.gave_proof(self, confessed: Str) -> Bool {
@@ -253,4 +253,19 @@ test "so it does wherever he quits" {
 
 test "a child who never rode has nothing to tell but a habit" {
   expect one_child(Pupil.new(:otto, :goes_quiet))[3..] == ["Otto: \"Not that I ever got a go.\""]
+}
+
+test "a faker at the bandstand can't say whether he came running" {
+  opening = "h p, l p, h y, l p"
+  said = read_testimony(play_typed(145, "{opening}, h y").printed)
+  expect said.any(line => line.contains("pretending to wobble at the bandstand (lap 1)"))
+  expect said == read_testimony(play_typed(145, "{opening}, l y").printed)
+}
+
+test "a child who doesn't look can't say whether his no was true" {
+  opening = "h p, h y, h y, l p, l y, l p, l p, l p, l p, l p, l y, l n, h p, l y, l y, l p, l p, "
+    + "h y, l y"
+  told = play_typed(65, "{opening}, l n").printed
+  expect told.has("\"That's all right,\" says Mabel, and keeps pedaling.")
+  expect read_testimony(told) == read_testimony(play_typed(65, "{opening}, h n").printed)
 }

@@ -49,3 +49,10 @@ pub fn play_moves(seed: u64, moves: Moves, quit_after: Int? = none) -> Played {
   with Player = edit player { pupils = game.play(seed) }
   Played { pupils, printed: player.printed }
 }
+
+// Plays moves that are written as he'd type them, as in "h y, l p", and then quits.
+pub fn play_typed(seed: u64, typed: Str) -> Played {
+  moves = typed.split_text(", ")
+    .map(line => copy Move.all.first_where(move => move.line == line) else panic("no such move"))
+  play_moves(seed, moves, quit_after: moves.size)
+}
