@@ -61,6 +61,19 @@ fn account(turn: Turn) -> Account {
   }
 }
 
+// Whether it's the child who gives this account. The rest are his to admit, or go unsaid.
+spec fn is_childs(told: Account) -> Bool {
+  told is :wrongly_doubted | :caught | :was_told | :fell | :knew_secretly | :knew_gladly
+}
+
+// What a child says of a stretch doesn't depend on his grip, beyond what the child made of it.
+pub proof fn account_keeps_secrets(a: Turn, b: Turn) {
+  require a.stretch == b.stretch and a.manner == b.manner and a.belief == b.belief
+  require a.answer == b.answer and a.outcome == b.outcome and a.is_in_on_it == b.is_in_on_it
+
+  claim if is_childs(account(a)) { account(b) == account(a) }
+}
+
 fn turns_with(rider: Pupil, wanted: Account) -> List<Turn> {
   rider.diary.filter(turn => account(turn) == wanted)
 }

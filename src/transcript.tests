@@ -82,5 +82,5 @@ pub fn Scene.is_stranded(self) -> Bool { @says("holding a lamppost") }
 // All that the children say over ice cream, apart from their replies to what he admits.
 pub fn read_testimony(printed: [Text]) -> List<Text> {
   chat = printed[(printed.find("=== Ice cream ===") else panic("there's always ice cream"))..]
-  chat.filter(paragraph => names.any(name => paragraph.starts_with("{name}: ")))
+  chat.filter(paragraph => names.any(name => paragraph.starts_with("{name}: \"")))
 }

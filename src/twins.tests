@@ -3,7 +3,7 @@
 import ./mind { Habit }
 import ./patter
 import ./players { Move, Moves, Played, mixed_moves, play_moves }
-import ./transcript { Scene, read_scenes }
+import ./transcript { Scene, read_scenes, read_testimony }
 
 table other_grip(move: Move) -> Move {
   :hold_yes       => :let_go_yes
@@ -62,13 +62,14 @@ fn compare(played: Played, twin: Played) -> List<Scene> {
   }
 
   expect scenes.size == twin_scenes.size
+  expect read_testimony(played.printed) == read_testimony(twin.printed)
   unnoticed
 }
 
-fn play_twin(seed: u64, moves: Moves, changed: Int) -> Played {
+fn play_twin(seed: u64, moves: Moves, changed: Int, quit_after: Int? = none) -> Played {
   var twin_moves = List.filled_by(48, index => moves[index % moves.size])
   twin_moves[changed] = other_grip(twin_moves[changed])
-  play_moves(seed, twin_moves)
+  play_moves(seed, twin_moves, quit_after)
 }
 
 type StretchIndex = Int where 0 <= it < 48
@@ -102,4 +103,27 @@ test "a faker who can't hear whether he came running carries on the same either 
   }
 
   expect unnoticed.count(scene => scene.is_fake() and scene.shows(", noisy")) >= 5
+}
+
+// Few secrets last a whole game, so this goes for ice cream straight after the one that's changed.
+fn compare_up_to(seed: u64, moves: Moves, changed: Int) -> List<Scene> {
+  quit_after = changed + 1
+  compare(play_moves(seed, moves, quit_after), play_twin(seed, moves, changed, quit_after))
+}
+
+test "no child repeats a secret over ice cream" (seed: u64, moves: Moves, changed: StretchIndex) {
+  _ = compare_up_to(seed, moves, changed)
+}
+
+test "whatever he answered, and whether the child was faking or in on it" {
+  routine: Moves = [each(Move.let_go_yes, Move.let_go_promise, Move.let_go_no)]
+  var unnoticed = List<Scene>()
+  for seed in 0..8 {
+    for changed in 0..read_scenes(play_moves(u64(seed), routine).printed).size {
+      unnoticed += compare_up_to(u64(seed), routine, changed)
+    }
+  }
+
+  expect unnoticed.any(scene => scene.says("almost singing"))
+  expect unnoticed.any(scene => scene.is_fake())
 }
