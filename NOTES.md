@@ -10,8 +10,6 @@
 - **May secret riding improve a child's balance?** Taken as yes. Banked yards make real wobbles
   rarer even if the child never knew of them. A real wobble isn't the child's decision, so this
   isn't counted as cheating under rule 1.
-- **May a child say over ice cream what only he could have known?** Taken as yes, so long as it's
-  true. "I made you run twice" counts every sprint for a fake, even one that went unheard.
 - **Is turning round at the bench looking back?** Taken as no for the child who knows, whose helmet
   only turns once he has the seat again.
 
@@ -27,7 +25,7 @@
 5. **Only a child who has improved fakes a wobble,** and a fake never ends in a fall.
 6. **In the end one child knows, and keeps pedaling.** That child never looks back again.
 7. **Nobody fibs over ice cream.** What's said there happened, where and when it's said to have, and
-   nothing that a child knew is left out.
+   nothing that a child knew is left out. A child says only what he or she could know.
 
 ## Other rules that a player would notice
 The game's `help` gives the costs in puff and trust. These are left for the player to find out.
@@ -56,5 +54,7 @@ The game's `help` gives the costs in puff and trust. These are left for the play
   sign of riding alone, that child stops looking back and really wobbling, and waits at the bench
   for him to take hold. The home straight is that child's, and its windows show everything.
 - Nobody sulks or lunges on the home straight, and a pile that's left there is never banked.
+- Over ice cream, a faker counts only the sprints that he or she noticed, and says "at least" if
+  there may have been more.
 - A stretch that he quits before answering wasn't ridden, and isn't mentioned over ice cream.
 - If standard input can't be read, the game goes to the ice cream and then exits with 1.

@@ -12,6 +12,7 @@ type Account =
   | fell
   | knew_secretly  // Knew, but this once had a reason not to turn round.
   | knew_gladly    // Knew, and had given up turning round.
+  | had_his_word   // Was told no, but had given up turning round, and couldn't tell.
   | did_not_check  // Had given up turning round, and couldn't tell.
   | wondered
   | had_no_idea
@@ -28,7 +29,7 @@ fn account(turn: Turn) -> Account {
   }
 
   claim if result is :caught | :fell { turn.outcome != :rode_on }
-  claim if result == :was_told { turn.answer == :no }
+  claim if result is :was_told | :had_his_word { turn.answer == :no }
 
   // A child who was told never pleads ignorance.
   claim if result is :did_not_check | :wondered | :had_no_idea { turn.answer != :no }
@@ -38,6 +39,7 @@ fn account(turn: Turn) -> Account {
 
   // Nor is one thing passed off as another.
   claim (result == :caught) == (turn.outcome == :caught)
+  claim (result == :was_told) == (turn.outcome == :owned_up)
   claim (result == :fell) == (turn.outcome == :toppled)
   claim (result == :wrongly_doubted) == (turn.outcome == :wounded)
   claim if result is :knew_gladly | :did_not_check { turn.is_in_on_it }
@@ -53,7 +55,7 @@ fn account(turn: Turn) -> Account {
     :rode_on if turn.grip == :hold => :held
     :rode_on => match turn.belief {
       :knows(_) => if turn.is_in_on_it { :knew_gladly } else { :knew_secretly }
-      _ if turn.answer == :no => :was_told
+      _ if turn.answer == :no => :had_his_word
       _ if turn.is_in_on_it => :did_not_check
       :suspects(_) => :wondered
       :content | :reassured => :had_no_idea
@@ -151,19 +153,32 @@ fn what_was_seen(rider: Pupil) -> List<Text> {
   said
 }
 
+// Whether the faker could tell that he came running, or none if there was no way to tell.
+fn noticed_run(fake: Turn) -> Bool? {
+  claim if fake.manner == :faking and result is some(did_run) { did_run == (fake.grip == :hold) }
+
+  if fake.belief == :reassured or fake.outcome is :wounded | :teased { return true }
+  if fake.belief is :knows(_) or fake.outcome != :rode_on { false } else { none }
+}
+
+fn gloat(fakes: [Turn]) -> Text {
+  noticed = fakes.filter_map(fake => noticed_run(fake))
+  is_sure = noticed.size == fakes.size
+  times = match noticed.count(did_run => did_run) {
+    0 => return if is_sure { "You never even ran" } else { "If you ever ran, I missed it" }
+    1 => "once"
+    2 => "twice"
+    runs => "{runs} times"
+  }
+
+  if is_sure { "I made you run {times}" } else { "I made you run at least {times}" }
+}
+
 fn what_was_hidden(rider: Pupil) -> List<Text> {
   var said = List<Text>()
   fakes = rider.diary.filter(turn => turn.manner == :faking)
   if occasions(fakes) is some(places) {
-    runs = fakes.count(turn => turn.grip == :hold)
-    gloat = match runs {
-      0 => "You never even ran"
-      1 => "I made you run once"
-      2 => "I made you run twice"
-      else => "I made you run {runs} times"
-    }
-
-    said.push("I was only pretending to wobble at {places}. {gloat}.")
+    said.push("I was only pretending to wobble at {places}. {gloat(fakes)}.")
   }
 
   for turn in turns_with(rider, :knew_secretly) {
@@ -223,6 +238,10 @@ fn last_word(rider: Pupil) -> List<Text> {
   ]
   if occasions(turns_with(rider, :did_not_check)) is some(places) {
     lines.push("You admit to letting go at {places}. {name} couldn't tell, and didn't mind.")
+  }
+
+  if occasions(turns_with(rider, :had_his_word)) is some(places) {
+    lines.push("You admit to meaning it when you said no at {places}. {name} had only your word.")
   }
 
   lines.push("You: \"If you knew, why did you ask?\"")

@@ -27,8 +27,6 @@ fn Scene.expected_mentions(self, confessed: Str) -> Set<Text> {
     openings.add("I was wrong")
   } else if @gave_proof(confessed) {
     openings.add("I knew")
-  } else if @is_alone() and @answer() == :no {
-    openings.add("You told me")
   } else if @is_alone() {
     openings.add("You admit")
   }
@@ -97,14 +95,29 @@ fn audit_benches(said: Str, scenes: [Scene]) {
       .join(", ")
 }
 
+// Whether a faker with the confessed habit had any way to tell if he came running.
+fn Scene.shows_sprint(self, confessed: Str) -> Bool {
+  @has_look()
+    or @shows(", hushed")
+    or @shows(", windows)")
+    or (confessed.contains("I check your shadow") and @shows(", sun behind"))
+}
+
 fn audit_gloat(said: Str, scenes: [Scene]) {
   fakes = scenes.filter(scene => scene.is_fake())
-  expect said.count("You never even ran") + said.count("I made you run") == min(fakes.size, 1)
+  openings = ["You never even ran", "If you ever ran", "I made you run"]
+  expect openings.sum(opening => said.count(opening)) == min(fakes.size, 1)
   last = fakes.last() else return
 
-  runs = fakes.count(scene => not scene.is_alone())
-  gloats = ["You never even ran", "I made you run once", "I made you run twice"]
-  gloat: Text = if runs < 3 { gloats[runs] } else { "I made you run {runs} times" }
+  runs = fakes.count(scene => scene.shows_sprint(said) and not scene.is_alone())
+  (no_runs, hedge) = if fakes.all(scene => scene.shows_sprint(said)) {
+    ("You never even ran", "")
+  } else {
+    ("If you ever ran, I missed it", "at least ")
+  }
+
+  gloats = [no_runs, "I made you run {hedge}once", "I made you run {hedge}twice"]
+  gloat: Text = if runs < 3 { gloats[runs] } else { "I made you run {hedge}{runs} times" }
   expect said.contains("{last.label}. {gloat}.")
 }
 
@@ -158,11 +171,13 @@ fn audit_last_word(theirs: [Text], scenes: [Scene]) {
 
   could_tell = said.cut_text("I could tell at ").1?.cut('.').0 else ""
   could_not = theirs.first_where(line => line.contains("couldn't tell, and didn't mind")) else ""
+  was_told = theirs.first_where(line => line.contains("had only your word")) else ""
   for scene in scenes[1..] {
     expect scene.says("almost singing")
     expect could_tell.contains(scene.label) == scene.gave_proof(said)
-    expect could_not.contains(scene.label)
-      == (scene.is_alone() and not scene.gave_proof(said) and scene.answer() != :no)
+    is_unproved = scene.is_alone() and not scene.gave_proof(said)
+    expect could_not.contains(scene.label) == (is_unproved and scene.answer() != :no)
+    expect was_told.contains(scene.label) == (is_unproved and scene.answer() == :no)
   }
 }
 
@@ -237,11 +252,14 @@ test "so it does in varied games, which between them use every kind of remark" {
     "I made you run once",
     "I made you run twice",
     "I made you run 3 times",
+    "I made you run at least once",
+    "If you ever ran, I missed it",
     "at the end of lap 1 and lap",
     "at the end of lap 3",
     "had wondered",
     "I could tell at",
     "couldn't tell",
+    "had only your word",
   ]
   expect remarks.filter(remark => not all_said.contains(remark)) == []
 }
