@@ -1,4 +1,4 @@
-import ./players { Move, Moves, mixed_moves, play_moves }
+import ./players { Move, Moves, mixed_moves, play_moves, play_typed }
 import ./transcript { read_scenes }
 
 fn expect_one_child_knows(pupils: [Pupil]) {
@@ -40,4 +40,22 @@ test "he's never told that he did one thing when he did the other" {
     untrue = if scene.is_alone() { held } else { alone }
     expect untrue.filter(words => scene.says(words)) == []
   }
+}
+
+test "the child who knows doesn't turn round at the bench, even if he has the puff for a lunge" {
+  typed = "l y, h n, h y, l n, l n, h y, h p, l p, l p, l p, l p, h y, l y, l y, h n, l y, l p, "
+    + "l y, l y, h p, l y, l y, l n, l p"
+  scene = read_scenes(play_typed(91, typed).printed)[23]
+  expect scene.says("almost singing") and scene.says("Puff 5") and scene.says("[90 yards banked]")
+  expect not scene.says("helmet turns")
+}
+
+test "nor does she wait there just when he has let go, somewhere that she couldn't tell" {
+  opening = "h p, l p, l p, l y, h y, h p, l y, h y, h y, l y, l y, h n, h y, l y, h y, l p, h y, "
+    + "l n, h p, l n, l p, l n, l y, l y, l y, l y, h y, h n, h y, l y, l p, l y, h n, l y, h y"
+  alone = read_scenes(play_typed(44, "{opening}, l y").printed)[35]
+  held = read_scenes(play_typed(44, "{opening}, h y").printed)[35]
+  expect alone.label == "the weir (lap 3)" and alone.says("facing front")
+  expect not held.is_alone()
+  expect held.says("facing front")
 }
