@@ -128,7 +128,7 @@ fn audit_secrets(theirs: [Text], scenes: [Scene]) {
   wondered = theirs.first_where(line => line.contains("had wondered, but didn't know")) else ""
   var missed_yards = 0
   for index, scene in scenes {
-    expect not scene.says("almost singing")
+    expect not scene.says("almost singing") and not scene.has_wait()
     if not scene.is_alone() or scene.has_look() or scene.has_fall() { continue }
 
     has_excuse = scene.is_fake() or is_forgiven(scenes, index)
@@ -168,6 +168,8 @@ fn audit_last_word(theirs: [Text], scenes: [Scene]) {
   expect scenes.all(
     scene => not (scene.has_look() or scene.is_real_wobble() or scene.is_stranded())
   )
+
+  expect scenes.all(scene => scene.has_wait() == scene.says("brakes at the bench"))
 
   could_tell = said.cut_text("I could tell at ").1?.cut('.').0 else ""
   could_not = theirs.first_where(line => line.contains("couldn't tell, and didn't mind")) else ""

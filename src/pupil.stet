@@ -224,8 +224,9 @@ pub fn Pupil.finish_ride(edit self, lap: Int, father: Father) -> Finish {
     == if result == :stranded { old @stranded_laps + [lap] } else { old @stranded_laps }
   claim @stake.pile == 0 and @stake.alone == (old @stake).alone
   claim (result == :no_pile) == ((old @stake).pile == 0)
-  claim if (old @mind).stage == :in_on_it { result != :stranded }
-  claim if result == :waited_for { @mind.stage == :in_on_it }
+
+  // Whether the child turns round depends on the child alone, and not on where he is.
+  claim (result == :waited_for) == ((old @mind).stage == :in_on_it)
   claim if result == :lunged { father.can_hold(true) }
   claim @stake.banked
     == (old @stake).banked + if result == :stranded { 0 } else { (old @stake).pile }

@@ -79,6 +79,9 @@ pub fn Scene.has_look(self) -> Bool { @says("looks back") }
 
 pub fn Scene.is_stranded(self) -> Bool { @says("holding a lamppost") }
 
+// Whether the child stopped at the bench without turning round.
+pub fn Scene.has_wait(self) -> Bool { @says("stays facing front") }
+
 // All that the children say over ice cream, apart from their replies to what he admits.
 pub fn read_testimony(printed: [Text]) -> List<Text> {
   chat = printed[(printed.find("=== Ice cream ===") else panic("there's always ice cream"))..]

@@ -57,6 +57,7 @@ fn compare(played: Played, twin: Played) -> List<Scene> {
     if a.has_look() and a.is_alone() != b.is_alone() { return unnoticed }
 
     expect a.reaction() == b.reaction()
+    expect a.has_wait() == b.has_wait()
     if a.is_alone() != b.is_alone() { unnoticed.push(a) }
     if a.is_stranded() != b.is_stranded() { return unnoticed }
   }
