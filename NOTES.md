@@ -10,8 +10,6 @@
 - **May secret riding improve a child's balance?** Taken as yes. Banked yards make real wobbles
   rarer even if the child never knew of them. A real wobble isn't the child's decision, so this
   isn't counted as cheating under rule 1.
-- **Is turning round at the bench looking back?** Taken as no for the child who knows, whose helmet
-  only turns once he has the seat again.
 
 ## Rules that must always hold
 1. **The children don't cheat.** If holding on and letting go would look and sound the same to a
@@ -51,8 +49,9 @@ The game's `help` gives the costs in puff and trust. These are left for the play
   the hazards about the third. A faker doesn't look back unless he says no, but in a hushed place
   hears whether he came running. A faker who couldn't tell carries on the same either way.
 - Before the third lap, the most confident child becomes the one who will know. At the next sure
-  sign of riding alone, that child stops looking back and really wobbling, and waits at the bench
-  for him to take hold. The home straight is that child's, and its windows show everything.
+  sign of riding alone, that child stops looking back and really wobbling, and always waits at the
+  bench, so that a pile needs no lunge. The home straight is that child's, and its windows show
+  everything.
 - Nobody sulks or lunges on the home straight, and a pile that's left there is never banked.
 - Over ice cream, a faker counts only the sprints that he or she noticed, and says "at least" if
   there may have been more.

@@ -226,8 +226,8 @@ pub fn finish(rider: Pupil, ending: Finish) -> Text {
   match ending {
     :no_pile => "{brakes} You lean on it for a while."
     :lunged => "{brakes} You lunge, and are holding the seat, casually, when the helmet turns."
-    :waited_for => "{brakes} The helmet stays facing front, for a remarkably long time, until you "
-      + "have staggered up and taken hold of the seat."
+    :waited_for => "{brakes} The helmet stays facing front, for a remarkably long time, which is "
+      + "plenty for you to arrange yourself with a hand on the seat."
     :stranded => "{brakes} The helmet turns. You haven't the puff for a lunge, and are discovered "
       + "some way back, holding a lamppost."
   }

@@ -18,7 +18,7 @@ pub data Stretch { lap: Int, place: Place, bump: Roll, whims: Whims }
 
 pub type Outcome = rode_on | wounded | teased | caught | owned_up | toppled
 
-// What became of the pile when the child braked at the bench.
+// What happened when the child braked at the bench.
 pub type Finish = no_pile | lunged | waited_for | stranded
 
 // What really happened on one stretch.
@@ -218,16 +218,18 @@ pub fn Pupil.ride(edit self, stretch: Stretch, wind: Wind, grip: Grip, answer: A
   turn
 }
 
-// At the end of a ride the child brakes and looks round, so a pile takes a sprint to save.
+// At the end of a ride the child brakes and looks round, so a pile takes a sprint to save. The
+// child who's in on it just waits.
 pub fn Pupil.finish_ride(edit self, lap: Int, father: Father) -> Finish {
   claim @stranded_laps
     == if result == :stranded { old @stranded_laps + [lap] } else { old @stranded_laps }
   claim @stake.pile == 0 and @stake.alone == (old @stake).alone
-  claim (result == :no_pile) == ((old @stake).pile == 0)
 
   // Whether the child turns round depends on the child alone, and not on where he is.
   claim (result == :waited_for) == ((old @mind).stage == :in_on_it)
-  claim if result == :lunged { father.can_hold(true) }
+  claim if result != :waited_for { (result == :no_pile) == ((old @stake).pile == 0) }
+  claim if result is :lunged | :stranded { (result == :lunged) == father.can_hold(true) }
+
   claim @stake.banked
     == (old @stake).banked + if result == :stranded { 0 } else { (old @stake).pile }
   claim if result == :stranded {
@@ -236,15 +238,15 @@ pub fn Pupil.finish_ride(edit self, lap: Int, father: Father) -> Finish {
     @mind == old @mind
   }
 
+  if @mind.stage == :in_on_it {
+    @stake.bank()
+    return :waited_for
+  }
+
   if @stake.pile == 0 { return :no_pile }
   if father.can_hold(must_sprint: true) {
     @stake.bank()
     return :lunged
-  }
-
-  if @mind.stage == :in_on_it {
-    @stake.bank()
-    return :waited_for
   }
 
   @stake.forfeit()

@@ -45,7 +45,7 @@ fn Tally.ride(edit self, scene: Scene) {
 }
 
 fn Tally.stop(edit self, scene: Scene) {
-  if scene.says("You lunge") or scene.says("taken hold of the seat") { @bank() }
+  if scene.says("You lunge") or scene.has_wait() { @bank() }
   if scene.is_stranded() {
     @lose()
     @add_trust(-2)
@@ -112,7 +112,7 @@ fn audit_puff(scenes: [Scene]) {
     is_behind = scene.is_alone()
     puff = if is_behind { min(puff + 1, 5) } else { puff - cost }
     if is_behind and scene.says("brakes at the bench") and not scene.says("You lean on it") {
-      expect scene.says("You lunge") == (puff >= 3)
+      expect scene.says("You lunge") == (puff >= 3 and not scene.has_wait())
     }
   }
 }
