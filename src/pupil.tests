@@ -110,3 +110,13 @@ test "a ready child who sees the truth keeps pedaling, and goes on keeping it to
   expect pupil.finish_ride(1, trailing_with(1)) == :waited_for
   expect pupil.score() == (0, 105, 6)
 }
+
+test "a child who finds a promise broken at the bench never takes another" {
+  var pupil = Pupil.new(:mabel, :checks_shadow)
+  for _ in 0..4 { _ = pupil.ride(calm(:aviary), :fresh, :let_go, :no) }
+  expect pupil.ride(calm(:sundial), :fresh, :let_go, :promise).outcome == :rode_on
+  expect pupil.finish_ride(1, trailing_with(2)) == :stranded
+  pupil.start_ride()
+  expect pupil.mind.trust >= 4
+  expect pupil.ride(calm(:sundial), :fresh, :let_go, :promise).outcome == :caught
+}

@@ -1,7 +1,7 @@
 // Keeps the score by hand, from what the transcript says happened and the rules in `help`, and
 // checks every figure that the game prints against it.
 import ./father { Answer }
-import ./players { Moves, mixed_moves, play_moves }
+import ./players { Moves, mixed_moves, play_moves, play_typed }
 import ./transcript { Scene, names, read_scenes }
 
 // There's a new one for every 150 yards.
@@ -145,4 +145,10 @@ test "so it does in long and varied games" {
 
 test "and in games that he gives up, where a pile counts for nothing" {
   audit(play_moves(1, mixed_moves(1), quit_after: each(0..20)).printed)
+}
+
+test "a promise that's found broken at the bench costs double too" {
+  scene = read_scenes(play_typed(0, "h p, h p, h y, l y, l p").printed)[4]
+  expect scene.answer() == :promise and scene.is_stranded() and scene.says("Trust 4/10")
+  expect scene.says("[15 yards lost, trust down to 0]")
 }
