@@ -39,7 +39,7 @@ pub type Mind {
   unease: Size = 0,
   pub readonly has_just_seen_hand: Bool = false,
   has_had_promise: Bool = false,
-  has_seen_broken_promise: Bool = false,
+  pub readonly has_seen_broken_promise: Bool = false,
 }
 
 pub fn Mind.new(habit: Habit) -> Mind { Mind { habit } }

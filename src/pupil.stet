@@ -58,6 +58,16 @@ spec fn has_just_found_hand(diary: [Turn]) -> Bool {
   diary.last() is some(turn) and turn.outcome is :wounded | :teased
 }
 
+spec fn has_just_promised(diary: [Turn]) -> Bool {
+  diary.last() is some(turn) and turn.answer == :promise
+}
+
+// What it costs to be found with empty hands after a fib, wherever that happens.
+spec fn pays_for_fib(before: Mind, after: Mind, was_promise: Bool) -> Bool {
+  after.trust == max(before.trust - if was_promise { 4 } else { 2 }, 0)
+    and after.has_seen_broken_promise == (before.has_seen_broken_promise or was_promise)
+}
+
 pub fn Pupil.new(child: Child, habit: Habit) -> Pupil {
   claim result.mind.confidence == 0
 
@@ -111,7 +121,7 @@ pub fn Pupil.ride(edit self, stretch: Stretch, wind: Wind, grip: Grip, answer: A
 
   // Being caught costs trust, and being wrongly doubted earns it, as far as the scale goes.
   claim if grip == :let_go and answer != :no and result.outcome != :rode_on {
-    @mind.trust < (old @mind).trust or @mind.trust == 0
+    pays_for_fib(old @mind, @mind, answer == :promise)
   }
 
   claim if result.outcome == :teased { @mind.trust < (old @mind).trust or @mind.trust == 0 }
@@ -163,10 +173,15 @@ pub fn Pupil.ride(edit self, stretch: Stretch, wind: Wind, grip: Grip, answer: A
     result.is_in_on_it or result.manner == :faking or has_just_found_hand(old @diary)
   }
 
-  // So does a child who has doubts, though a promise may settle those.
-  claim if result.belief is :suspects(_) and result.outcome == :rode_on and answer != :promise {
-    result.is_in_on_it or result.manner == :faking or has_just_found_hand(old @diary)
+  // So does a child who has doubts. A promise may settle those, until he's caught breaking one.
+  claim if result.belief is :suspects(_) and result.outcome == :rode_on {
+    result.is_in_on_it
+      or result.manner == :faking
+      or has_just_found_hand(old @diary)
+      or (answer == :promise and not (old @mind).has_seen_broken_promise)
   }
+
+  claim if (old @mind).has_seen_broken_promise { @mind.has_seen_broken_promise }
 
   // Saying no makes any child look who isn't in on it.
   claim if answer == :no and result.outcome == :rode_on { result.is_in_on_it }
@@ -233,7 +248,7 @@ pub fn Pupil.finish_ride(edit self, lap: Int, father: Father) -> Finish {
   claim @stake.banked
     == (old @stake).banked + if result == :stranded { 0 } else { (old @stake).pile }
   claim if result == :stranded {
-    @mind.trust < (old @mind).trust or @mind.trust == 0
+    pays_for_fib(old @mind, @mind, has_just_promised(@diary))
   } else {
     @mind == old @mind
   }

@@ -48,7 +48,7 @@ fn Tally.stop(edit self, scene: Scene) {
   if scene.says("You lunge") or scene.has_wait() { @bank() }
   if scene.is_stranded() {
     @lose()
-    @add_trust(-2)
+    @add_trust(trust_when_seen(is_alone: true, has_fall: false, answer: scene.answer()))
   }
 }
 
