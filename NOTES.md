@@ -39,7 +39,8 @@ The game's `help` gives the costs in puff and trust. These are left for the play
   with no sign of him, counting this one, less half the trust. The child who goes quiet adds 3. The
   tone of the question hints at them.
 - The other two children fall quiet at random, and all three fidget. Neither means anything.
-- A promise needs 4 trust to work, and never works again on a child who has seen one broken.
+- A promise needs 4 trust to work, and never works again on a child who has caught him breaking one.
+- Being stranded at the bench counts as being caught in his last answer, so a promise costs double.
 - Saying no while holding on makes the child look, and costs 1 trust. Like any look that finds his
   hand, it buys one stretch without a check, though the child may still notice and say nothing.
 - Real wobbles happen only at hazards, take the feet off the pedals, and get rarer as yards are

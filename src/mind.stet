@@ -34,10 +34,12 @@ pub type Mind {
   pub readonly trust: Trust = 6,
   pub readonly stage: Stage = :learning,
   // One for each stretch without a fall, and one more for each that the child knows was unaided.
+  // Finding him stranded at the bench counts as another unaided stretch.
   pub readonly confidence: Size = 0,
   // The stretches in a row that have gone by with no sign of him.
   unease: Size = 0,
   pub readonly has_just_seen_hand: Bool = false,
+  pub readonly has_just_had_promise: Bool = false,
   has_had_promise: Bool = false,
   pub readonly has_seen_broken_promise: Bool = false,
 }
@@ -157,6 +159,7 @@ pub fn Mind.remember(edit self, belief: Belief, answer: Answer, sight: Sight?) {
   if @is_content_to_know(belief) { @stage = :in_on_it }
   @unease = if sight is not none or belief is :reassured { 0 } else { @unease + 1 }
   @has_just_seen_hand = sight is some(:hand_on_seat)
+  @has_just_had_promise = answer == :promise
   if answer == :promise { @has_had_promise = true }
   if sight is not some(:fell) {
     @confidence += if belief is :knows(_) or sight is some(:empty_hands) { 2 } else { 1 }

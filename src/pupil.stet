@@ -53,6 +53,7 @@ pub type Pupil {
 }
   // A look that finds his hand excuses him for the next stretch, and no longer.
   claim if @mind.has_just_seen_hand { has_just_found_hand(@diary) }
+  claim @mind.has_just_had_promise == has_just_promised(@diary)
 
 spec fn has_just_found_hand(diary: [Turn]) -> Bool {
   diary.last() is some(turn) and turn.outcome is :wounded | :teased
@@ -265,7 +266,7 @@ pub fn Pupil.finish_ride(edit self, lap: Int, father: Father) -> Finish {
   }
 
   @stake.forfeit()
-  @mind.remember(:content, :yes, :empty_hands)
+  @mind.remember(:content, if @mind.has_just_had_promise { :promise } else { :yes }, :empty_hands)
   @stranded_laps.push(lap)
   :stranded
 }
