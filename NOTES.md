@@ -9,7 +9,13 @@
   that's played to its end.
 - **May secret riding improve a child's balance?** Taken as yes. Banked yards make real wobbles
   rarer even if the child never knew of them. A real wobble isn't the child's decision, so this
-  isn't counted as cheating under rule 1.
+  isn't counted as cheating under rule 1. But it does take the place of whatever the child would
+  have done, such as going quiet or faking. Tying balance to the child's confidence instead would
+  remove the exception, and banking would then no longer steady the bicycle.
+- **Should he be put back on the seat after a catch or a fall?** Taken as no. The child sets off
+  again with him still behind, and may go on to have "no idea" that he isn't holding on.
+- **Does a fib cost anything if the child knows, but doesn't turn round?** Taken as no. Trust stays
+  as it was, and a promise still works on a later ride.
 
 ## Rules that must always hold
 1. **The children don't cheat.** If holding on and letting go would look and sound the same to a
@@ -37,9 +43,10 @@ The game's `help` gives the costs in puff and trust. These are left for the play
   What counts is the puff that's shown before he chooses.
 - With nothing to go on, any child may have a hunch. The odds in twelfths are 3 for each stretch
   with no sign of him, counting this one, less half the trust. The child who goes quiet adds 3. The
-  tone of the question hints at them.
+  tone of the question hints at them. Being hauled out of a real wobble doesn't count as a sign.
 - The other two children fall quiet at random, and all three fidget. Neither means anything.
 - A promise needs 4 trust to work, and never works again on a child who has caught him breaking one.
+- A ride's one promise is spent even if the child had no doubt for it to settle.
 - Being stranded at the bench counts as being caught in his last answer, so a promise costs double.
 - Saying no while holding on makes the child look, and costs 1 trust. Like any look that finds his
   hand, it buys one stretch without a check, though the child may still notice and say nothing.
@@ -49,10 +56,10 @@ The game's `help` gives the costs in puff and trust. These are left for the play
 - A faker's feet keep pedaling. Fakes start on smooth ground, about the second lap, and spread to
   the hazards about the third. A faker doesn't look back unless he says no, but in a hushed place
   hears whether he came running. A faker who couldn't tell carries on the same either way.
-- Before the third lap, the most confident child becomes the one who will know. At the next sure
-  sign of riding alone, that child stops looking back and really wobbling, and always waits at the
-  bench, so that a pile needs no lunge. The home straight is that child's, and its windows show
-  everything.
+- Before the third lap, the most confident child becomes the one who will know. At the next clue
+  that gives him away, that child stops looking back and really wobbling, and always waits at the
+  bench, so that a pile needs no lunge. Catching him by a look or a fall isn't such a clue. The home
+  straight is that child's, and its windows show everything.
 - Nobody sulks or lunges on the home straight, and a pile that's left there is never banked.
 - Over ice cream, a faker counts only the sprints that he or she noticed, and says "at least" if
   there may have been more.

@@ -34,17 +34,22 @@ src/secrets.stet, src/stake.stet, src/narrator.stet and src/ice_cream.stet.
 - A child who is sure that you've let go is never wrong, and the evidence was there to see or hear.
 - **No yard goes missing.** Each one ridden alone is in the pile, banked or lost. Holding on banks
   the whole pile, letting go banks nothing, and a look at empty hands loses the pile.
-- **Trust is fair.** A fib that's found out lowers it and a wrong doubt raises it, as far as the
-  scale goes. The truth never lowers it, and a stretch with no look or fall leaves it alone.
+- **Trust is fair.** Being caught with empty hands, by a look, a fall or at the bench, costs 2 after
+  a yes and 4 after a promise. A wrong doubt raises it. Both stop at the ends of the scale. The
+  truth never lowers it, and a stretch with no look or fall leaves it alone, whatever the child
+  has noticed.
 - **The habits are dependable.** Short of a real wobble, the shadow checker and the listener always
   notice a clue that gives you away. A child who notices one then looks, unless busy faking, in on
   the secret, or fresh from finding your hand on the stretch before. So does a child with a doubt,
-  unless you promise. The child who goes quiet never turns in mid-ride without going quiet first,
-  unless you say no, and on a lap a plain yes never stops that turn.
+  unless you promise, and that's no use once the child has caught you breaking one. The child who
+  goes quiet never turns in mid-ride without going quiet first, unless you say no, and on a lap a
+  plain yes never stops that turn.
 - Only a child who has gained confidence fakes a wobble, and a fake never ends in a fall.
-- A child gets in on the secret only by really knowing, and after that always keeps pedaling.
+- A child gets in on the secret only by really knowing, and after that always keeps pedaling,
+  and waits at the bench wherever you are. No other child waits.
 - For the closing chat, a stretch is filed under "I knew" just when the child knew and didn't let
-  on, and as ridden alone, caught, a fall or a wrong doubt just when it was.
+  on, and as ridden alone, caught, a fall or a wrong doubt just when it was. A stretch that the
+  child tells of is filed the same whatever your grip, so long as it seemed the same to the child.
 
 These hold for every seed, whatever you type. The claims are in src/game.stet, src/plan.stet and
 src/father.stet.
@@ -58,13 +63,14 @@ src/father.stet.
 ## What's only tested
 The proofs don't say which words get printed. Most of these tests play whole games, and read the
 transcript.
-- That the children don't cheat in print, including how they react after you've answered. A game is
-  played twice with one secret choice changed, and has to match until a child could tell.
+- That the children don't cheat in print, including how they react after you've answered, and what
+  they say over ice cream. A game is played twice with one secret choice changed, and has to match
+  until a child could tell.
 - That every habit can be learned. Each wording of a clue is checked, and is printed before you
   choose. The child who goes quiet can be named by that alone. A player that reads only the printed
   text names all three within a lap, and banks over half as much again as each of three routines.
 - The printed figures for puff, yards and trust, and the final total, against a score kept by hand.
-  That also checks that your answer reaches the rules, and how much trust each outcome is worth.
+  That also checks that your answer reaches the rules, and what the other outcomes do to trust.
 - The words of the closing chat, in finished games and abandoned ones: the habits, the places and
   laps, how each child knew, the excuses and the counts. Where only a hunch tells "had wondered"
   from "had no idea", the transcript can't, so that rests on the proof of how a stretch is filed.
