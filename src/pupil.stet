@@ -77,7 +77,11 @@ pub fn Pupil.new(child: Child, habit: Habit) -> Pupil {
 
 pub fn Pupil.grow_ready(edit self) { @mind.grow_ready() }
 
-pub fn Pupil.start_ride(edit self) { @mind.start_ride() }
+pub fn Pupil.start_ride(edit self) {
+  claim @mind.has_seen_broken_promise == (old @mind).has_seen_broken_promise
+
+  @mind.start_ride()
+}
 
 // Banked yards are what teach balance.
 table upset_odds(banked: Size) -> Int {
