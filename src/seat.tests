@@ -1,0 +1,58 @@
+// Checks that he's put back on the seat once a child has seen his empty hands.
+import ./players { play_typed }
+import ./transcript { Scene, read_scenes }
+
+const demand = "Mabel won't go on until you've got hold of the seat again."
+const cheap_hold = "(h)old on for 1 puff, or (l)et go?"
+
+fn scenes_of(seed: u64, typed: Str) -> List<Scene> { read_scenes(play_typed(seed, typed).printed) }
+
+// The last two things that were printed on a stretch, apart from blank lines.
+fn Scene.ending(self) -> List<Text> { copy @lines.filter(line => line != "").last_items(2) }
+
+test "after a fall he's put back on the seat, and letting go is a fresh secret" {
+  scenes = scenes_of(3, "l y, l y")
+  expect scenes[0].has_fall()
+  expect scenes[0].ending() == ["[15 yards lost, trust down to 4]", demand]
+  expect scenes[1].label == "the playground (lap 1)" and scenes[1].says("Puff 5")
+  expect scenes[1].lines.has(cheap_hold)
+  expect scenes[1].lines.has("One finger at a time, you let go.")
+}
+
+test "after a catch he has only to keep hold, which banks nothing" {
+  scenes = scenes_of(12, "l y, h y, l y")
+  expect scenes[0].says("Caught!")
+  expect scenes[0].ending() == ["[30 yards lost, trust down to 4]", demand]
+  expect scenes[1].lines.has("You keep hold.")
+  expect scenes[2].label == "the sundial (lap 1)"
+  expect scenes[2].status() == "Puff 4 [####.] wheezing | Pile 0 | Banked 0 | Trust 4/10"
+}
+
+test "owning up puts him back too" {
+  scenes = scenes_of(16, "l n, h y")
+  expect scenes[0].ending() == ["[25 yards lost, trust up to 7]", demand]
+  expect scenes[1].label == "the sundial (lap 1)" and scenes[1].lines.has(cheap_hold)
+}
+
+test "the puff that he got for letting go is enough to hold on with" {
+  scenes = scenes_of(0, "h p, h p, h y, l y, h y")
+  expect scenes[3].label == "the rose garden (lap 1)" and scenes[3].has_fall()
+  expect scenes[3].says(demand)
+  expect scenes[4].label == "the yew hedge (lap 1)" and scenes[4].says("Puff 1")
+  expect scenes[4].lines.has(cheap_hold) and scenes[4].lines.has("You keep hold.")
+}
+
+test "a child who sulks doesn't ask him to take hold" {
+  falls = scenes_of(0, "l p, l y, l y").filter(scene => scene.has_fall())
+  expect falls.map(scene => scene.label) == ["the railway arch (lap 1)", "the duck pond (lap 1)"]
+  expect falls[0].says(demand)
+  expect falls[1].says("trust down to 0") and falls[1].says("walks the rest of the way")
+  expect not falls[1].says(demand)
+}
+
+test "nor does one who catches him on the last stretch" {
+  printed = play_typed(1, "h y, h y, h y, h y, l y").printed
+  last = read_scenes(printed)[4]
+  expect last.says("Caught!") and last.says("brakes at the bench")
+  expect not printed.has(demand)
+}
