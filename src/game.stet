@@ -76,6 +76,9 @@ fn play_stretch(
   stretch: Stretch,
   next: Stretch?,
 ) {
+  // A child who has seen his empty hands doesn't ride on until he has hold of the seat.
+  proved require if pupil.has_just_seen_empty_hands(rider.diary) { dad.grip == :hold }
+
   // The clues are worked out before he chooses, and the question owes nothing to his choice.
   claim before ask_grip(_, _) { Narrator.scene called }
   claim before Narrator.scene(_, shown, shown_on) { shown == old rider and shown_on == stretch }
@@ -118,6 +121,12 @@ fn play_stretch(
 fn play_stretches(edit voice: Narrator, edit rider: Pupil, ride: Ride, may_sulk: Bool) -> Father {
   claim keeps_stage(old rider, rider)
   claim if succeeds and not may_sulk and plan.gives_him_away(ride) { rider.mind.stage != :ready }
+
+  // He starts a stretch behind just when he let go on the one before, and got away with it.
+  claim before play_stretch(_, _, follower, _, _) {
+    (follower.grip == :let_go)
+      == (last Pupil.ride returned turn and turn.grip == :let_go and turn.outcome == :rode_on)
+  }
 
   var dad = Father.new(ride.puff)
   if rider.mind.needs_biscuit() { Player.tell(narrator.biscuit(rider)) }
@@ -207,6 +216,7 @@ pub fn play(seed: u64) -> List<Pupil> {
   // Unless he quits, exactly one child ends up knowing. It's never more than one.
   claim ask failed _ or count_knowing(result) == 1
   claim count_knowing(result) <= 1
+  claim never uses Pupil.ride except [play_stretch]
 
   Plan { pupils: beginners, laps, finale } = take Plan.new(seed)
   var pupils = beginners, voice = Narrator.new(seed)

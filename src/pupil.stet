@@ -59,6 +59,10 @@ spec fn has_just_found_hand(diary: [Turn]) -> Bool {
   diary.last() is some(turn) and turn.outcome is :wounded | :teased
 }
 
+pub spec fn has_just_seen_empty_hands(diary: [Turn]) -> Bool {
+  diary.last() is some(turn) and turn.grip == :let_go and turn.outcome != :rode_on
+}
+
 spec fn has_just_promised(diary: [Turn]) -> Bool {
   diary.last() is some(turn) and turn.answer == :promise
 }

@@ -109,8 +109,8 @@ fn audit_puff(scenes: [Scene]) {
     expect scene.says(" {cost} puff")
     expect scene.says("Holding on would take") == (cost > puff)
 
-    is_behind = scene.is_alone()
-    puff = if is_behind { min(puff + 1, 5) } else { puff - cost }
+    is_behind = scene.is_alone() and not scene.shows_empty_hands()
+    puff = if scene.is_alone() { min(puff + 1, 5) } else { puff - cost }
     if is_behind and scene.says("brakes at the bench") and not scene.says("You lean on it") {
       expect scene.says("You lunge") == (puff >= 3 and not scene.has_wait())
     }

@@ -1,6 +1,6 @@
 // Checks that he's put back on the seat once a child has seen his empty hands.
-import ./players { play_typed }
-import ./transcript { Scene, read_scenes }
+import ./players { Moves, mixed_moves, play_moves, play_typed }
+import ./transcript { Scene, names, read_scenes }
 
 const demand = "Mabel won't go on until you've got hold of the seat again."
 const cheap_hold = "(h)old on for 1 puff, or (l)et go?"
@@ -9,6 +9,46 @@ fn scenes_of(seed: u64, typed: Str) -> List<Scene> { read_scenes(play_typed(seed
 
 // The last two things that were printed on a stretch, apart from blank lines.
 fn Scene.ending(self) -> List<Text> { copy @lines.filter(line => line != "").last_items(2) }
+
+// This is for a game that was played to its end. It returns the stretches that put him back.
+fn audit(printed: [Text]) -> List<Scene> {
+  scenes = read_scenes(printed)
+  var put_back = List<Scene>()
+  for index, scene in scenes {
+    next = scenes.get(index + 1) else break
+    if next.says("--- 1 of ") { continue }
+
+    is_behind = scene.is_alone() and not scene.shows_empty_hands()
+    expect (next.says("grab the seat.") or next.says("hands to yourself")) == is_behind
+    if not scene.shows_empty_hands() { continue }
+
+    expect scene.ending()[1] == "{scene.name} won't go on until you've got hold of the seat again."
+    put_back.push(scene)
+  }
+
+  expect printed.count(line => line.contains("won't go on until")) == put_back.size
+  put_back
+}
+
+test "he's put back just when a child has seen his empty hands, and rides on" (
+  seed: u64,
+  moves: Moves,
+) {
+  _ = audit(play_moves(seed, moves).printed)
+}
+
+test "so he is in long and varied games, whoever saw them and however" {
+  var put_back = List<Scene>()
+  for seed in 0..40 {
+    put_back += audit(play_moves(u64(seed), mixed_moves(u64(seed))).printed)
+  }
+
+  for name in names {
+    for sight in ["Caught!", "slams both feet", "keels gently over"] {
+      expect put_back.any(scene => scene.name == name and scene.says(sight))
+    }
+  }
+}
 
 test "after a fall he's put back on the seat, and letting go is a fresh secret" {
   scenes = scenes_of(3, "l y, l y")

@@ -77,6 +77,9 @@ pub fn Scene.has_fall(self) -> Bool { @says("keels gently over") }
 // Whether the child turned round in mid-ride.
 pub fn Scene.has_look(self) -> Bool { @says("looks back") }
 
+// Whether the child saw that he had let go, by turning round in mid-ride or by falling off.
+pub fn Scene.shows_empty_hands(self) -> Bool { @is_alone() and (@has_look() or @has_fall()) }
+
 pub fn Scene.is_stranded(self) -> Bool { @says("holding a lamppost") }
 
 // Whether the child stopped at the bench without turning round.
