@@ -12,8 +12,6 @@
   isn't counted as cheating under rule 1. But it does take the place of whatever the child would
   have done, such as going quiet or faking. Tying balance to the child's confidence instead would
   remove the exception, and banking would then no longer steady the bicycle.
-- **Should he be put back on the seat after a catch or a fall?** Taken as no. The child sets off
-  again with him still behind, and may go on to have "no idea" that he isn't holding on.
 - **Does a fib cost anything if the child knows, but doesn't turn round?** Taken as no. Trust stays
   as it was, and a promise still works on a later ride.
 
@@ -30,12 +28,17 @@
 6. **In the end one child knows, and keeps pedaling.** That child never looks back again.
 7. **Nobody fibs over ice cream.** What's said there happened, where and when it's said to have, and
    nothing that a child knew is left out. A child says only what he or she could know.
+8. **A child who has seen my empty hands never rides another stretch until I've had hold of the seat
+   again.** That's by a look or a fall. A child who knows from a clue, and keeps pedaling, rides on.
 
 ## Other rules that a player would notice
 The game's `help` gives the costs in puff and trust. These are left for the player to find out.
 - Each ride starts with 5 puff on the first lap, 4 on the others and 2 on the home straight.
 - Trust starts at 6 of 10. At 0 the child walks the rest of that ride. A child who starts a ride
   below 3 is brought up to 3 with a biscuit.
+- Caught, owning up or after a fall, he's put back on the seat if the ride has another stretch and
+  the child doesn't sulk. He starts that stretch holding on, with the 1 puff that he got for letting
+  go. It banks nothing, changes no trust, buys no stretch without a check and gives back no promise.
 - The shadow checker sees the truth with the sun behind, has doubts with it ahead, and learns
   nothing in the shade.
 - The listener learns nothing in a noisy place. In a hushed one, a wheezing father (2 to 4 puff)

@@ -59,6 +59,10 @@ src/father.stet.
 - The game's loop asks for the clues and the question with the child as he or she was before you
   chose. It hands the rules the grip that you chose, and the wind that you had then.
 - You never hold on without the puff.
+- **A child who has turned round or fallen, and seen your empty hands, doesn't ride another stretch
+  until you have hold of the seat.** You start a stretch behind just when you let go on the one
+  before and the child rode on. Being put back changes nothing about your puff, or the child's
+  yards, trust or memory.
 
 ## What's only tested
 The proofs don't say which words get printed. Most of these tests play whole games, and read the
@@ -71,6 +75,7 @@ transcript.
   text names all three within a lap, and banks over half as much again as each of three routines.
 - The printed figures for puff, yards and trust, and the final total, against a score kept by hand.
   That also checks that your answer reaches the rules, and what the other outcomes do to trust.
+- That the line which puts you back on the seat is printed just when that happens.
 - The words of the closing chat, in finished games and abandoned ones: the habits, the places and
   laps, how each child knew, the excuses and the counts. Where only a hunch tells "had wondered"
   from "had no idea", the transcript can't, so that rests on the proof of how a stretch is filed.

@@ -11,7 +11,8 @@ pub const rules: List<Text> = [
   "YARDS ridden alone go on the pile. Grab the seat again before your child looks back, and the "
     + "pile is banked. Bank as many as you can.",
   "PUFF: holding on costs 1, or 2 if you have to catch up first. Letting go gets 1 back. If a ride "
-    + "ends with yards on the pile, you need 3 left to lunge for the seat.",
+    + "ends with yards on the pile, you need 3 left to lunge for the seat. If a ride goes on after "
+    + "you're caught, own up or let a child fall, you're put back on the seat for free.",
   "TRUST: caught with empty hands, you lose the pile and 2 trust. Doubted while honest, you get to "
     + "act wounded and gain 2, and nobody checks again on the very next stretch. The less they "
     + "trust you, and the longer they go with no sign of you, the likelier they are to look.",

@@ -41,6 +41,13 @@ pub fn Father.run(edit self, grip: Grip, must_sprint: Bool) {
   @grip = grip
 }
 
+// A child has stopped and waited for him, so there's no catching up to pay for.
+pub fn Father.take_hold(edit self) {
+  claim @grip == :hold and @puff == old @puff
+
+  @grip = :hold
+}
+
 test "holding costs one puff, grabbing two, and a sprint one more" {
   var father = Father.new(5)
   father.run(:hold, false)

@@ -9,7 +9,7 @@ import ./narrator { Narrator }
 import ./park
 import ./patter
 import ./plan { Lap, Plan, Ride }
-import ./pupil { Pupil, Stretch }
+import ./pupil { Pupil, Stretch, Turn }
 
 pub port Player {
   tell(paragraph: Str)
@@ -75,7 +75,7 @@ fn play_stretch(
   edit dad: Father,
   stretch: Stretch,
   next: Stretch?,
-) {
+) -> Turn {
   // A child who has seen his empty hands doesn't ride on until he has hold of the seat.
   proved require if pupil.has_just_seen_empty_hands(rider.diary) { dad.grip == :hold }
 
@@ -115,6 +115,7 @@ fn play_stretch(
   dad.run(grip, must_sprint)
   Player.tell(voice.outcome(rider, turn))
   tell_changes(before, rider)
+  turn
 }
 
 // Plays the stretches of a ride, up to a sulk if `may_sulk`, and returns what's left of the father.
@@ -126,6 +127,15 @@ fn play_stretches(edit voice: Narrator, edit rider: Pupil, ride: Ride, may_sulk:
   claim before play_stretch(_, _, follower, _, _) {
     (follower.grip == :let_go)
       == (last Pupil.ride returned turn and turn.grip == :let_go and turn.outcome == :rode_on)
+  }
+
+  // Being put back changes nothing else: not his puff, nor the child's yards or memory.
+  claim before play_stretch(_, child, follower, _, _) {
+    Pupil.ride never called
+      or (last Pupil.ride(ridden) returned _
+        and child == ridden
+        and last Father.run(ran) returned _
+        and follower.puff == ran.puff)
   }
 
   var dad = Father.new(ride.puff)
@@ -140,8 +150,14 @@ fn play_stretches(edit voice: Narrator, edit rider: Pupil, ride: Ride, may_sulk:
     }
 
     tell_all(["", display.heading(stretch, index + 1, ride.stretches.size)])
-    play_stretch(edit voice, edit rider, edit dad, stretch, ride.stretches.get(index + 1))
+    next = ride.stretches.get(index + 1)
+    turn = play_stretch(edit voice, edit rider, edit dad, stretch, next)
     if may_sulk and rider.mind.is_sulking() { break }
+
+    if next is not none and turn.outcome is :caught | :owned_up | :toppled {
+      Player.tell(narrator.demand_hold(rider))
+      dad.take_hold()
+    }
   }
 
   dad

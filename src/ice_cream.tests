@@ -237,7 +237,7 @@ test "so it does in games that run to their full length" {
 
 test "so it does in varied games, which between them use every kind of remark" {
   var all_said = ""
-  for seed in 0..60 {
+  for seed in 0..90 {
     printed = play_moves(u64(seed), mixed_moves(u64(seed))).printed
     audit(printed)
     all_said.add(printed.join(" "))

@@ -37,6 +37,12 @@ test "a mistake costs nothing, and the question is asked again" with scenarios {
   })
 }
 
+test "help says that he's put back on the seat" with scenarios {
+  with_game(() => {
+    expect transcript("help\n").replace("\n", " ").count("you're put back on the seat") == 2
+  })
+}
+
 test "he can't hold on without the puff" with scenarios {
   with_game(() => {
     text = transcript("h y\n".repeat(20))

@@ -217,6 +217,10 @@ pub fn Narrator.outcome(edit self, rider: Pupil, turn: Turn) -> Text {
   }
 }
 
+pub fn demand_hold(rider: Pupil) -> Text {
+  "{rider.child.title} won't go on until you've got hold of the seat again."
+}
+
 pub fn sulk(rider: Pupil) -> Text {
   "{rider.child.title} gets off, lays the bicycle down, and walks the rest of the way."
 }
