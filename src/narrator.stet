@@ -121,8 +121,8 @@ pub fn question(rider: Pupil, is_wobbling: Bool) -> Text {
   "{rider.child.title}: \"{patter.questions(rider.child)[tone]}\""
 }
 
-// What a child does and says before the answer comes from memory and manner, and never from the
-// yards or the diary. The game doesn't call this.
+// What a child does and says before the answer comes from memory, and never from the yards or the
+// diary. The game doesn't call this.
 pub fn words_keep_secrets(
   voice: Narrator,
   a: Pupil,
@@ -130,9 +130,7 @@ pub fn words_keep_secrets(
   stretch: Stretch,
   is_wobbling: Bool,
 ) -> Bool {
-  claim if a.child == b.child and a.mind == b.mind and a.manner(stretch) == b.manner(stretch) {
-    result
-  }
+  claim if a.child == b.child and a.mind == b.mind { result }
 
   var one = copy voice, other = copy voice
   one.scene(a, stretch) == other.scene(b, stretch)

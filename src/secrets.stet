@@ -31,17 +31,11 @@ pub fn secret_is_kept(pupil: Pupil, stretch: Stretch, wind: Wind, answer: Answer
 // yards and diary record those, so they may differ in any way. What the child remembers is the
 // same.
 
-// No earlier secret shows in a child's manner, except that banked yards make real wobbles rarer.
+// No earlier secret shows in a child's manner, and that includes a real wobble.
 pub proof fn manner_keeps_secrets(a: Pupil, b: Pupil, stretch: Stretch) {
   require a.mind == b.mind
 
-  claim if a.manner(stretch) != :wobbling and b.manner(stretch) != :wobbling {
-    a.manner(stretch) == b.manner(stretch)
-  }
-
-  claim if a.stake.banked <= b.stake.banked and b.manner(stretch) == :wobbling {
-    a.manner(stretch) == :wobbling
-  }
+  claim a.manner(stretch) == b.manner(stretch)
 }
 
 // The father in one of the two afternoons.
@@ -64,7 +58,6 @@ pub fn ride_keeps_secrets(
   answer: Answer,
 ) -> Bool {
   claim if a.mind == b.mind
-      and a.manner(stretch) == b.manner(stretch)
       and seem_alike(a.mind.habit, a.manner(stretch), stretch.place, behind_a, behind_b) {
     result
   }

@@ -43,12 +43,6 @@ fn compare(played: Played, twin: Played) -> List<Scene> {
   for index, a in scenes {
     b = twin_scenes[index]
     expect a.name == b.name and a.label == b.label
-    if a.is_real_wobble() != b.is_real_wobble() {
-      // That's balance, which comes from banked yards, and isn't up to the child.
-      expect a.number_after("| Banked ") != b.number_after("| Banked ")
-      return unnoticed
-    }
-
     expect a.clues() == b.clues()
     expect a.question() == b.question()
     if look_or_sound_different(a, b, played.habit_of(a.name)) { return unnoticed }
