@@ -7,17 +7,13 @@
   remembers, and the dice are all thrown before the game starts, so no choice can touch them.
 - **Does "eventually one knows" mean in every game?** Taken as yes: exactly one child, in every game
   that's played to its end.
-- **May secret riding improve a child's balance?** Taken as yes. Banked yards make real wobbles
-  rarer even if the child never knew of them. A real wobble isn't the child's decision, so this
-  isn't counted as cheating under rule 1. But it does take the place of whatever the child would
-  have done, such as going quiet or faking. Tying balance to the child's confidence instead would
-  remove the exception, and banking would then no longer steady the bicycle.
 - **Does a fib cost anything if the child knows, but doesn't turn round?** Taken as no. Trust stays
   as it was, and a promise still works on a later ride.
 
 ## Rules that must always hold
-1. **The children don't cheat.** If holding on and letting go would look and sound the same to a
-   child, the child does the same thing either way, and remembers the same afterwards.
+1. **The children don't cheat.** If two afternoons have looked and sounded the same to a child, that
+   child does the same in both, and remembers the same afterwards. That includes real wobbles,
+   however many yards I've banked in secret.
 2. **Yards are banked only by grabbing the seat before the child looks back.** Every yard ridden
    alone is in the pile, banked or lost, and a banked yard is never taken away.
 3. **Trust is fair.** Caught with empty hands, I lose the pile and some trust. Doubted while honest,
@@ -53,9 +49,11 @@ The game's `help` gives the costs in puff and trust. These are left for the play
 - Being stranded at the bench counts as being caught in his last answer, so a promise costs double.
 - Saying no while holding on makes the child look, and costs 1 trust. Like any look that finds his
   hand, it buys one stretch without a check, though the child may still notice and say nothing.
-- Real wobbles happen only at hazards, take the feet off the pedals, and get rarer as yards are
-  banked. A fall counts as being caught, except that saying no leaves trust as it was. A father who
-  hasn't the puff to hold can't prevent one.
+- A child gains 1 confidence for each stretch without a fall, or 2 if the child knows that it was
+  ridden alone, and 2 more for finding him stranded at the bench.
+- Real wobbles happen only at hazards, and take the feet off the pedals. The odds in twelfths are 4
+  at a confidence of 0 to 5, 3 at 6 to 10, and 2 from 11. A fall counts as being caught, except that
+  saying no leaves trust as it was. A father who hasn't the puff to hold can't prevent one.
 - A faker's feet keep pedaling. Fakes start on smooth ground, about the second lap, and spread to
   the hazards about the third. A faker doesn't look back unless he says no, but in a hushed place
   hears whether he came running. A faker who couldn't tell carries on the same either way.

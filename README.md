@@ -26,11 +26,11 @@ The habits are dealt afresh in each game. NOTES.md has the fine print, which is 
 These hold for any one stretch, whatever has gone before. The claims are in src/pupil.stet,
 src/secrets.stet, src/stake.stet, src/narrator.stet and src/ice_cream.stet.
 - **The children don't cheat.** Take two afternoons in which a child remembers the same, whatever
-  you did in secret. The child chats, goes quiet or fakes alike in both, in the same words, and asks
-  in the same tone. Where there's no difference to see or hear, the child believes the same and
-  makes the same decision to look. Unless a look, in mid-ride or at the bench, finds something
-  different, the child then remembers the same, so this goes for the next stretch too. There's one
-  exception: banked yards make real wobbles rarer, even if the child never knew of them.
+  you did or banked in secret. The child chats, goes quiet, really wobbles or fakes alike in both,
+  in the same words, and asks in the same tone. Where there's no difference to see or hear, the
+  child believes the same and makes the same decision to look. Unless a look, in mid-ride or at the
+  bench, finds something different, the child then remembers the same, so this goes for the next
+  stretch too.
 - A child who is sure that you've let go is never wrong, and the evidence was there to see or hear.
 - **No yard goes missing.** Each one ridden alone is in the pile, banked or lost. Holding on banks
   the whole pile, letting go banks nothing, and a look at empty hands loses the pile.
@@ -75,6 +75,7 @@ transcript.
   text names all three within a lap, and banks over half as much again as each of three routines.
 - The printed figures for puff, yards and trust, and the final total, against a score kept by hand.
   That also checks that your answer reaches the rules, and what the other outcomes do to trust.
+- The odds of a real wobble at each level of confidence.
 - That the line which puts you back on the seat is printed just when that happens.
 - The words of the closing chat, in finished games and abandoned ones: the habits, the places and
   laps, how each child knew, the excuses and the counts. Where only a hunch tells "had wondered"

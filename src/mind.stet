@@ -68,6 +68,13 @@ pub fn Mind.hunch_odds(self) -> Int {
   3 * (@unease + 1) - @trust / 2 + (if @habit == :goes_quiet { 3 } else { 0 })
 }
 
+// Balance comes with confidence.
+table upset_odds(confidence: Size) -> Int {
+  0..=5  => 4
+  6..=10 => 3
+  else   => 2
+}
+
 // Early fakes are on smooth ground, which gives them away. Later ones use the hazards for cover.
 table fake_odds(confidence: Size, has_hazard: Bool) -> Int {
   0..=5  | _    => 0
@@ -75,8 +82,8 @@ table fake_odds(confidence: Size, has_hazard: Bool) -> Int {
   _      | _    => 4
 }
 
-pub fn Mind.manner(self, whims: Whims, has_hazard: Bool, is_upset: Bool) -> Manner {
-  if is_upset { return :wobbling }
+pub fn Mind.manner(self, whims: Whims, bump: Roll, has_hazard: Bool) -> Manner {
+  if has_hazard and @stage != :in_on_it and bump < upset_odds(@confidence) { return :wobbling }
   if @habit == :goes_quiet and whims.hunch < @hunch_odds() { return :quiet }
   if whims.mischief < fake_odds(@confidence, has_hazard) { return :faking }
 

@@ -1,5 +1,6 @@
 const calm = Whims { hunch: 11, daydream: 11, mischief: 11 }
 const jumpy = Whims { hunch: 0, daydream: 11, mischief: 11 }
+const no_bump = 11
 const nothing = Senses { shadow: :unlit, breath: :drowned_out, footsteps: :drowned_out }
 const everything = Senses { shadow: :apart, breath: :distant, footsteps: :absent }
 
@@ -30,7 +31,7 @@ test "hunches grow likelier with no sign of him, and a sign settles them" {
 test "one child goes quiet just when a hunch is coming" (hunch: Roll, daydream: Roll) {
   mind = Mind.new(:goes_quiet)
   whims = Whims { hunch, daydream, mischief: 0 }
-  expect (mind.manner(whims, false, false) == :quiet)
+  expect (mind.manner(whims, no_bump, false) == :quiet)
     == (mind.belief(:chatting, whims, nothing) == :suspects(:hunch))
 }
 
@@ -65,8 +66,8 @@ test "fakes begin on smooth ground, and later move to the hazards" {
   naughty = Whims { ..calm, mischief: 0 }
   var mind = Mind.new(:listens)
   for stretches_ridden in 0..15 {
-    expect (mind.manner(naughty, false, false) == :faking) == (stretches_ridden >= 6)
-    expect (mind.manner(naughty, true, false) == :faking) == (stretches_ridden >= 11)
+    expect (mind.manner(naughty, no_bump, false) == :faking) == (stretches_ridden >= 6)
+    expect (mind.manner(naughty, no_bump, true) == :faking) == (stretches_ridden >= 11)
     mind.remember(:reassured, :yes, none)
   }
 }

@@ -87,19 +87,10 @@ pub fn Pupil.start_ride(edit self) {
   @mind.start_ride()
 }
 
-// Banked yards are what teach balance.
-table upset_odds(banked: Size) -> Int {
-  0..=49   => 4
-  50..=119 => 3
-  else     => 2
-}
-
 pub fn Pupil.manner(self, stretch: Stretch) -> Manner {
   claim if result == :wobbling { park.hazard(stretch.place) is not none }
 
-  has_hazard = park.hazard(stretch.place) is not none
-  is_upset = has_hazard and @mind.stage != :in_on_it and stretch.bump < upset_odds(@stake.banked)
-  @mind.manner(stretch.whims, has_hazard, is_upset)
+  @mind.manner(stretch.whims, stretch.bump, has_hazard: park.hazard(stretch.place) is not none)
 }
 
 pub fn Pupil.needs_sprint(self, stretch: Stretch) -> Bool {

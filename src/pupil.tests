@@ -92,13 +92,21 @@ test "a real wobble needs a hand, or it ends in a fall" {
   expect dropped.score() == (0, 0, 4)
 }
 
-test "real wobbles need a hazard, and grow rarer as yards are banked" {
-  var pupil = with_pile()
-  expect pupil.manner(bumpy(:weir, 0)) != :wobbling
-  expect pupil.manner(bumpy(:duck_pond, 3)) == :wobbling
-  _ = pupil.ride(calm(:weir), :fresh, :let_go, :yes)
-  _ = pupil.ride(calm(:weir), :fresh, :hold, :yes)
-  expect pupil.manner(bumpy(:duck_pond, 3)) != :wobbling
+test "real wobbles need a hazard, and grow rarer with confidence, whatever has been banked" {
+  var pupil = Pupil.new(:mabel, :checks_shadow)
+  grips: [Grip; 2] = [each(Grip.all), :hold]
+  for confidence, odds in [4, 4, 4, 4, 4, 4, 3, 3, 3, 3, 3, 2, 2, 2, 2, 2] {
+    expect pupil.mind.confidence == confidence
+    for bump in 0..12 {
+      expect pupil.manner(bumpy(:weir, bump)) != :wobbling
+      expect (pupil.manner(bumpy(:duck_pond, bump)) == :wobbling) == (bump < odds)
+    }
+
+    pupil.start_ride()  // Otherwise she'd grow uneasy, and look.
+    _ = pupil.ride(calm(:weir), :fresh, grips[confidence % 2], :yes)
+  }
+
+  expect pupil.stake.banked == if grips[0] == :let_go { 200 } else { 0 }
 }
 
 test "a ready child who sees the truth keeps pedaling, and goes on keeping it to themselves" {
