@@ -1,15 +1,5 @@
 # Notes
 
-## Open questions about the spec
-- **Is owning up the same as being caught?** Taken as no. Answering "no" with empty hands makes the
-  child look, so the pile is lost, but it earns a little trust instead of costing some.
-- **May a child act on a whim?** Taken as yes. The odds of a hunch come from what the child
-  remembers, and the dice are all thrown before the game starts, so no choice can touch them.
-- **Does "eventually one knows" mean in every game?** Taken as yes: exactly one child, in every game
-  that's played to its end.
-- **Does a fib cost anything if the child knows, but doesn't turn round?** Taken as no. Trust stays
-  as it was, and a promise still works on a later ride.
-
 ## Rules that must always hold
 1. **The children don't cheat.** If two afternoons have looked and sounded the same to a child, that
    child does the same in both, and remembers the same afterwards. That includes real wobbles,
@@ -21,7 +11,8 @@
 4. **Every habit can be learned from what's printed.** Each child has a different one, keeps it all
    afternoon, and shows it before I have to choose.
 5. **Only a child who has improved fakes a wobble,** and a fake never ends in a fall.
-6. **In the end one child knows, and keeps pedaling.** That child never looks back again.
+6. **In the end one child knows, and keeps pedaling.** It's exactly one, in every game that's played
+   to its end. That child never looks back again.
 7. **Nobody fibs over ice cream.** What's said there happened, where and when it's said to have, and
    nothing that a child knew is left out. A child says only what he or she could know.
 8. **A child who has seen my empty hands never rides another stretch until I've had hold of the seat
@@ -43,10 +34,15 @@ The game's `help` gives the costs in puff and trust. These are left for the play
 - With nothing to go on, any child may have a hunch. The odds in twelfths are 3 for each stretch
   with no sign of him, counting this one, less half the trust. The child who goes quiet adds 3. The
   tone of the question hints at them. Being hauled out of a real wobble doesn't count as a sign.
+- Hunches, wobbles and fakes go by dice that are all thrown before the game starts, so a child may
+  act on a whim, but no choice can touch the dice.
 - The other two children fall quiet at random, and all three fidget. Neither means anything.
 - A promise needs 4 trust to work, and never works again on a child who has caught him breaking one.
 - A ride's one promise is spent even if the child had no doubt for it to settle.
 - Being stranded at the bench counts as being caught in his last answer, so a promise costs double.
+- Owning up isn't being caught. The child looks and the pile is lost, but it earns 1 trust.
+- A fib that a child notices without turning round costs nothing, even a promise, which still works
+  on a later ride. A fall in trust would give away what the ice cream is there to reveal.
 - Saying no while holding on makes the child look, and costs 1 trust. Like any look that finds his
   hand, it buys one stretch without a check, though the child may still notice and say nothing.
 - A child gains 1 confidence for each stretch without a fall, or 2 if the child knows that it was
