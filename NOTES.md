@@ -1,5 +1,10 @@
 # Notes
 
+**For the owner: may one child's confidence decide whether another gets to know?** Taken as yes. The
+most confident of the three is chosen before the third lap, so a clue that Otto noticed and kept to
+himself can change what Mabel does on that lap, though her own rides seemed the same. Rule 1 holds
+for everything else. Choosing by the seed would close this, but no child would earn the place.
+
 ## Rules that must always hold
 1. **The children don't cheat.** If two afternoons have looked and sounded the same to a child, that
    child does the same in both, and remembers the same afterwards. That includes real wobbles,

@@ -54,15 +54,16 @@ src/secrets.stet, src/stake.stet, src/narrator.stet and src/ice_cream.stet.
 These hold for every seed, whatever you type. The claims are in src/game.stet, src/plan.stet and
 src/father.stet.
 - **Exactly one child ends up knowing,** unless you quit or the input ends, and never more than one.
-  There's always a child for the home straight, and the choice of which goes by memory alone.
+  There's always a child for the home straight, and the choice of which goes by memory alone. It
+  compares all three children, so what one has noticed can change another's last lap.
 - The three children are dealt three different habits.
 - The game's loop asks for the clues and the question with the child as he or she was before you
   chose. It hands the rules the grip that you chose, and the wind that you had then.
 - You never hold on without the puff.
 - **A child who has turned round or fallen, and seen your empty hands, doesn't ride another stretch
   until you have hold of the seat.** You start a stretch behind just when you let go on the one
-  before and the child rode on. Being put back changes nothing about your puff, or the child's
-  yards, trust or memory.
+  before, in the same ride, and the child rode on. Being put back changes nothing about your puff,
+  or the child's yards, trust or memory.
 
 ## What's only tested
 The proofs don't say which words get printed. Most of these tests play whole games, and read the
