@@ -1,18 +1,14 @@
 # Notes
 
-**For the owner: may one child's confidence decide whether another gets to know?** Taken as yes. The
-most confident of the three is chosen before the third lap, so a clue that Otto noticed and kept to
-himself can change what Mabel does on that lap, though her own rides seemed the same. Rule 1 holds
-for everything else. Choosing by the seed would close this, but no child would earn the place.
-
 ## Rules that must always hold
 1. **The children don't cheat.** If two afternoons have looked and sounded the same to a child, that
    child does the same in both, and remembers the same afterwards. That includes real wobbles,
-   however many yards I've banked in secret.
+   however many yards I've banked in secret. There's one way in which a child's lesson reaches
+   another's: they can all see who rides most boldly, so the most confident gets to know.
 2. **Yards are banked only by grabbing the seat before the child looks back.** Every yard ridden
    alone is in the pile, banked or lost, and a banked yard is never taken away.
 3. **Trust is fair.** Caught with empty hands, I lose the pile and some trust. Doubted while honest,
-   I gain some. It never changes over something that the child didn't see.
+   I gain some. It never changes over something that the child didn't see, or hear me say.
 4. **Every habit can be learned from what's printed.** Each child has a different one, keeps it all
    afternoon, and shows it before I have to choose.
 5. **Only a child who has improved fakes a wobble,** and a fake never ends in a fall.
@@ -22,6 +18,9 @@ for everything else. Choosing by the seed would close this, but no child would e
    nothing that a child knew is left out. A child says only what he or she could know.
 8. **A child who has seen my empty hands never rides another stretch until I've had hold of the seat
    again.** That's by a look or a fall. A child who knows from a clue, and keeps pedaling, rides on.
+9. **Every wobble can be read.** Before a child's first practiced fake I've been shown the same tell
+   in a clumsy one, and no real wobble of that child's ever shows it.
+10. **A right call never costs me trust or yards, and a wrong one always costs trust.**
 
 ## Other rules that a player would notice
 The game's `help` gives the costs in puff and trust. These are left for the player to find out.
@@ -53,11 +52,27 @@ The game's `help` gives the costs in puff and trust. These are left for the play
 - A child gains 1 confidence for each stretch without a fall, or 2 if the child knows that it was
   ridden alone, and 2 more for finding him stranded at the bench.
 - Real wobbles happen only at hazards, and take the feet off the pedals. The odds in twelfths are 4
-  at a confidence of 0 to 5, 3 at 6 to 10, and 2 from 11. A fall counts as being caught, except that
-  saying no leaves trust as it was. A father who hasn't the puff to hold can't prevent one.
-- A faker's feet keep pedaling. Fakes start on smooth ground, about the second lap, and spread to
-  the hazards about the third. A faker doesn't look back unless he says no, but in a hushed place
-  hears whether he came running. A faker who couldn't tell carries on the same either way.
+  at a confidence of 0 to 5, 3 at 6 to 10, and 2 from 11. A fall counts as being caught, unless he
+  called it, or said no, which leaves trust as it was. A father who hasn't the puff to hold can't
+  prevent one.
+- A child's first fake is clumsy: it's on smooth ground, and the feet keep pedaling. Every later one
+  is practiced: it's at a hazard, and is worded just like a real wobble. Both need 6 confidence, and
+  the odds are 8 in 12. A real wobble, or the quiet child's hunch, comes first.
+- Every wobble ends with "Both elbows flap.", "Both knees knock." or "The back goes very straight."
+  Each child is dealt a different one as a tell, afresh in each game and regardless of habit. A fake
+  always shows it, and a real wobble shows one of the other two, by chance.
+- A faker doesn't look back unless he says no, but in a hushed place hears whether he came running.
+  A faker who couldn't tell carries on the same either way, and takes a call in the same words.
+- He can call any wobble. At other times, a line with a call gets "Nobody's wobbling." and is
+  ignored whole. A call isn't a promise, and never makes a child look.
+- Called on a fake, a child stops, facing front. If he had let go, he strolls up and takes the seat,
+  which banks the pile with this stretch in it. He keeps the 1 puff for letting go, and starts the
+  next stretch holding on. Whatever his grip, that ride's next stretch goes without a check, as
+  after a look that finds his hand. The child notices and remembers the rest as for any fake.
+- The child who knows, even as of that stretch, laughs at a call and keeps pedaling. That counts as
+  a fake called, but otherwise goes like a yes.
+- Calling a real wobble costs 2 trust if he's holding on. If he isn't, the child falls, the pile is
+  lost and trust drops to 0.
 - Before the third lap, the most confident child becomes the one who will know. At the next clue
   that gives him away, that child stops looking back and really wobbling, and always waits at the
   bench, so that a pile needs no lunge. Catching him by a look or a fall isn't such a clue. The home
@@ -65,5 +80,11 @@ The game's `help` gives the costs in puff and trust. These are left for the play
 - Nobody sulks or lunges on the home straight, and a pile that's left there is never banked.
 - Over ice cream, a faker counts only the sprints that he or she noticed, and says "at least" if
   there may have been more.
-- A stretch that he quits before answering wasn't ridden, and isn't mentioned over ice cream.
+- Over ice cream every child owns up to the tell, even one who never faked, and says where he called
+  a fake and where he wrongly called a real wobble. A child who knew on the stretch after a call
+  pleads embarrassment, and not a look.
+- After the children's scores comes a line for the whole game, even if its figures are zero:
+  "Fakes called: 2 of 7. Wrong calls: 1."
+- A stretch that he quits before answering wasn't ridden. It isn't mentioned over ice cream, and a
+  fake there isn't counted.
 - If standard input can't be read, the game goes to the ice cream and then exits with 1.
