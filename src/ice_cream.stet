@@ -211,6 +211,9 @@ fn what_was_missed(rider: Pupil) -> List<Text> {
 fn one_child(rider: Pupil) -> List<Text> {
   name = rider.child.title
   var lines: List<Text> = ["", order(rider.child), "{name}: \"{confession(rider.mind.habit)}\""]
+  lines.push(
+    "{name}: \"If I ever fake a wobble, there's one way to spot it. {rider.tell.sentence}\""
+  )
   if rider.diary.is_empty() { lines.push("{name}: \"Not that I ever got a go.\"") }
 
   for said in [what_was_seen(rider), what_was_hidden(rider)] {

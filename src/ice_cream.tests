@@ -271,8 +271,11 @@ test "so it does wherever he quits" {
   audit_chat(play_moves(seed, mixed_moves(seed), quit_after: each(0..48)).printed)
 }
 
-test "a child who never rode has nothing to tell but a habit" {
-  expect one_child(Pupil.new(:otto, :goes_quiet))[3..] == ["Otto: \"Not that I ever got a go.\""]
+test "a child who never rode has nothing to own up to but a habit and a tell" {
+  expect one_child(Pupil.new(:otto, :goes_quiet, :knees))[3..] == [
+    "Otto: \"If I ever fake a wobble, there's one way to spot it. Both knees knock.\"",
+    "Otto: \"Not that I ever got a go.\"",
+  ]
 }
 
 test "a faker at the bandstand can't say whether he came running" {

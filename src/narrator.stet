@@ -64,13 +64,30 @@ fn Narrator.gesture(edit self, rider: Pupil, stretch: Stretch) -> Text? {
   }
 }
 
-fn Narrator.wobble(edit self, name: Str) -> Text {
-  @pick("wobble", [
+fn Narrator.wobble(edit self, rider: Pupil, stretch: Stretch) -> Text {
+  name = rider.child.title
+  alarm = @pick("wobble", [
     "WOBBLE! \"Whoa-oa-oa!\" cries {name}.",
     "WOBBLE! {name}'s handlebars are all over the place.",
     "WOBBLE! \"I'm going! I'm going!\" yells {name}.",
     "WOBBLE! {name} is drawing a large S on the path.",
   ])
+
+  feet = if rider.manner(stretch) == :faking {
+    @pick("fake", [
+      "Both feet keep pedaling.",
+      "Down below, two feet go on pedaling.",
+      "Those feet are pedaling very nicely, considering.",
+    ])
+  } else {
+    @pick("real", [
+      "Both feet fly off the pedals.",
+      "One foot is off its pedal and feeling for the floor.",
+      "The pedals spin with nobody's feet on them.",
+    ])
+  }
+
+  "{alarm} {feet} {rider.shown_tell(stretch).sentence}"
 }
 
 // What the father can see and hear before he chooses.
@@ -86,16 +103,7 @@ pub fn Narrator.scene(edit self, rider: Pupil, stretch: Stretch) -> List<Text> {
       "{name} starts to say something, and goes quiet.",
       "{name} is being unusually quiet.",
     ])
-    :wobbling => @wobble(name) + " " + @pick("real", [
-      "Both feet fly off the pedals.",
-      "One foot is off its pedal and feeling for the floor.",
-      "The pedals spin with nobody's feet on them.",
-    ])
-    :faking => @wobble(name) + " " + @pick("fake", [
-      "Both feet keep pedaling.",
-      "Down below, two feet go on pedaling.",
-      "Those feet are pedaling very nicely, considering.",
-    ])
+    :wobbling | :faking => @wobble(rider, stretch)
   })
 
   lines
@@ -130,7 +138,7 @@ pub fn words_keep_secrets(
   stretch: Stretch,
   is_wobbling: Bool,
 ) -> Bool {
-  claim if a.child == b.child and a.mind == b.mind { result }
+  claim if a.child == b.child and a.tell == b.tell and a.mind == b.mind { result }
 
   var one = copy voice, other = copy voice
   one.scene(a, stretch) == other.scene(b, stretch)
@@ -268,7 +276,7 @@ test "a gesture points to its own habit, wherever that habit has something to go
   stretch: Stretch,
 ) {
   var narrator = Narrator.new(0)
-  text = narrator.scene(Pupil.new(:otto, habit), stretch).join(" ")
+  text = narrator.scene(Pupil.new(:otto, habit, :knees), stretch).join(" ")
   is_sunny = stretch.place.light is :sun_behind | :sun_ahead
   expect text.contains("sunlit ground") == (habit == :checks_shadow and is_sunny)
   expect text.contains("one ear") == (habit == :listens and stretch.place.sound == :hushed)

@@ -6,9 +6,14 @@ const calm = Whims { hunch: 11, daydream: 11, mischief: 11 }
 
 // A child who's good enough to fake anywhere, and has had no sign of him for ages.
 fn old_hand(child: Child, habit: Habit) -> Pupil {
-  var rider = Pupil.new(child, habit)
+  var rider = Pupil.new(child, habit, :knees)
   for _ in 0..11 {
-    _ = rider.ride(Stretch { lap: 1, place: :weir, bump: 11, whims: calm }, :fresh, :hold, :yes)
+    _ = rider.ride(
+      Stretch { lap: 1, place: :weir, bump: 11, flail: 0, whims: calm },
+      :fresh,
+      :hold,
+      :yes,
+    )
   }
 
   rider
@@ -26,7 +31,13 @@ fn rider_and_stretch(child: Child, habit: Habit, manner: Manner) -> (Pupil, Stre
 
   (
     rider,
-    Stretch { lap: 2, place: :duck_pond, bump: if manner == :wobbling { 0 } else { 11 }, whims },
+    Stretch {
+      lap: 2,
+      place: :duck_pond,
+      bump: if manner == :wobbling { 0 } else { 11 },
+      flail: 0,
+      whims,
+    },
   )
 }
 
@@ -49,10 +60,10 @@ test "every wording of a manner gives its own clue, and no other" {
 
 test "every wording of a gesture points to its own habit, and no scenery does" {
   (habit, place) = (each(Habit.all), each(Place.all))
-  stretch = Stretch { lap: 1, place, bump: 11, whims: calm }
+  stretch = Stretch { lap: 1, place, bump: 11, flail: 0, whims: calm }
   var voice = Narrator.new(0)
   for _ in 0..12 {
-    text = voice.scene(Pupil.new(:otto, habit), stretch).join(" ")
+    text = voice.scene(Pupil.new(:otto, habit, :knees), stretch).join(" ")
     expect text.contains("sunlit ground") == (habit == :checks_shadow and place.light != :shade)
     expect text.contains("one ear") == (habit == :listens and place.sound == :hushed)
     expect not text.contains("quiet")
@@ -60,10 +71,15 @@ test "every wording of a gesture points to its own habit, and no scenery does" {
 }
 
 test "the question grows more urgent as a hunch grows likelier, or in a wobble" {
-  var rider = Pupil.new(:otto, :listens)
+  var rider = Pupil.new(:otto, :listens, :knees)
   expect question(rider, is_wobbling: true).contains("DAD.")
   for tone in patter.questions(:otto) {
     expect question(rider, is_wobbling: false) == "Otto: \"{tone}\""
-    _ = rider.ride(Stretch { lap: 1, place: :weir, bump: 11, whims: calm }, :fresh, :hold, :yes)
+    _ = rider.ride(
+      Stretch { lap: 1, place: :weir, bump: 11, flail: 0, whims: calm },
+      :fresh,
+      :hold,
+      :yes,
+    )
   }
 }

@@ -5,6 +5,7 @@ import ./father { Puff }
 import ./mind { Habit, Roll, Whims }
 import ./park { Place }
 import ./pupil { Child, Pupil, Stretch }
+import ./tells { Tell }
 
 // The father's puff at the start of each ride, lap by lap.
 const puff_by_lap: [Puff; 3] = [5, 4, 4]
@@ -31,7 +32,13 @@ pub data Plan { pupils: List<Pupil>, laps: List<Lap>, finale: Ride }
 
 fn roll(edit rng: random.Rng) -> Roll { rng.below(12) }
 
-fn plan_ride(edit rng: random.Rng, lap: Int, puff: Puff, route: [Place]) -> Ride {
+fn plan_ride(
+  edit rng: random.Rng,
+  edit tell_rng: random.Rng,
+  lap: Int,
+  puff: Puff,
+  route: [Place],
+) -> Ride {
   claim result.puff == puff and result.stretches.size == route.size
   claim every index, stretch in result.stretches {
     stretch.place == route[index] and stretch.lap == lap
@@ -43,7 +50,8 @@ fn plan_ride(edit rng: random.Rng, lap: Int, puff: Puff, route: [Place]) -> Ride
     hunch = roll(edit rng)
     daydream = roll(edit rng)
     mischief = roll(edit rng)
-    stretches.push(Stretch { lap, place, bump, whims: Whims { hunch, daydream, mischief } })
+    flail = roll(edit tell_rng)
+    stretches.push(Stretch { lap, place, bump, flail, whims: Whims { hunch, daydream, mischief } })
   }
 
   Ride { puff, stretches }
@@ -55,19 +63,29 @@ pub fn Plan.new(seed: u64) -> Plan {
     every i in 0..j { result.pupils[i].mind.habit != result.pupils[j].mind.habit }
   }
 
+  claim every j in 0..result.pupils.size {
+    every i in 0..j { result.pupils[i].tell != result.pupils[j].tell }
+  }
+
   claim result.laps.size > 0 and are_in_order(result.laps, result.pupils.size)
   claim gives_him_away(result.finale)
 
-  var rng = random.new(seed), pupils = List<Pupil>(), laps = List<Lap>()
-  for index, habit in rng.sample(Habit.all, 3) { pupils.push(Pupil.new(Child.all[index], habit)) }
+  // The tells have dice of their own. Throwing the others for them would change every seed's game.
+  var rng = random.new(seed), tell_rng = random.stream(seed, 1)
+  var pupils = List<Pupil>(), laps = List<Lap>()
+  dealt_tells = tell_rng.sample(Tell.all, 3)
+  for index, habit in rng.sample(Habit.all, 3) {
+    pupils.push(Pupil.new(Child.all[index], habit, dealt_tells[index]))
+  }
 
   for index, puff in puff_by_lap {
     number = index + 1
     routes = park.deal_routes(edit rng)
-    laps.push(Lap { number, rides: routes.map(route => plan_ride(edit rng, number, puff, route)) })
+    rides = routes.map(route => plan_ride(edit rng, edit tell_rng, number, puff, route))
+    laps.push(Lap { number, rides })
   }
 
-  finale = plan_ride(edit rng, laps.size + 1, finale_puff, park.home_straight)
+  finale = plan_ride(edit rng, edit tell_rng, laps.size + 1, finale_puff, park.home_straight)
   Plan { pupils, laps, finale }
 }
 
@@ -84,4 +102,24 @@ test "any child can have any habit, so they have to be learned each time" {
   }
 
   expect seen.size == 9
+}
+
+test "any child can have any tell, whatever the habit" {
+  var seen = Set<(Child, Habit, Tell)>()
+  for seed in 0..100 {
+    for each in Plan.new(u64(seed)).pupils { seen.add((each.child, each.mind.habit, each.tell)) }
+  }
+
+  expect seen.size == 27
+}
+
+// These are the last dice to be thrown, so one more throw anywhere would change them.
+test "a seed keeps the habits, routes and dice that it had before there were tells" {
+  plan = Plan.new(12)
+  expect plan.pupils.map(each => each.mind.habit) == [:checks_shadow, :goes_quiet, :listens]
+  expect plan.laps[2].rides[2].stretches.map(stretch => stretch.place)
+    == [:weir, :playground, :yew_hedge, :keepers_shed, :rose_garden]
+
+  last = plan.finale.stretches[2]
+  expect last.bump == 3 and last.whims == Whims { hunch: 7, daydream: 10, mischief: 7 }
 }

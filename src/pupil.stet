@@ -7,6 +7,7 @@ import ./mind { Belief, Habit, Manner, Mind, Roll, Sight, Whims }
 import ./park { Place }
 import ./senses
 import ./stake { Stake }
+import ./tells { Tell }
 
 pub table Child | title: Str {
   mabel         | "Mabel"
@@ -14,7 +15,8 @@ pub table Child | title: Str {
   winnie        | "Winnie"
 }
 
-pub data Stretch { lap: Int, place: Place, bump: Roll, whims: Whims }
+// `flail` picks the movement that a real wobble would end with.
+pub data Stretch { lap: Int, place: Place, bump: Roll, flail: Roll, whims: Whims }
 
 pub type Outcome = rode_on | wounded | teased | caught | owned_up | toppled
 
@@ -46,6 +48,7 @@ pub type Turn {
 
 pub type Pupil {
   pub readonly child: Child,
+  pub readonly tell: Tell,
   pub readonly mind: Mind,
   pub readonly stake: Stake = Stake.new(),
   pub readonly diary: List<Turn> = [],
@@ -73,10 +76,10 @@ spec fn pays_for_fib(before: Mind, after: Mind, was_promise: Bool) -> Bool {
     and after.has_seen_broken_promise == (before.has_seen_broken_promise or was_promise)
 }
 
-pub fn Pupil.new(child: Child, habit: Habit) -> Pupil {
+pub fn Pupil.new(child: Child, habit: Habit, tell: Tell) -> Pupil {
   claim result.mind.confidence == 0
 
-  Pupil { child, mind: Mind.new(habit) }
+  Pupil { child, tell, mind: Mind.new(habit) }
 }
 
 pub fn Pupil.grow_ready(edit self) { @mind.grow_ready() }
@@ -97,6 +100,14 @@ pub fn Pupil.needs_sprint(self, stretch: Stretch) -> Bool {
   @manner(stretch) is :wobbling | :faking
 }
 
+// The movement that a wobble here ends with.
+pub fn Pupil.shown_tell(self, stretch: Stretch) -> Tell {
+  // A fake always shows the child's own tell, and a real wobble never does.
+  claim (result == @tell) == (@manner(stretch) == :faking)
+
+  if @manner(stretch) == :faking { @tell } else { tells.other(@tell, is_heads: stretch.flail < 6) }
+}
+
 table outcome_of(sight: Sight?, answer: Answer) -> Outcome {
   none                | _                => :rode_on
   some(:hand_on_seat) | :yes or :promise => :wounded
@@ -111,7 +122,7 @@ pub fn Pupil.ride(edit self, stretch: Stretch, wind: Wind, grip: Grip, answer: A
   claim @diary == old @diary + [result]
   claim result.stretch == stretch and result.grip == grip and result.answer == answer
   claim result.manner == (old self).manner(stretch)
-  claim @mind.habit == (old @mind).habit
+  claim @mind.habit == (old @mind).habit and @tell == old @tell
 
   // Yards pile up when he lets go, and are banked only when he takes hold.
   claim @stake.alone == (old @stake).alone + if grip == :let_go { stretch.place.yards } else { 0 }

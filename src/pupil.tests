@@ -1,11 +1,17 @@
 // A stretch on which nobody has a hunch or a wobble.
 fn calm(place: Place) -> Stretch {
-  Stretch { lap: 1, place, bump: 11, whims: Whims { hunch: 11, daydream: 11, mischief: 11 } }
+  Stretch {
+    lap: 1,
+    place,
+    bump: 11,
+    flail: 0,
+    whims: Whims { hunch: 11, daydream: 11, mischief: 11 },
+  }
 }
 
 // The child who checks shadows, after 45 unnoticed yards in the shade.
 fn with_pile() -> Pupil {
-  var pupil = Pupil.new(:mabel, :checks_shadow)
+  var pupil = Pupil.new(:mabel, :checks_shadow, :knees)
   _ = pupil.ride(calm(:weir), :fresh, :let_go, :yes)
   _ = pupil.ride(calm(:chestnuts), :fresh, :let_go, :yes)
   pupil
@@ -51,8 +57,13 @@ test "saying no while holding on is a fib too" {
 }
 
 test "a clue that can be seen or heard does give the secret away" {
-  expect not secret_is_kept(Pupil.new(:otto, :checks_shadow), calm(:rose_garden), :fresh, :yes)
-  expect not secret_is_kept(Pupil.new(:otto, :listens), calm(:chestnuts), :wheezing, :yes)
+  expect not secret_is_kept(
+    Pupil.new(:otto, :checks_shadow, :knees),
+    calm(:rose_garden),
+    :fresh,
+    :yes,
+  )
+  expect not secret_is_kept(Pupil.new(:otto, :listens, :knees), calm(:chestnuts), :wheezing, :yes)
 }
 
 fn trailing_with(puff: Int) -> Father {
@@ -93,7 +104,7 @@ test "a real wobble needs a hand, or it ends in a fall" {
 }
 
 test "real wobbles need a hazard, and grow rarer with confidence, whatever has been banked" {
-  var pupil = Pupil.new(:mabel, :checks_shadow)
+  var pupil = Pupil.new(:mabel, :checks_shadow, :knees)
   grips: [Grip; 2] = [each(Grip.all), :hold]
   for confidence, odds in [4, 4, 4, 4, 4, 4, 3, 3, 3, 3, 3, 2, 2, 2, 2, 2] {
     expect pupil.mind.confidence == confidence
@@ -120,7 +131,7 @@ test "a ready child who sees the truth keeps pedaling, and goes on keeping it to
 }
 
 test "a child who finds a promise broken at the bench never takes another" {
-  var pupil = Pupil.new(:mabel, :checks_shadow)
+  var pupil = Pupil.new(:mabel, :checks_shadow, :knees)
   for _ in 0..4 { _ = pupil.ride(calm(:aviary), :fresh, :let_go, :no) }
   expect pupil.ride(calm(:sundial), :fresh, :let_go, :promise).outcome == :rode_on
   expect pupil.finish_ride(1, trailing_with(2)) == :stranded

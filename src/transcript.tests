@@ -5,6 +5,12 @@ import ./patter
 
 pub const names: List<Text> = ["Mabel", "Otto", "Winnie"]
 
+pub const movements: List<Text> = [
+  "Both elbows flap.",
+  "Both knees knock.",
+  "The back goes very straight.",
+]
+
 // All that was printed on one stretch, and at the bench if the ride ended there. `label` is how the
 // chat would name it, and `lap` is none on the home straight.
 pub data Scene { name: Text, lap: Int?, label: Text, lines: List<Text> }
@@ -57,6 +63,12 @@ pub fn Scene.yards(self) -> Int { @number_after(" (") }
 
 pub fn Scene.is_alone(self) -> Bool { @says("you let go.") or @says("hands to yourself") }
 
+// The sentence that a wobble ends with, or none if there's no wobble.
+pub fn Scene.movement(self) -> Text? {
+  line = try @lines.first_where(line => line.starts_with("WOBBLE!"))
+  copy movements.first_where(words => line.ends_with(" {words}")) else panic("a wobble shows one")
+}
+
 pub fn Scene.is_fake(self) -> Bool {
   @lines.any(line => line.starts_with("WOBBLE!") and line.contains("pedaling"))
 }
@@ -89,4 +101,11 @@ pub fn Scene.has_wait(self) -> Bool { @says("stays facing front") }
 pub fn read_testimony(printed: [Text]) -> List<Text> {
   chat = printed[(printed.find("=== Ice cream ===") else panic("there's always ice cream"))..]
   chat.filter(paragraph => names.any(name => paragraph.starts_with("{name}: \"")))
+}
+
+// The one movement that this child owns up to over ice cream.
+pub fn read_confessed_tell(printed: [Text], name: Str) -> Text {
+  said = read_testimony(printed).filter(line => line.starts_with(name)).join("\n")
+  [tell] = movements.filter(words => said.contains(words)) else panic("a child has one tell")
+  tell
 }
