@@ -20,7 +20,8 @@ pub const rules: List<Text> = [
     + "caught breaking one and it costs double. NO makes them look: owning up loses the pile, but "
     + "earns 1 trust.",
   "WOBBLES cost 1 more puff to hold. Leave a real one to itself, and it ends in a hedge. "
-    + "Children are quick learners, and not only of cycling: keep an eye on their feet.",
+    + "Children are quick learners, and not only of cycling: keep an eye on their feet. Fakers "
+    + "improve, but each has a tell.",
   "HABITS: one child checks your shadow, one listens for wheezing, and one goes quiet just before "
     + "turning. Watch them to find out who is who.",
   "",

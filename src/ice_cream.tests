@@ -237,7 +237,7 @@ test "so it does in games that run to their full length" {
 
 test "so it does in varied games, which between them use every kind of remark" {
   var all_said = ""
-  for seed in 0..90 {
+  for seed in 0..120 {
     printed = play_moves(u64(seed), mixed_moves(u64(seed))).printed
     audit(printed)
     all_said.add(printed.join(" "))
@@ -288,7 +288,7 @@ test "a faker at the bandstand can't say whether he came running" {
 test "a child who doesn't look can't say whether his no was true" {
   opening = "h p, h y, h y, l p, l y, l p, l p, l p, l p, l p, l y, l n, h p, l y, l y, l p, l p, "
     + "h y, l y"
-  told = play_typed(65, "{opening}, l n").printed
+  told = play_typed(47, "{opening}, l n").printed
   expect told.has("\"That's all right,\" says Mabel, and keeps pedaling.")
-  expect read_testimony(told) == read_testimony(play_typed(65, "{opening}, h n").printed)
+  expect read_testimony(told) == read_testimony(play_typed(47, "{opening}, h n").printed)
 }

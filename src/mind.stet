@@ -38,6 +38,7 @@ pub type Mind {
   pub readonly confidence: Size = 0,
   // The stretches in a row that have gone by with no sign of him.
   unease: Size = 0,
+  pub readonly has_faked: Bool = false,
   pub readonly has_just_seen_hand: Bool = false,
   pub readonly has_just_had_promise: Bool = false,
   has_had_promise: Bool = false,
@@ -75,17 +76,18 @@ table upset_odds(confidence: Size) -> Int {
   else   => 2
 }
 
-// Early fakes are on smooth ground, which gives them away. Later ones use the hazards for cover.
-table fake_odds(confidence: Size, has_hazard: Bool) -> Int {
-  0..=5  | _    => 0
-  6..=10 | true => 0
-  _      | _    => 4
+// A first fake is on smooth ground, which gives it away. Later ones use the hazards for cover.
+table fake_odds(confidence: Size, has_faked: Bool, has_hazard: Bool) -> Int {
+  0..=5 | _     | _     => 0
+  _     | false | false => 8
+  _     | true  | true  => 8
+  _     | _     | _     => 0
 }
 
 pub fn Mind.manner(self, whims: Whims, bump: Roll, has_hazard: Bool) -> Manner {
   if has_hazard and @stage != :in_on_it and bump < upset_odds(@confidence) { return :wobbling }
   if @habit == :goes_quiet and whims.hunch < @hunch_odds() { return :quiet }
-  if whims.mischief < fake_odds(@confidence, has_hazard) { return :faking }
+  if whims.mischief < fake_odds(@confidence, @has_faked, has_hazard) { return :faking }
 
   // The other two children fall quiet now and then as well, but it means nothing.
   if @habit != :goes_quiet and whims.daydream < 2 { :quiet } else { :chatting }
@@ -162,7 +164,8 @@ table trust_change(sight: Sight, answer: Answer) -> Int {
 }
 
 // `sight` is none if the child rode on without looking back.
-pub fn Mind.remember(edit self, belief: Belief, answer: Answer, sight: Sight?) {
+pub fn Mind.remember(edit self, manner: Manner, belief: Belief, answer: Answer, sight: Sight?) {
+  if manner == :faking { @has_faked = true }
   if @is_content_to_know(belief) { @stage = :in_on_it }
   @unease = if sight is not none or belief is :reassured { 0 } else { @unease + 1 }
   @has_just_seen_hand = sight is some(:hand_on_seat)

@@ -19,12 +19,12 @@ test "a clue that's missing raises a doubt" {
 test "hunches grow likelier with no sign of him, and a sign settles them" {
   var mind = Mind.new(:listens)
   expect mind.belief(:chatting, jumpy, nothing) == :content
-  mind.remember(:content, :yes, none)
+  mind.remember(:chatting, :content, :yes, none)
   expect mind.hunch_odds() == 3
   expect mind.belief(:chatting, jumpy, nothing) == :suspects(:hunch)
-  mind.remember(:content, :yes, none)
+  mind.remember(:chatting, :content, :yes, none)
   expect mind.hunch_odds() == 6
-  mind.remember(:reassured, :yes, none)
+  mind.remember(:chatting, :reassured, :yes, none)
   expect mind.hunch_odds() == 0
 }
 
@@ -39,7 +39,7 @@ test "a promise beats a doubt once a ride, and never beats evidence" {
   var mind = Mind.new(:listens)
   expect mind.looks_back(:chatting, :knows(:distant_wheeze), :promise)
   expect not mind.looks_back(:chatting, :suspects(:hunch), :promise)
-  mind.remember(:suspects(:hunch), :promise, none)
+  mind.remember(:chatting, :suspects(:hunch), :promise, none)
   expect mind.looks_back(:chatting, :suspects(:hunch), :promise)
   mind.start_ride()
   expect not mind.looks_back(:chatting, :suspects(:hunch), :promise)
@@ -47,7 +47,7 @@ test "a promise beats a doubt once a ride, and never beats evidence" {
 
 test "a broken promise is remembered all afternoon" {
   var mind = Mind { habit: :listens, trust: 10 }
-  mind.remember(:knows(:distant_wheeze), :promise, :empty_hands)
+  mind.remember(:chatting, :knows(:distant_wheeze), :promise, :empty_hands)
   mind.start_ride()
   expect mind.trust == 6
   expect not mind.would_take_promise()
@@ -55,21 +55,27 @@ test "a broken promise is remembered all afternoon" {
 
 test "a child who has just been proved wrong lets one stretch go by" {
   var mind = Mind.new(:checks_shadow)
-  mind.remember(:suspects(:no_shadow), :yes, :hand_on_seat)
+  mind.remember(:chatting, :suspects(:no_shadow), :yes, :hand_on_seat)
   expect not mind.looks_back(:chatting, :knows(:shadow_apart), :yes)
   expect mind.looks_back(:chatting, :content, :no)
-  mind.remember(:knows(:shadow_apart), :yes, none)
+  mind.remember(:chatting, :knows(:shadow_apart), :yes, none)
   expect mind.looks_back(:chatting, :knows(:shadow_apart), :yes)
 }
 
-test "fakes begin on smooth ground, and later move to the hazards" {
-  naughty = Whims { ..calm, mischief: 0 }
-  var mind = Mind.new(:listens)
-  for stretches_ridden in 0..15 {
-    expect (mind.manner(naughty, no_bump, false) == :faking) == (stretches_ridden >= 6)
-    expect (mind.manner(naughty, no_bump, true) == :faking) == (stretches_ridden >= 11)
-    mind.remember(:reassured, :yes, none)
+test "from 6 confidence, 8 throws in 12 are a fake: on smooth ground first, and then at hazards" {
+  (has_faked, has_hazard) = (each(false, true), each(false, true))
+  mind = Mind { habit: :listens, confidence: each(0..16), has_faked }
+  for mischief in 0..12 {
+    expect (mind.manner(Whims { ..calm, mischief }, no_bump, has_hazard) == :faking)
+      == (mind.confidence >= 6 and mischief < 8 and has_hazard == has_faked)
   }
+}
+
+test "a real wobble, or the quiet child's hunch, comes before a fake" {
+  mind = Mind { habit: :goes_quiet, confidence: 6, has_faked: true }
+  expect mind.manner(Whims { ..calm, mischief: 0 }, no_bump, true) == :faking
+  expect mind.manner(Whims { ..calm, mischief: 0 }, 0, true) == :wobbling
+  expect mind.manner(Whims { ..jumpy, mischief: 0 }, no_bump, true) == :quiet
 }
 
 test "a faker who hears nobody running knows, but can't turn round to say so" {

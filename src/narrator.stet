@@ -73,7 +73,8 @@ fn Narrator.wobble(edit self, rider: Pupil, stretch: Stretch) -> Text {
     "WOBBLE! {name} is drawing a large S on the path.",
   ])
 
-  feet = if rider.manner(stretch) == :faking {
+  // A practiced fake shares the real wobbles' topic, so not even the order of the lines betrays it.
+  feet = if rider.manner(stretch) == :faking and not rider.mind.has_faked {
     @pick("fake", [
       "Both feet keep pedaling.",
       "Down below, two feet go on pedaling.",

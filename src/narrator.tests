@@ -4,46 +4,35 @@ import ./pupil { Child }
 
 const calm = Whims { hunch: 11, daydream: 11, mischief: 11 }
 
-// A child who's good enough to fake anywhere, and has had no sign of him for ages.
-fn old_hand(child: Child, habit: Habit) -> Pupil {
+fn weir(whims: Whims) -> Stretch { Stretch { lap: 1, place: :weir, bump: 11, flail: 0, whims } }
+
+// A child who's good enough to fake, at the start of a ride.
+fn old_hand(child: Child, habit: Habit, has_faked: Bool) -> Pupil {
   var rider = Pupil.new(child, habit, :knees)
-  for _ in 0..11 {
-    _ = rider.ride(
-      Stretch { lap: 1, place: :weir, bump: 11, flail: 0, whims: calm },
-      :fresh,
-      :hold,
-      :yes,
-    )
+  for ridden in 1..=11 {
+    mischief = if has_faked and ridden == 11 { 0 } else { 11 }
+    _ = rider.ride(weir(Whims { ..calm, mischief }), :fresh, :hold, :yes)
+    rider.start_ride()
   }
 
   rider
 }
 
-// Any child can be brought to any manner, since there's a goose here.
-fn rider_and_stretch(child: Child, habit: Habit, manner: Manner) -> (Pupil, Stretch) {
-  var rider = old_hand(child, habit)
-  rider.start_ride()
-  whims = match manner {
-    :quiet => Whims { ..calm, hunch: 0, daydream: 0 }
-    :faking => Whims { ..calm, mischief: 0 }
-    :chatting | :wobbling => calm
+// A stretch that brings such a child to this manner. There's a goose at the duck pond.
+fn stretch_for(manner: Manner, has_faked: Bool) -> Stretch {
+  pond = Stretch { ..weir(calm), place: :duck_pond }
+  naughty = Whims { ..calm, mischief: 0 }
+  match manner {
+    :chatting => pond
+    :quiet => Stretch { ..pond, whims: Whims { ..calm, hunch: 0, daydream: 0 } }
+    :wobbling => Stretch { ..pond, bump: 0 }
+    :faking => if has_faked { Stretch { ..pond, whims: naughty } } else { weir(naughty) }
   }
-
-  (
-    rider,
-    Stretch {
-      lap: 2,
-      place: :duck_pond,
-      bump: if manner == :wobbling { 0 } else { 11 },
-      flail: 0,
-      whims,
-    },
-  )
 }
 
 test "every wording of a manner gives its own clue, and no other" {
-  (child, manner) = (each(Child.all), each(Manner.all))
-  (rider, stretch) = rider_and_stretch(child, each(Habit.all), manner)
+  (child, manner, has_faked) = (each(Child.all), each(Manner.all), each(false, true))
+  (rider, stretch) = (old_hand(child, each(Habit.all), has_faked), stretch_for(manner, has_faked))
   expect rider.manner(stretch) == manner
 
   // Chatter is the longest topic, so this goes right round each of them.
@@ -53,7 +42,8 @@ test "every wording of a manner gives its own clue, and no other" {
     expect text.contains("quiet") == (manner == :quiet)
     expect text.contains("{child.title}: \"") == (manner == :chatting)
     expect text.contains("WOBBLE!") == (manner is :wobbling | :faking)
-    expect text.contains("pedaling") == (manner == :faking)
+    expect text.contains("pedaling") == (manner == :faking and not has_faked)
+    expect text.ends_with("Both knees knock.") == (manner == :faking)
     expect text.contains(" pedal") == (manner is :wobbling | :faking)
   }
 }
@@ -75,11 +65,6 @@ test "the question grows more urgent as a hunch grows likelier, or in a wobble" 
   expect question(rider, is_wobbling: true).contains("DAD.")
   for tone in patter.questions(:otto) {
     expect question(rider, is_wobbling: false) == "Otto: \"{tone}\""
-    _ = rider.ride(
-      Stretch { lap: 1, place: :weir, bump: 11, flail: 0, whims: calm },
-      :fresh,
-      :hold,
-      :yes,
-    )
+    _ = rider.ride(weir(calm), :fresh, :hold, :yes)
   }
 }

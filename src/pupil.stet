@@ -57,6 +57,8 @@ pub type Pupil {
   // A look that finds his hand excuses him for the next stretch, and no longer.
   claim if @mind.has_just_seen_hand { has_just_found_hand(@diary) }
   claim @mind.has_just_had_promise == has_just_promised(@diary)
+  // It takes a fake that he has been shown to make the next one a practiced one.
+  claim @mind.has_faked == @diary.any(turn => turn.manner == :faking)
 
 spec fn has_just_found_hand(diary: [Turn]) -> Bool {
   diary.last() is some(turn) and turn.outcome is :wounded | :teased
@@ -92,6 +94,11 @@ pub fn Pupil.start_ride(edit self) {
 
 pub fn Pupil.manner(self, stretch: Stretch) -> Manner {
   claim if result == :wobbling { park.hazard(stretch.place) is not none }
+
+  // A child's first fake is on smooth ground, and every later one is at a hazard.
+  claim if result == :faking {
+    (park.hazard(stretch.place) is not none) == @diary.any(turn => turn.manner == :faking)
+  }
 
   @mind.manner(stretch.whims, stretch.bump, has_hazard: park.hazard(stretch.place) is not none)
 }
@@ -228,7 +235,7 @@ pub fn Pupil.ride(edit self, stretch: Stretch, wind: Wind, grip: Grip, answer: A
     :empty_hands
   }
 
-  @mind.remember(belief, answer, sight)
+  @mind.remember(manner, belief, answer, sight)
 
   match grip {
     :hold => @stake.bank()
@@ -276,7 +283,8 @@ pub fn Pupil.finish_ride(edit self, lap: Int, father: Father) -> Finish {
   }
 
   @stake.forfeit()
-  @mind.remember(:content, if @mind.has_just_had_promise { :promise } else { :yes }, :empty_hands)
+  last_answer: Answer = if @mind.has_just_had_promise { :promise } else { :yes }
+  @mind.remember(:chatting, :content, last_answer, :empty_hands)
   @stranded_laps.push(lap)
   :stranded
 }

@@ -12,8 +12,9 @@ pub const movements: List<Text> = [
 ]
 
 // All that was printed on one stretch, and at the bench if the ride ended there. `label` is how the
-// chat would name it, and `lap` is none on the home straight.
-pub data Scene { name: Text, lap: Int?, label: Text, lines: List<Text> }
+// chat would name it, and `lap` is none on the home straight. `known_tell` is the movement that he
+// has seen in this child's clumsy fake, on this stretch or an earlier one.
+pub data Scene { name: Text, lap: Int?, label: Text, lines: List<Text>, known_tell: Text? = none }
 
 // Leaves out a stretch that he quit before answering.
 pub fn read_scenes(printed: [Text]) -> List<Scene> {
@@ -35,6 +36,12 @@ pub fn read_scenes(printed: [Text]) -> List<Scene> {
     } else if has_set_off and edit scenes.last() is some(scene) {
       scene.lines.push(line)
     }
+  }
+
+  var known_tells = Map<Text, Text>()
+  for edit scene in scenes {
+    if scene.is_clumsy_fake() and scene.movement() is some(tell) { known_tells[scene.name] = tell }
+    scene.known_tell = copy known_tells.get(scene.name)
   }
 
   scenes.filter(scene => scene.says("You: \""))
@@ -69,9 +76,11 @@ pub fn Scene.movement(self) -> Text? {
   copy movements.first_where(words => line.ends_with(" {words}")) else panic("a wobble shows one")
 }
 
-pub fn Scene.is_fake(self) -> Bool {
+pub fn Scene.is_clumsy_fake(self) -> Bool {
   @lines.any(line => line.starts_with("WOBBLE!") and line.contains("pedaling"))
 }
+
+pub fn Scene.is_fake(self) -> Bool { @shows("WOBBLE!") and @movement() == @known_tell }
 
 pub fn Scene.is_real_wobble(self) -> Bool { @shows("WOBBLE!") and not @is_fake() }
 

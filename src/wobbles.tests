@@ -1,6 +1,9 @@
 // Checks that every wobble can be read from what's printed.
-import ./players { Moves, Played, mixed_moves, play_moves }
+import ./players { Moves, Played, mixed_moves, play_moves, play_typed }
 import ./transcript { Scene, names, read_confessed_tell, read_scenes }
+
+// The heading gives the yards, the light and the sound, and then any hazard or windows.
+fn Scene.has_hazard(self) -> Bool { @lines[0].count(", ") == 3 and not @shows(", windows)") }
 
 fn audit(played: Played) {
   expect Set.of(names.map(name => read_confessed_tell(played.printed, name))).size == 3
@@ -14,10 +17,15 @@ fn audit(played: Played) {
       expect scene.is_real_wobble() == (turn.manner == :wobbling)
       expect (scene.movement() == tell) == scene.is_fake()
     }
+
+    for index, fake in scenes.filter(scene => scene.is_fake()) {
+      expect fake.is_clumsy_fake() == (index == 0)
+      expect fake.has_hazard() == (index > 0)
+    }
   }
 }
 
-test "a fake shows the tell that the child owns up to, and no real wobble does" (
+test "a father who remembers each child's clumsy fake reads every wobble rightly" (
   seed: u64,
   moves: Moves,
 ) {
@@ -46,4 +54,24 @@ test "real wobbles show the other two by chance, and not by turns" {
   }
 
   expect repeats > changes * 2 / 3 and changes > repeats * 2 / 3
+}
+
+test "practiced fakes and real wobbles are worded alike, in every way that there is" {
+  var practiced = Set<Text>(), real = Set<Text>()
+  for seed in 0..250 {
+    for scene in read_scenes(play_moves(u64(seed), [:hold_yes]).printed) {
+      if not scene.shows("WOBBLE!") or scene.is_clumsy_fake() { continue }
+      words = scene.clues()[scene.clues().size - 1].replace(scene.name, "NAME")
+      if scene.is_fake() { practiced.add(words) } else { real.add(words) }
+    }
+  }
+
+  expect practiced == real and real.size == 36
+}
+
+test "her second fake is at a hazard, with her feet off the pedals and the same tell" {
+  scenes = read_scenes(play_typed(52, "l n, l n, l n, l y, l y").printed)
+  expect scenes[3].label == "the bandstand (lap 1)" and scenes[3].is_clumsy_fake()
+  expect scenes[4].label == "the football pitch (lap 1)" and not scenes[4].shows("pedaling")
+  expect scenes[4].movement() == scenes[3].movement()
 }
