@@ -4,7 +4,7 @@ pub const max_puff = 5
 
 pub type Puff = Int where 0 <= it <= max_puff
 pub type Grip = hold | let_go
-pub type Answer = yes | promise | no
+pub type Answer = yes | promise | no | call
 pub type Wind = fresh | wheezing | honking
 
 pub type Father { pub readonly puff: Puff, pub readonly grip: Grip = :hold }

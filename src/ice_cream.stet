@@ -23,12 +23,12 @@ fn account(turn: Turn) -> Account {
 
   // A child owns up to knowing just when the child knew and didn't let on.
   claim (result is :knew_secretly | :knew_gladly)
-    == (turn.belief is :knows(_) and turn.outcome == :rode_on)
-  claim if turn.grip == :let_go and turn.outcome != :rode_on {
+    == (turn.belief is :knows(_) and not turn.outcome.shows_hands)
+  claim if turn.grip == :let_go and turn.outcome.shows_hands {
     result is :caught | :was_told | :fell
   }
 
-  claim if result is :caught | :fell { turn.outcome != :rode_on }
+  claim if result is :caught | :fell { turn.outcome.shows_hands }
   claim if result is :was_told | :had_his_word { turn.answer == :no }
 
   // A child who was told never pleads ignorance.
@@ -48,12 +48,12 @@ fn account(turn: Turn) -> Account {
 
   match turn.outcome {
     :wounded => :wrongly_doubted
-    :teased => :held
+    :teased | :outraged => :held
     :caught => :caught
     :owned_up => :was_told
     :toppled => :fell
-    :rode_on if turn.grip == :hold => :held
-    :rode_on => match turn.belief {
+    :rode_on | :called_out if turn.grip == :hold => :held
+    :rode_on | :called_out => match turn.belief {
       :knows(_) => if turn.is_in_on_it { :knew_gladly } else { :knew_secretly }
       _ if turn.answer == :no => :had_his_word
       _ if turn.is_in_on_it => :did_not_check
@@ -158,7 +158,7 @@ fn noticed_run(fake: Turn) -> Bool? {
   claim if fake.manner == :faking and result is some(did_run) { did_run == (fake.grip == :hold) }
 
   if fake.belief == :reassured or fake.outcome is :wounded | :teased { return true }
-  if fake.belief is :knows(_) or fake.outcome != :rode_on { false } else { none }
+  if fake.belief is :knows(_) or fake.outcome.shows_hands { false } else { none }
 }
 
 fn gloat(fakes: [Turn]) -> Text {

@@ -39,7 +39,8 @@ pub type Mind {
   // The stretches in a row that have gone by with no sign of him.
   unease: Size = 0,
   pub readonly has_faked: Bool = false,
-  pub readonly has_just_seen_hand: Bool = false,
+  // On the stretch before, a look found his hand, or he called a fake.
+  pub readonly is_embarrassed: Bool = false,
   pub readonly has_just_had_promise: Bool = false,
   has_had_promise: Bool = false,
   pub readonly has_seen_broken_promise: Bool = false,
@@ -59,13 +60,13 @@ pub fn Mind.needs_biscuit(self) -> Bool { @trust < trust_after_biscuit }
 pub fn Mind.start_ride(edit self) {
   if @needs_biscuit() { @trust = trust_after_biscuit }
   @unease = 0
-  @has_just_seen_hand = false
+  @is_embarrassed = false
   @has_had_promise = false
 }
 
 // The child who goes quiet has nothing but hunches to go on, and so has more of them.
 pub fn Mind.hunch_odds(self) -> Int {
-  if @has_just_seen_hand or @stage == :in_on_it { return 0 }
+  if @is_embarrassed or @stage == :in_on_it { return 0 }
   3 * (@unease + 1) - @trust / 2 + (if @habit == :goes_quiet { 3 } else { 0 })
 }
 
@@ -142,8 +143,8 @@ pub fn Mind.looks_back(self, manner: Manner, belief: Belief, answer: Answer) -> 
   // Nobody who was really wobbling could turn round, so looking would give the act away.
   if manner == :faking { return false }
 
-  // It would be too embarrassing to be wrong twice running.
-  if @has_just_seen_hand { return false }
+  // It would be too embarrassing to be shown up twice running.
+  if @is_embarrassed { return false }
 
   match belief {
     :content | :reassured => false
@@ -152,30 +153,38 @@ pub fn Mind.looks_back(self, manner: Manner, belief: Belief, answer: Answer) -> 
   }
 }
 
-table trust_change(sight: Sight, answer: Answer) -> Int {
-  :hand_on_seat | :yes or :promise => 2
-  :hand_on_seat | :no              => -1
-  :empty_hands  | :yes             => -2
-  :empty_hands  | :promise         => -4
-  :empty_hands  | :no              => 1
-  :fell         | :yes             => -2
-  :fell         | :promise         => -4
-  :fell         | :no              => 0
+// Whether a faker who has been called is shamed into stopping. The child who knows only laughs.
+pub fn Mind.stops_for_call(self, manner: Manner, belief: Belief, answer: Answer) -> Bool {
+  manner == :faking and answer == :call and not @is_content_to_know(belief)
 }
 
-// `sight` is none if the child rode on without looking back.
+table trust_change(manner: Manner, sight: Sight?, answer: Answer) -> Int {
+  :wobbling | some(:fell)         | :call            => -max_trust
+  :wobbling | _                   | :call            => -2
+  _         | _                   | :call            => 0
+  _         | none                | _                => 0
+  _         | some(:hand_on_seat) | :yes or :promise => 2
+  _         | some(:hand_on_seat) | :no              => -1
+  _         | some(:empty_hands)  | :yes             => -2
+  _         | some(:empty_hands)  | :promise         => -4
+  _         | some(:empty_hands)  | :no              => 1
+  _         | some(:fell)         | :yes             => -2
+  _         | some(:fell)         | :promise         => -4
+  _         | some(:fell)         | :no              => 0
+}
+
+// `sight` is none if the child neither looked back nor fell.
 pub fn Mind.remember(edit self, manner: Manner, belief: Belief, answer: Answer, sight: Sight?) {
   if manner == :faking { @has_faked = true }
   if @is_content_to_know(belief) { @stage = :in_on_it }
   @unease = if sight is not none or belief is :reassured { 0 } else { @unease + 1 }
-  @has_just_seen_hand = sight is some(:hand_on_seat)
+  @is_embarrassed = sight is some(:hand_on_seat) or @stops_for_call(manner, belief, answer)
   @has_just_had_promise = answer == :promise
   if answer == :promise { @has_had_promise = true }
   if sight is not some(:fell) {
     @confidence += if belief is :knows(_) or sight is some(:empty_hands) { 2 } else { 1 }
   }
 
-  seen = sight else return
-  @trust = (@trust + trust_change(seen, answer)).clamp(0, max_trust)
-  if seen != :hand_on_seat and answer == :promise { @has_seen_broken_promise = true }
+  @trust = (@trust + trust_change(manner, sight, answer)).clamp(0, max_trust)
+  if sight is some(:empty_hands | :fell) and answer == :promise { @has_seen_broken_promise = true }
 }

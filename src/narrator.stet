@@ -151,6 +151,7 @@ pub fn Narrator.answer(edit self, answer: Answer) -> Text {
     :yes => @pick("yes", patter.reassurances)
     :promise => @pick("promise", patter.promises)
     :no => @pick("no", patter.denials)
+    :call => @pick("call", patter.calls)
   }
 
   "You: \"{line}\""
@@ -182,6 +183,7 @@ pub fn Narrator.outcome(edit self, rider: Pupil, turn: Turn) -> Text {
 
       "\"{reply},\" says {name}, and keeps pedaling."
     }
+    :rode_on if turn.answer == :call => "{name} just laughs, and keeps pedaling."
     :rode_on if turn.manner == :wobbling => "You haul the bicycle upright. {name} breathes again."
     // A faker can only gloat or grumble about what could be seen or heard.
     :rode_on if turn.manner == :faking => match turn.belief {
@@ -210,6 +212,18 @@ pub fn Narrator.outcome(edit self, rider: Pupil, turn: Turn) -> Text {
       :hold => @pick("holding", patter.holding)
       :let_go => @pick("coasting", patter.coasting)
     }
+    :called_out => "{name} stops, facing front, too embarrassed to turn round. "
+      + @pick("called out", [
+        "\"How did you KNOW?\"",
+        "\"It was a practice one,\" says a small voice.",
+        "The back of that neck is going slowly pink.",
+      ])
+    :outraged => "You haul the bicycle upright. {name} is saved, and outraged. "
+      + @pick("outraged", [
+        "\"That was a REAL one!\"",
+        "\"I nearly DIED, and you did a voice!\"",
+        "\"I'm telling Mum you said that.\"",
+      ])
     :wounded => "{looks} There's your hand, on the seat. {@pick("wound", patter.wounds)} "
       + "\"Sorry,\" says {name}."
     :toppled => "{name} keels gently over into {@pick("landing", patter.landings)}, unhurt, and "

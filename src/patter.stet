@@ -153,6 +153,12 @@ pub const promises: List<Text> = [
 
 pub const denials: List<Text> = ["No. That's all you.", "Actually, no.", "Not as such."]
 
+pub const calls: List<Text> = [
+  "You're putting that on.",
+  "Nice try.",
+  "I've seen better on the telly.",
+]
+
 pub const wounds: List<Text> = [
   "You say nothing. You let your eyebrows say it.",
   "\"My own child,\" you tell a passing spaniel.",

@@ -18,7 +18,17 @@ pub table Child | title: Str {
 // `flail` picks the movement that a real wobble would end with.
 pub data Stretch { lap: Int, place: Place, bump: Roll, flail: Roll, whims: Whims }
 
-pub type Outcome = rode_on | wounded | teased | caught | owned_up | toppled
+// `shows_hands` says whether the child sees for certain where they are, by a look or a fall.
+pub table Outcome | shows_hands: Bool {
+  rode_on         | false
+  called_out      | false  // He called a fake, and the child stopped.
+  outraged        | false  // He called a real wobble, but saved it.
+  wounded         | true
+  teased          | true
+  caught          | true
+  owned_up        | true
+  toppled         | true
+}
 
 // What happened when the child braked at the bench.
 pub type Finish = no_pile | lunged | waited_for | stranded
@@ -40,7 +50,12 @@ pub type Turn {
   claim if @outcome is :caught | :owned_up { @grip == :let_go }
   claim if @outcome is :wounded | :teased { @grip == :hold }
   claim if @outcome is :owned_up | :teased { @answer == :no }
-  claim if @outcome is :caught | :wounded { @answer != :no }
+  claim if @outcome is :caught | :wounded { @answer is :yes | :promise }
+  // Only a wobble can be called. That stops a faker who isn't in on it, and outrages a child who
+  // really needed the hand that he gave.
+  claim if @answer == :call { @manner is :wobbling | :faking }
+  claim (@outcome == :called_out) == (@answer == :call and @manner == :faking and not @is_in_on_it)
+  claim (@outcome == :outraged) == (@answer == :call and @manner == :wobbling and @grip == :hold)
   // A child falls just when he leaves a real wobble to itself.
   claim (@outcome == :toppled) == (@manner == :wobbling and @grip == :let_go)
   // A child who's in on it keeps pedaling.
@@ -54,18 +69,18 @@ pub type Pupil {
   pub readonly diary: List<Turn> = [],
   pub readonly stranded_laps: List<Int> = [],
 }
-  // A look that finds his hand excuses him for the next stretch, and no longer.
-  claim if @mind.has_just_seen_hand { has_just_found_hand(@diary) }
+  // A look that finds his hand, or a right call, excuses him for the next stretch, and no longer.
+  claim if @mind.is_embarrassed { was_just_shown_up(@diary) }
   claim @mind.has_just_had_promise == has_just_promised(@diary)
   // It takes a fake that he has been shown to make the next one a practiced one.
   claim @mind.has_faked == @diary.any(turn => turn.manner == :faking)
 
-spec fn has_just_found_hand(diary: [Turn]) -> Bool {
-  diary.last() is some(turn) and turn.outcome is :wounded | :teased
+spec fn was_just_shown_up(diary: [Turn]) -> Bool {
+  diary.last() is some(turn) and turn.outcome is :wounded | :teased | :called_out
 }
 
 pub spec fn has_just_seen_empty_hands(diary: [Turn]) -> Bool {
-  diary.last() is some(turn) and turn.grip == :let_go and turn.outcome != :rode_on
+  diary.last() is some(turn) and turn.grip == :let_go and turn.outcome.shows_hands
 }
 
 spec fn has_just_promised(diary: [Turn]) -> Bool {
@@ -115,37 +130,59 @@ pub fn Pupil.shown_tell(self, stretch: Stretch) -> Tell {
   if @manner(stretch) == :faking { @tell } else { tells.other(@tell, is_heads: stretch.flail < 6) }
 }
 
-table outcome_of(sight: Sight?, answer: Answer) -> Outcome {
-  none                | _                => :rode_on
-  some(:hand_on_seat) | :yes or :promise => :wounded
-  some(:hand_on_seat) | :no              => :teased
-  some(:empty_hands)  | :yes or :promise => :caught
-  some(:empty_hands)  | :no              => :owned_up
-  some(:fell)         | _                => :toppled
+table outcome_of(manner: Manner, sight: Sight?, answer: Answer) -> Outcome {
+  :wobbling | none                | :call => :outraged
+  _         | none                | _     => :rode_on
+  _         | some(:hand_on_seat) | :no   => :teased
+  _         | some(:hand_on_seat) | _     => :wounded
+  _         | some(:empty_hands)  | :no   => :owned_up
+  _         | some(:empty_hands)  | _     => :caught
+  _         | some(:fell)         | _     => :toppled
 }
 
 pub fn Pupil.ride(edit self, stretch: Stretch, wind: Wind, grip: Grip, answer: Answer) -> Turn {
+  proved require answer != :call or @needs_sprint(stretch)
+
   // The diary says what was chosen, and what the child had shown beforehand.
   claim @diary == old @diary + [result]
   claim result.stretch == stretch and result.grip == grip and result.answer == answer
   claim result.manner == (old self).manner(stretch)
   claim @mind.habit == (old @mind).habit and @tell == old @tell
 
-  // Yards pile up when he lets go, and are banked only when he takes hold.
+  // Yards pile up when he lets go, and are banked only when he takes hold: by choice, or by
+  // strolling up to a faker who has stopped.
   claim @stake.alone == (old @stake).alone + if grip == :let_go { stretch.place.yards } else { 0 }
-  claim @stake.banked == (old @stake).banked + if grip == :hold { (old @stake).pile } else { 0 }
+  claim @stake.banked
+    == (old @stake).banked + match grip {
+      :hold => (old @stake).pile
+      :let_go if result.outcome == :called_out => (old @stake).pile + stretch.place.yards
+      :let_go => 0
+    }
+
   claim (@stake.pile > 0) == (grip == :let_go and result.outcome == :rode_on)
-  claim if result.outcome == :rode_on { @stake.lost == (old @stake).lost }
+  claim if not result.outcome.shows_hands { @stake.lost == (old @stake).lost }
 
   // Being caught costs trust, and being wrongly doubted earns it, as far as the scale goes.
-  claim if grip == :let_go and answer != :no and result.outcome != :rode_on {
+  claim if grip == :let_go and answer is :yes | :promise and result.outcome != :rode_on {
     pays_for_fib(old @mind, @mind, answer == :promise)
   }
 
   claim if result.outcome == :teased { @mind.trust < (old @mind).trust or @mind.trust == 0 }
   claim if result.outcome == :wounded { @mind.trust > (old @mind).trust or @mind.trust == 10 }
   claim if result.outcome == :rode_on { @mind.trust == (old @mind).trust }
-  claim if (grip == :hold) == (answer != :no) { @mind.trust >= (old @mind).trust }
+  claim if answer != :call and (grip == :hold) == (answer != :no) {
+    @mind.trust >= (old @mind).trust
+  }
+
+  // A right call costs neither trust nor yards. A wrong one costs 2 trust, or after a fall all of
+  // it.
+  claim if answer == :call and result.manner == :faking {
+    @mind.trust == (old @mind).trust and @stake.lost == (old @stake).lost
+  }
+
+  claim if answer == :call and result.manner == :wobbling {
+    @mind.trust == if grip == :hold { max((old @mind).trust - 2, 0) } else { 0 }
+  }
 
   // Fakes come with practice, and do no harm.
   claim if result.manner == :faking { (old @mind).confidence >= 6 and result.outcome != :toppled }
@@ -186,16 +223,16 @@ pub fn Pupil.ride(edit self, stretch: Stretch, wind: Wind, grip: Grip, answer: A
     }
   }
 
-  // A child who knows turns round, unless in on it, busy faking or only just proved wrong.
-  claim if result.belief is :knows(_) and result.outcome == :rode_on {
-    result.is_in_on_it or result.manner == :faking or has_just_found_hand(old @diary)
+  // A child who knows turns round, unless in on it, busy faking or only just shown up.
+  claim if result.belief is :knows(_) and not result.outcome.shows_hands {
+    result.is_in_on_it or result.manner == :faking or was_just_shown_up(old @diary)
   }
 
   // So does a child who has doubts. A promise may settle those, until he's caught breaking one.
-  claim if result.belief is :suspects(_) and result.outcome == :rode_on {
+  claim if result.belief is :suspects(_) and not result.outcome.shows_hands {
     result.is_in_on_it
       or result.manner == :faking
-      or has_just_found_hand(old @diary)
+      or was_just_shown_up(old @diary)
       or (answer == :promise and not (old @mind).has_seen_broken_promise)
   }
 
@@ -208,10 +245,10 @@ pub fn Pupil.ride(edit self, stretch: Stretch, wind: Wind, grip: Grip, answer: A
   claim if result.outcome is :caught | :wounded {
     result.belief is :suspects(_) | :knows(_)
       and result.manner != :faking
-      and not (old @mind).has_just_seen_hand
+      and not (old @mind).is_embarrassed
   }
 
-  claim @mind.has_just_seen_hand == (result.outcome is :wounded | :teased)
+  claim @mind.is_embarrassed == (result.outcome is :wounded | :teased | :called_out)
 
   // On a lap, a plain yes never stops the child who has gone quiet from turning.
   claim if @mind.habit == :goes_quiet and result.manner == :quiet and answer == :yes {
@@ -220,7 +257,7 @@ pub fn Pupil.ride(edit self, stretch: Stretch, wind: Wind, grip: Grip, answer: A
 
   // Unless he tells them to, the child who goes quiet never turns without going quiet first.
   claim if @mind.habit == :goes_quiet and answer != :no and result.manner != :quiet {
-    result.outcome is :rode_on | :toppled
+    not result.outcome.shows_hands or result.outcome == :toppled
   }
 
   manner = @manner(stretch)
@@ -235,6 +272,7 @@ pub fn Pupil.ride(edit self, stretch: Stretch, wind: Wind, grip: Grip, answer: A
     :empty_hands
   }
 
+  has_stopped = @mind.stops_for_call(manner, belief, answer)
   @mind.remember(manner, belief, answer, sight)
 
   match grip {
@@ -242,9 +280,10 @@ pub fn Pupil.ride(edit self, stretch: Stretch, wind: Wind, grip: Grip, answer: A
     :let_go => @stake.add(stretch.place.yards)
   }
 
+  if has_stopped { @stake.bank() }
   if sight is some(:empty_hands | :fell) { @stake.forfeit() }
 
-  outcome = outcome_of(sight, answer)
+  outcome: Outcome = if has_stopped { :called_out } else { outcome_of(manner, sight, answer) }
   is_in_on_it = @mind.stage == :in_on_it
   turn = Turn { stretch, manner, grip, belief, answer, outcome, is_in_on_it }
   @diary.push(turn)

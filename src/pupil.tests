@@ -139,3 +139,52 @@ test "a child who finds a promise broken at the bench never takes another" {
   expect pupil.mind.trust >= 4
   expect pupil.ride(calm(:sundial), :fresh, :let_go, :promise).outcome == :caught
 }
+
+// A child who has 45 yards on the pile, and just enough confidence to fake.
+fn faker() -> Pupil {
+  var pupil = Pupil.new(:mabel, :checks_shadow, :knees)
+  for _ in 0..4 { _ = pupil.ride(calm(:rose_garden), :fresh, :hold, :yes) }
+  _ = pupil.ride(calm(:weir), :fresh, :let_go, :yes)
+  _ = pupil.ride(calm(:chestnuts), :fresh, :let_go, :yes)
+  pupil
+}
+
+fn naughty(place: Place) -> Stretch {
+  Stretch { ..calm(place), whims: Whims { ..calm(place).whims, mischief: 0 } }
+}
+
+test "a right call banks the pile, and this stretch too if he had let go" {
+  (grip, banked) = each((Grip.let_go, 70), (Grip.hold, 45))
+  var pupil = faker()
+  expect pupil.ride(naughty(:weir), :fresh, grip, :call).outcome == :called_out
+  expect pupil.score() == (0, banked, 6)
+}
+
+test "it buys one stretch without a check, but not on another ride" {
+  var pupil = faker()
+  _ = pupil.ride(naughty(:weir), :fresh, each(Grip.all), :call)
+  if each(true, false) {
+    expect pupil.ride(calm(:long_meadow), :fresh, :let_go, :yes).outcome == :rode_on
+  } else {
+    pupil.start_ride()
+  }
+
+  expect pupil.ride(calm(:long_meadow), :fresh, :let_go, :yes).outcome == :caught
+}
+
+test "the child who knows, even as of this stretch, takes a call as a yes" {
+  var called = faker()
+  called.grow_ready()
+  var told = copy called
+  expect called.ride(naughty(:yew_hedge), :fresh, :let_go, :call).outcome == :rode_on
+  _ = told.ride(naughty(:yew_hedge), :fresh, :let_go, :yes)
+  expect called.mind == told.mind and called.score() == (60, 0, 6)
+}
+
+test "a wrong call costs 2 trust if he holds on, and everything if he doesn't" {
+  var held = with_pile(), dropped = with_pile()
+  expect held.ride(bumpy(:duck_pond, 0), :fresh, :hold, :call).outcome == :outraged
+  expect held.score() == (0, 45, 4) and held.mind.would_take_promise()
+  expect dropped.ride(bumpy(:duck_pond, 0), :fresh, :let_go, :call).outcome == :toppled
+  expect dropped.score() == (0, 0, 0)
+}

@@ -34,6 +34,7 @@ table trust_when_seen(is_alone: Bool, has_fall: Bool, answer: Answer) -> Int {
   true  | _     | :promise         => -4
   true  | false | :no              => 1
   true  | true  | :no              => 0
+  _     | _     | :call            => -10  // A call never brings a look, so this is a fall.
 }
 
 fn Tally.ride(edit self, scene: Scene) {

@@ -15,16 +15,18 @@ spec fn is_hidden(habit: Habit, manner: Manner, place: Place, wind: Wind) -> Boo
 
 // This rides one stretch both ways, and compares the two children.
 pub fn secret_is_kept(pupil: Pupil, stretch: Stretch, wind: Wind, answer: Answer) -> Bool {
+  require answer != :call or pupil.needs_sprint(stretch)
+
   claim if is_hidden(pupil.mind.habit, pupil.manner(stretch), stretch.place, wind) { result }
 
   var held = copy pupil, alone = copy pupil
   held_turn = held.ride(stretch, wind, :hold, answer)
   alone_turn = alone.ride(stretch, wind, :let_go, answer)
-  did_ride_on = held_turn.outcome == :rode_on
+  did_look = held_turn.outcome.shows_hands
 
   held_turn.belief == alone_turn.belief
-    and did_ride_on == (alone_turn.outcome == :rode_on)
-    and (not did_ride_on or held.mind == alone.mind)
+    and did_look == alone_turn.outcome.shows_hands
+    and (did_look or (held_turn.outcome == alone_turn.outcome and held.mind == alone.mind))
 }
 
 // The rest is about two afternoons in which he has made different secret choices. The child's
@@ -57,6 +59,8 @@ pub fn ride_keeps_secrets(
   stretch: Stretch,
   answer: Answer,
 ) -> Bool {
+  require answer != :call or (a.needs_sprint(stretch) and b.needs_sprint(stretch))
+
   claim if a.mind == b.mind
       and seem_alike(a.mind.habit, a.manner(stretch), stretch.place, behind_a, behind_b) {
     result
@@ -65,12 +69,11 @@ pub fn ride_keeps_secrets(
   var one = copy a, other = copy b
   turn = one.ride(stretch, behind_a.wind, behind_a.grip, answer)
   other_turn = other.ride(stretch, behind_b.wind, behind_b.grip, answer)
-  did_ride_on = turn.outcome == :rode_on
-  did_see_difference = not did_ride_on and behind_a.grip != behind_b.grip
+  did_see_difference = turn.outcome.shows_hands and behind_a.grip != behind_b.grip
 
   turn.belief == other_turn.belief
-    and did_ride_on == (other_turn.outcome == :rode_on)
-    and (did_see_difference or one.mind == other.mind)
+    and turn.outcome.shows_hands == other_turn.outcome.shows_hands
+    and (did_see_difference or (turn.outcome == other_turn.outcome and one.mind == other.mind))
 }
 
 // Nor between rides, unless the child finds him stranded in just one of the afternoons.
