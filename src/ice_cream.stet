@@ -174,6 +174,17 @@ fn gloat(fakes: [Turn]) -> Text {
   if is_sure { "I made you run {times}" } else { "I made you run at least {times}" }
 }
 
+// Why a child who knew on this stretch didn't turn round. If it wasn't a fake, then the reason is
+// what happened on the stretch before.
+fn excuse(turn: Turn, earlier: [Turn]) -> Str {
+  if turn.manner == :faking { return "I was busy pretending" }
+  if earlier.last()?.outcome == :called_out {
+    "I was still too embarrassed"
+  } else {
+    "I'd only just looked"
+  }
+}
+
 fn what_was_hidden(rider: Pupil) -> List<Text> {
   var said = List<Text>()
   fakes = rider.diary.filter(turn => turn.manner == :faking)
@@ -181,9 +192,23 @@ fn what_was_hidden(rider: Pupil) -> List<Text> {
     said.push("I was only pretending to wobble at {places}. {gloat(fakes)}.")
   }
 
-  for turn in turns_with(rider, :knew_secretly) {
-    excuse = if turn.manner == :faking { "I was busy pretending" } else { "I'd only just looked" }
-    said.push("I knew at {occasion(turn)}. {how_they_knew(turn)}. But {excuse}, so I didn't say.")
+  for index, turn in rider.diary {
+    if account(turn) != :knew_secretly { continue }
+    reason = excuse(turn, rider.diary[..index])
+    said.push("I knew at {occasion(turn)}. {how_they_knew(turn)}. But {reason}, so I didn't say.")
+  }
+
+  said
+}
+
+fn what_was_called(rider: Pupil) -> List<Text> {
+  var said = List<Text>()
+  if occasions(rider.diary.filter(turn => turn.is_right_call())) is some(places) {
+    said.push("You called me at {places}, fair and square.")
+  }
+
+  if occasions(rider.diary.filter(turn => turn.is_wrong_call())) is some(places) {
+    said.push("You were wrong to call it at {places}. I really was wobbling.")
   }
 
   said
@@ -216,7 +241,7 @@ fn one_child(rider: Pupil) -> List<Text> {
   )
   if rider.diary.is_empty() { lines.push("{name}: \"Not that I ever got a go.\"") }
 
-  for said in [what_was_seen(rider), what_was_hidden(rider)] {
+  for said in [what_was_seen(rider), what_was_hidden(rider), what_was_called(rider)] {
     if not said.is_empty() { lines.push("{name}: \"{said.join(" ")}\"") }
   }
 

@@ -61,6 +61,10 @@ pub type Turn {
   // A child who's in on it keeps pedaling.
   claim if @is_in_on_it { @outcome == :rode_on }
 
+pub fn Turn.is_right_call(self) -> Bool { @answer == :call and @manner == :faking }
+
+pub fn Turn.is_wrong_call(self) -> Bool { @answer == :call and @manner == :wobbling }
+
 pub type Pupil {
   pub readonly child: Child,
   pub readonly tell: Tell,
