@@ -4,6 +4,8 @@ import ./father { Answer, Grip }
 // A grip may have the answer after it, as in "l y", to play a stretch in one line.
 pub type Command = grip(Grip, Answer?) | answer(Answer) | help | quit
 
+pub fn Command.has_call(self) -> Bool { self is :answer(:call) | :grip(_, some(:call)) }
+
 table parse_grip(words: Str) -> Grip? {
   "h" or "hold" or "hold on" or "grab" => :hold
   "l" or "let go" or "letgo" or "let"  => :let_go
@@ -14,6 +16,7 @@ table parse_answer(words: Str) -> Answer? {
   "y" or "yes"     => :yes
   "p" or "promise" => :promise
   "n" or "no"      => :no
+  "c" or "call"    => :call
   else             => none
 }
 
@@ -34,6 +37,8 @@ expect parse("  Let   GO\t") == :grip(:let_go, none)
 expect parse("l y") == :grip(:let_go, :yes)
 expect parse("hold on promise") == :grip(:hold, :promise)
 expect parse("No") == :answer(:no)
+expect parse("l c") == :grip(:let_go, :call)
+expect parse("Call") == :answer(:call)
 expect parse("?") == :help
 expect parse("quit") == :quit
 expect ["", "hl", "y h", "h l", "h y y", "é"].all(line => parse(line) is none)

@@ -22,14 +22,20 @@ pub const rules: List<Text> = [
   "WOBBLES cost 1 more puff to hold. Leave a real one to itself, and it ends in a hedge. "
     + "Children are quick learners, and not only of cycling: keep an eye on their feet. Fakers "
     + "improve, but each has a tell.",
+  "CALLING: in a wobble you can also answer c, to call it a fake. A faker stops, too embarrassed "
+    + "to look or to check on the next stretch, and you take the seat and bank the pile, unless the "
+    + "child is past caring. Call a real one and you lose 2 trust, or if your hands are empty, the "
+    + "pile and all your trust.",
   "HABITS: one child checks your shadow, one listens for wheezing, and one goes quiet just before "
     + "turning. Watch them to find out who is who.",
   "",
-  "Type h or l, and then y, p or n, or both at once, as in \"l y\". Type help to see this again, "
-    + "or quit to go straight for ice cream.",
+  "Type h or l, and then y, p, n or c, or both at once, as in \"l y\". Type help to see this "
+    + "again, or quit to go straight for ice cream.",
 ]
 
-pub const answer_prompt = "(y)es, (p)romise or (n)o?"
+pub fn answer_prompt(is_wobbling: Bool) -> Str {
+  if is_wobbling { "(y)es, (p)romise, (n)o or (c)all it?" } else { "(y)es, (p)romise or (n)o?" }
+}
 
 fn conditions(place: Place) -> Text {
   surroundings = "{place.light.name.replace("_", " ")}, {place.sound.name}"

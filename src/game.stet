@@ -23,7 +23,9 @@ fn tell_all(paragraphs: [Text]) {
 }
 
 // Asks until the player types a move. The end of the input counts as quitting.
-fn ask(prompt: Str) -> Command {
+fn ask(prompt: Str, is_wobbling: Bool) -> Command {
+  claim if succeeds and result.has_call() { is_wobbling }
+
   loop {
     Player.tell(prompt)
     :line(line) = Player.reply() else fail StoppedEarly {}
@@ -31,6 +33,7 @@ fn ask(prompt: Str) -> Command {
       none => Player.tell("You're too out of breath for that. Type help for the rules.")
       some(:help) => tell_all(display.rules)
       some(:quit) => fail StoppedEarly {}
+      some(move) if move.has_call() and not is_wobbling => Player.tell("Nobody's wobbling.")
       some(move) => return move
     }
   }
@@ -38,9 +41,10 @@ fn ask(prompt: Str) -> Command {
 
 fn ask_grip(dad: Father, must_sprint: Bool) -> (Grip, Answer?) {
   claim if succeeds { result.0 == :let_go or dad.can_hold(must_sprint) }
+  claim if succeeds and result.1 == :call { must_sprint }
 
   loop {
-    match ask(display.grip_prompt(dad, must_sprint)) {
+    match ask(display.grip_prompt(dad, must_sprint), is_wobbling: must_sprint) {
       :grip(:hold, _) if not dad.can_hold(must_sprint) => Player.tell("Your legs decline.")
       :grip(grip, answer) => return (grip, answer)
       else => Player.tell("Nobody has asked you yet. Hands first.")
@@ -48,9 +52,11 @@ fn ask_grip(dad: Father, must_sprint: Bool) -> (Grip, Answer?) {
   }
 }
 
-fn ask_answer() -> Answer {
+fn ask_answer(is_wobbling: Bool) -> Answer {
+  claim if succeeds and result == :call { is_wobbling }
+
   loop {
-    if ask(display.answer_prompt) is :answer(answer) { return answer }
+    if ask(display.answer_prompt(is_wobbling), is_wobbling) is :answer(answer) { return answer }
     Player.tell("Your hands have made their choice. Now it needs an answer.")
   }
 }
@@ -106,7 +112,7 @@ fn play_stretch(
   (grip, early_answer) = ask_grip(dad, must_sprint)
   Player.tell(narrator.hands(dad, grip))
   Player.tell(narrator.question(rider, is_wobbling: must_sprint))
-  answer = early_answer else ask_answer()
+  answer = early_answer else ask_answer(is_wobbling: must_sprint)
   Player.tell(voice.answer(answer))
 
   // The child hears the wind that the status line showed, before this stretch has changed it.
@@ -114,6 +120,11 @@ fn play_stretch(
   turn = rider.ride(stretch, dad.wind(), grip, answer)
   dad.run(grip, must_sprint)
   Player.tell(voice.outcome(rider, turn))
+  if turn.outcome == :called_out and grip == :let_go {
+    Player.tell(narrator.stroll)
+    dad.take_hold()
+  }
+
   tell_changes(before, rider)
   turn
 }

@@ -36,7 +36,8 @@ test "he's never told that he did one thing when he did the other" {
   seed = u64(each(0..20))
   for scene in read_scenes(play_moves(seed, mixed_moves(seed)).printed) {
     held = patter.holding + ["You sprint", "You haul", "There's your hand", "finds you holding on"]
-    alone = patter.coasting + ["Caught!", "slams both feet", "your empty hands", "I said WHOA"]
+    alone = patter.coasting
+      + ["Caught!", "slams both feet", "your empty hands", "I said WHOA", "You stroll"]
     untrue = if scene.is_alone() { held } else { alone }
     expect untrue.filter(words => scene.says(words)) == []
   }

@@ -19,6 +19,9 @@ fn Scene.gave_proof(self, confessed: Str) -> Bool {
 fn Scene.expected_mentions(self, confessed: Str) -> Set<Text> {
   var openings = Set<Text>()
   if @is_fake() { openings.add("I was only pretending") }
+  if @answer() == :call {
+    openings.add(if @is_fake() { "You called me" } else { "You were wrong" })
+  }
 
   if @says("Caught!") {
     openings.add("I caught you")
@@ -70,9 +73,9 @@ fn Scene.had_doubts(self, confessed: Str) -> Bool? {
 }
 
 fn is_forgiven(scenes: [Scene], index: Int) -> Bool {
+  before = scenes.get(index - 1) else return false
   not scenes[index].says("--- 1 of ")
-    and scenes[index - 1].has_look()
-    and not scenes[index - 1].is_alone()
+    and (before.has_stop() or (before.has_look() and not before.is_alone()))
 }
 
 fn audit_confession(said: Str, scenes: [Scene]) {
@@ -132,12 +135,20 @@ fn audit_secrets(theirs: [Text], scenes: [Scene]) {
   var missed_yards = 0
   for index, scene in scenes {
     expect not scene.says("almost singing") and not scene.has_wait()
+    expect scene.has_stop() == (scene.is_fake() and scene.answer() == :call)
     if not scene.is_alone() or scene.has_look() or scene.has_fall() { continue }
 
     has_excuse = scene.is_fake() or is_forgiven(scenes, index)
     if scene.gave_proof(said) {
-      excuse = if scene.is_fake() { "I was busy pretending" } else { "I'd only just looked" }
       expect has_excuse
+      excuse = if scene.is_fake() {
+        "I was busy pretending"
+      } else if scenes[index - 1].has_look() {
+        "I'd only just looked"
+      } else {
+        "I was still too embarrassed"
+      }
+
       expect said.contains(
         "I knew at {scene.label}. {scene.giveaway(said)}. But {excuse}, so I didn't say."
       )
@@ -173,6 +184,7 @@ fn audit_last_word(theirs: [Text], scenes: [Scene]) {
   )
 
   expect scenes.all(scene => scene.has_wait() == scene.says("brakes at the bench"))
+  expect scenes.all(scene => scene.says("just laughs") == (scene.answer() == :call))
 
   could_tell = said.cut_text("I could tell at ").1?.cut('.').0 else ""
   could_not = theirs.first_where(line => line.contains("couldn't tell, and didn't mind")) else ""
@@ -253,6 +265,9 @@ test "so it does in varied games, which between them use every kind of remark" {
     "I could see you in the window, so I knew",
     "But I was busy pretending",
     "But I'd only just looked",
+    "But I was still too embarrassed",
+    "You called me",
+    "You were wrong to call it",
     "You never even ran",
     "I made you run once",
     "I made you run twice",

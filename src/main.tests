@@ -10,11 +10,17 @@ fn transcript(input: Str) -> Text {
 }
 
 test "each prompt is a whole line, printed before the game waits" with scenarios {
+  // The first of these games opens with a wobble.
+  (options, prompt) = each(
+    ("--seed 1", "(y)es, (p)romise, (n)o or (c)all it?\n"),
+    ("--seed 12", "(y)es, (p)romise or (n)o?\n"),
+  )
+
   with_game(() => {
-    process = start_command("--seed 1")
+    process = start_command(options)
     expect becomes_true(1s, () => process.stdout().ends_with("or (l)et go?\n"))
     process.type_text("h\n")
-    expect becomes_true(1s, () => process.stdout().ends_with("(y)es, (p)romise or (n)o?\n"))
+    expect becomes_true(1s, () => process.stdout().ends_with(prompt))
     process.type_text("quit\n")
     expect process.wait_for_exit(1s) == 0
   })
@@ -40,6 +46,13 @@ test "a mistake costs nothing, and the question is asked again" with scenarios {
 test "help says that he's put back on the seat" with scenarios {
   with_game(() => {
     expect transcript("help\n").replace("\n", " ").count("you're put back on the seat") == 2
+  })
+}
+
+test "help explains calling, and says that fakers improve but have tells" with scenarios {
+  with_game(() => {
+    text = transcript("help\n").replace("\n", " ")
+    expect text.count("CALLING:") == 2 and text.count("Fakers improve, but each has a tell.") == 2
   })
 }
 

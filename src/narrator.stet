@@ -238,6 +238,8 @@ pub fn Narrator.outcome(edit self, rider: Pupil, turn: Turn) -> Text {
   }
 }
 
+pub const stroll = "You stroll up and take the seat."
+
 pub fn demand_hold(rider: Pupil) -> Text {
   "{rider.child.title} won't go on until you've got hold of the seat again."
 }

@@ -14,12 +14,14 @@ pub table Move   | line: Str {
   hold_yes       | "h y"
   hold_promise   | "h p"
   hold_no        | "h n"
+  hold_call      | "h c"
   let_go_yes     | "l y"
   let_go_promise | "l p"
   let_go_no      | "l n"
+  let_go_call    | "l c"
 }
 
-// Goes round a list of moves, and lets go whenever it has to.
+// Goes round a list of moves, and lets go whenever it has to. With no wobble to call, it says yes.
 type Repeater { moves: List<Move>, quit_after: Int?, count: Size = 0, printed: List<Text> = [] }
 
 Repeater is Player {
@@ -31,7 +33,14 @@ Repeater is Player {
     move = @moves[@count % @moves.size]
     @count += 1
     is_spent = @printed[@printed.size - 1].starts_with("Holding on would take")
-    :line(if is_spent { move.line.replace("h", "l") } else { move.line })
+    latest = @printed.last_where(line => line.starts_with("--- ") or line.starts_with("WOBBLE!"))
+    line: Text = if latest?.starts_with("WOBBLE!") == true {
+      move.line
+    } else {
+      move.line.replace("c", "y")
+    }
+
+    :line(if is_spent { line.replace("h", "l") } else { line })
   }
 }
 
@@ -48,6 +57,25 @@ pub fn play_moves(seed: u64, moves: Moves, quit_after: Int? = none) -> Played {
   var player = Repeater { moves, quit_after }, pupils = List<Pupil>()
   with Player = edit player { pupils = game.play(seed) }
   Played { pupils, printed: player.printed }
+}
+
+// Types each line just as it's given, and then quits.
+type Typist { lines: List<Text>, count: Size = 0, printed: List<Text> = [] }
+
+Typist is Player {
+  fn tell(edit self, paragraph: Str) { @printed.push(paragraph) }
+
+  fn reply(edit self) -> Player.reply {
+    @count += 1
+    :line(@lines.get(@count - 1) else "quit")
+  }
+}
+
+// Returns what's printed for lines such as "h, call", which needn't be whole moves or allowed ones.
+pub fn type_lines(seed: u64, typed: Str) -> List<Text> {
+  var player = Typist { lines: typed.split_text(", ").map(line => "{line}") }
+  with Player = edit player { _ = game.play(seed) }
+  player.printed
 }
 
 // Plays moves that are written as he'd type them, as in "h y, l p", and then quits.

@@ -39,6 +39,8 @@ table trust_when_seen(is_alone: Bool, has_fall: Bool, answer: Answer) -> Int {
 
 fn Tally.ride(edit self, scene: Scene) {
   if scene.is_alone() { @pile += scene.yards() } else { @bank() }
+  if scene.has_stop() { @bank() }
+  if scene.answer() == :call and scene.is_real_wobble() and not scene.is_alone() { @add_trust(-2) }
   if scene.has_look() or scene.has_fall() {
     @lose()
     @add_trust(trust_when_seen(scene.is_alone(), scene.has_fall(), scene.answer()))
@@ -110,7 +112,7 @@ fn audit_puff(scenes: [Scene]) {
     expect scene.says(" {cost} puff")
     expect scene.says("Holding on would take") == (cost > puff)
 
-    is_behind = scene.is_alone() and not scene.shows_empty_hands()
+    is_behind = scene.leaves_him_behind()
     puff = if scene.is_alone() { min(puff + 1, 5) } else { puff - cost }
     if is_behind and scene.says("brakes at the bench") and not scene.says("You lean on it") {
       expect scene.says("You lunge") == (puff >= 3 and not scene.has_wait())

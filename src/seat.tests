@@ -18,8 +18,8 @@ fn audit(printed: [Text]) -> List<Scene> {
     next = scenes.get(index + 1) else break
     if next.says("--- 1 of ") { continue }
 
-    is_behind = scene.is_alone() and not scene.shows_empty_hands()
-    expect (next.says("grab the seat.") or next.says("hands to yourself")) == is_behind
+    expect (next.says("grab the seat.") or next.says("hands to yourself"))
+      == scene.leaves_him_behind()
     if not scene.shows_empty_hands() { continue }
 
     expect scene.ending()[1] == "{scene.name} won't go on until you've got hold of the seat again."

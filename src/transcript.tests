@@ -89,9 +89,13 @@ pub fn Scene.answer_at(self) -> Int {
 }
 
 pub fn Scene.answer(self) -> Answer {
+  if patter.calls.any(call => @says("You: \"{call}\"")) { return :call }
   if patter.denials.any(denial => @says("You: \"{denial}\"")) { return :no }
   if patter.promises.any(promise => @says("You: \"{promise}\"")) { :promise } else { :yes }
 }
+
+// Whether a faker stopped on being called.
+pub fn Scene.has_stop(self) -> Bool { @says("too embarrassed to turn round") }
 
 pub fn Scene.has_fall(self) -> Bool { @says("keels gently over") }
 
@@ -100,6 +104,11 @@ pub fn Scene.has_look(self) -> Bool { @says("looks back") }
 
 // Whether the child saw that he had let go, by turning round in mid-ride or by falling off.
 pub fn Scene.shows_empty_hands(self) -> Bool { @is_alone() and (@has_look() or @has_fall()) }
+
+// Whether he ends the stretch with the bicycle ahead of him, and still moving.
+pub fn Scene.leaves_him_behind(self) -> Bool {
+  @is_alone() and not @shows_empty_hands() and not @has_stop()
+}
 
 pub fn Scene.is_stranded(self) -> Bool { @says("holding a lamppost") }
 

@@ -9,9 +9,11 @@ table other_grip(move: Move) -> Move {
   :hold_yes       => :let_go_yes
   :hold_promise   => :let_go_promise
   :hold_no        => :let_go_no
+  :hold_call      => :let_go_call
   :let_go_yes     => :hold_yes
   :let_go_promise => :hold_promise
   :let_go_no      => :hold_no
+  :let_go_call    => :hold_call
 }
 
 fn Scene.question(self) -> Str { @lines[@answer_at() - 1] }
@@ -111,7 +113,7 @@ test "no child repeats a secret over ice cream" (seed: u64, moves: Moves, change
 }
 
 test "whatever he answered, and whether the child was faking or in on it" {
-  routine: Moves = [each(Move.let_go_yes, Move.let_go_promise, Move.let_go_no)]
+  routine: Moves = [each(Move.let_go_yes, Move.let_go_promise, Move.let_go_no, Move.let_go_call)]
   var unnoticed = List<Scene>()
   for seed in 0..8 {
     for changed in 0..read_scenes(play_moves(u64(seed), routine).printed).size {
