@@ -1,6 +1,6 @@
 // Plays calls from the keyboard, in particular games.
 import ./players { type_lines }
-import ./transcript { movements, read_confessed_tell, read_scenes, read_testimony }
+import ./transcript { movements, names, read_confessed_tell, read_scenes, read_testimony }
 
 // Owning up three times gives Mabel the confidence to fake.
 const warm_up = "l n, l n, l n"
@@ -16,6 +16,7 @@ test "a right call banks the pile, puts him back on the seat and buys a stretch"
   expect meadow.lines.has("(h)old on for 1 puff, or (l)et go?")
   expect meadow.shows("sun behind") and not meadow.has_look() and meadow.says("You lunge")
   expect printed.has("Mabel: 55 yards banked, 60 lost, trust 9/10")
+  expect printed.has("Fakes called: 1 of 1. Wrong calls: 0.")
 
   said = testimony(printed)
   expect said.contains("You called me at the weir (lap 1)")
@@ -36,6 +37,7 @@ test "a practiced fake can be called by its tell, which she owns up to" {
   scenes = read_scenes(printed)
   expect scenes[4].lines.has("[50 yards banked]")
   expect scenes[4].movement() == read_confessed_tell(printed, "Mabel")
+  expect printed.has("Fakes called: 1 of 2. Wrong calls: 0.")
 }
 
 test "calling a real wobble that he holds costs 2 trust" {
@@ -46,6 +48,7 @@ test "calling a real wobble that he holds costs 2 trust" {
   expect pitch.says("Trust 9/10") and pitch.lines.has("[30 yards banked, trust down to 7]")
   expect pitch.says("outraged") and not pitch.has_look()
   expect testimony(printed).contains("You were wrong to call it at the football pitch (lap 1).")
+  expect printed.has("Fakes called: 0 of 1. Wrong calls: 1.")
 }
 
 test "calling one with empty hands ends in a fall, and the child walks" {
@@ -63,7 +66,8 @@ test "calling one with empty hands ends in a fall, and the child walks" {
 test "with no wobble, a line with a call is ignored whole" {
   (hands, answer) = ("(h)old on for 1 puff, or (l)et go?", "(y)es, (p)romise or (n)o?")
   line = each("l c", "h c", "c")
-  scenes = read_scenes(type_lines(12, "{line}, h, {line}, y, l y"))
+  printed = type_lines(12, "{line}, h, {line}, y, l y")
+  scenes = read_scenes(printed)
   expect scenes[0].lines[scenes[0].clues().size + 1..scenes[0].answer_at()] == [
     hands,
     "Nobody's wobbling.",
@@ -75,6 +79,8 @@ test "with no wobble, a line with a call is ignored whole" {
     answer,
   ]
   expect scenes[1].label == "the yew hedge (lap 1)" and scenes[1].says("Puff 4")
+  expect printed.has("Fakes called: 0 of 0. Wrong calls: 0.")
+  expect Set.of(names.map(name => read_confessed_tell(printed, name))).size == 3
 }
 
 test "in a wobble, his hands still come first" {
@@ -82,7 +88,10 @@ test "in a wobble, his hands still come first" {
 }
 
 test "a child who comes to know as she's called just laughs, and he's left behind" {
-  scenes = read_scenes(type_lines(15, "l n, ".repeat(31) + "l c, l y"))
+  typed = "l n, ".repeat(31) + "l c"
+  expect type_lines(15, typed).has("Fakes called: 1 of 4. Wrong calls: 0.")
+
+  scenes = read_scenes(type_lines(15, "{typed}, l y"))
   expect scenes[31].label == "the chestnuts (lap 3)" and scenes[31].is_fake()
   expect scenes[31].lines.has("Mabel just laughs, and keeps pedaling.")
   expect scenes[32].label == "the football pitch (lap 3)"

@@ -92,6 +92,13 @@ pub fn score(rider: Pupil) -> Text {
     + "trust {rider.mind.trust}/{mind.max_trust}"
 }
 
+pub fn calls(pupils: [Pupil]) -> Text {
+  turns = pupils.flat_map(rider => rider.diary)
+  fakes = turns.count(turn => turn.manner == :faking)
+  "Fakes called: {turns.count(turn => turn.is_right_call())} of {fakes}. "
+    + "Wrong calls: {turns.count(turn => turn.is_wrong_call())}."
+}
+
 table rank(banked: Int) -> Str {
   0..=149   => "Human Stabilizer"
   150..=299 => "Well-Meaning Wheezer"

@@ -260,7 +260,7 @@ pub fn play(seed: u64) -> List<Pupil> {
   tell_all(ice_cream.chat(pupils))
   tell_all(["", "=== The score ==="])
   for each in pupils { Player.tell(display.score(each)) }
-  tell_all([display.verdict(pupils), ""])
+  tell_all([display.calls(pupils), display.verdict(pupils), ""])
   Player.tell("To have this afternoon over again, use --seed {seed}.")
   pupils
 }

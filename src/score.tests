@@ -133,6 +133,14 @@ fn audit(printed: [Text]) {
     )
   }
 
+  calls = scenes.filter(scene => scene.answer() == :call)
+  right = calls.count(scene => scene.is_fake())
+  fakes = scenes.count(scene => scene.is_fake())
+  last_score =
+    printed.find_last_where(line => line.starts_with("Winnie: ")) else panic("she has one")
+  expect printed[last_score + 1]
+    == "Fakes called: {right} of {fakes}. Wrong calls: {calls.size - right}."
+
   title = titles[min(total / 150, titles.size - 1)]
   expect printed.has("That's {total} yards in all. The family awards you the title of {title}.")
 }
