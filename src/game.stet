@@ -85,6 +85,10 @@ fn play_stretch(
   // A child who has seen his empty hands doesn't ride on until he has hold of the seat.
   proved require if pupil.has_just_seen_empty_hands(rider.diary) { dad.grip == :hold }
 
+  // A wrong call always costs trust, because nobody meets a hazard with none left to lose.
+  proved require rider.mind.trust > 0 or park.hazard(stretch.place) is none
+  claim if succeeds and result.is_wrong_call() { rider.mind.trust < (old rider).mind.trust }
+
   // The clues are worked out before he chooses, and the question owes nothing to his choice.
   claim before ask_grip(_, _) { Narrator.scene called }
   claim before Narrator.scene(_, shown, shown_on) { shown == old rider and shown_on == stretch }
@@ -100,7 +104,7 @@ fn play_stretch(
       and chosen == grip
   }
 
-  claim keeps_stage(old rider, rider)
+  claim keeps_stage(old rider, rider) and rider.tell == (old rider).tell
   claim if succeeds and rider.mind.stage == :ready and park.has_windows(stretch.place) {
     dad.puff < (old dad).puff
   }
@@ -131,7 +135,9 @@ fn play_stretch(
 
 // Plays the stretches of a ride, up to a sulk if `may_sulk`, and returns what's left of the father.
 fn play_stretches(edit voice: Narrator, edit rider: Pupil, ride: Ride, may_sulk: Bool) -> Father {
-  claim keeps_stage(old rider, rider)
+  proved require may_sulk or plan.gives_him_away(ride)
+
+  claim keeps_stage(old rider, rider) and rider.tell == (old rider).tell
   claim if succeeds and not may_sulk and plan.gives_him_away(ride) { rider.mind.stage != :ready }
 
   // He starts a stretch behind just when he let go on the one before, and got away with it.
@@ -175,7 +181,7 @@ fn play_stretches(edit voice: Narrator, edit rider: Pupil, ride: Ride, may_sulk:
 }
 
 fn play_ride(edit voice: Narrator, edit rider: Pupil, lap: Int, ride: Ride) {
-  claim keeps_stage(old rider, rider)
+  claim keeps_stage(old rider, rider) and rider.tell == (old rider).tell
 
   dad = play_stretches(edit voice, edit rider, ride, may_sulk: true)
   if rider.mind.is_sulking() { return Player.tell(narrator.sulk(rider)) }

@@ -46,6 +46,10 @@ pub type Mind {
   pub readonly has_seen_broken_promise: Bool = false,
 }
 
+pub spec fn differ_only_in_feelings(a: Mind, b: Mind) -> Bool {
+  Mind { ..a, trust: b.trust, is_embarrassed: b.is_embarrassed } == b
+}
+
 pub fn Mind.new(habit: Habit) -> Mind { Mind { habit } }
 
 pub fn Mind.grow_ready(edit self) {

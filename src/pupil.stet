@@ -1,6 +1,6 @@
 // One child's lesson. This is where the father's secret choice meets the child's decision, and
 // where the result is written down.
-part secrets
+part calls, secrets
 
 import ./father { Answer, Father, Grip, Wind }
 import ./mind { Belief, Habit, Manner, Mind, Roll, Sight, Whims }
@@ -103,7 +103,11 @@ pub fn Pupil.new(child: Child, habit: Habit, tell: Tell) -> Pupil {
   Pupil { child, tell, mind: Mind.new(habit) }
 }
 
-pub fn Pupil.grow_ready(edit self) { @mind.grow_ready() }
+pub fn Pupil.grow_ready(edit self) {
+  claim @tell == old @tell
+
+  @mind.grow_ready()
+}
 
 pub fn Pupil.start_ride(edit self) {
   claim @mind.has_seen_broken_promise == (old @mind).has_seen_broken_promise

@@ -123,4 +123,8 @@ test "whatever he answered, and whether the child was faking or in on it" {
 
   expect unnoticed.any(scene => scene.says("almost singing"))
   expect unnoticed.any(scene => scene.is_fake())
+  if routine == [:let_go_call] {
+    expect unnoticed.any(scene => scene.has_stop())
+    expect unnoticed.any(scene => scene.says("just laughs"))
+  }
 }
