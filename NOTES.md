@@ -41,6 +41,8 @@ The game's `help` gives the costs in puff and trust. These are left for the play
 - Hunches, wobbles and fakes go by dice that are all thrown before the game starts, so a child may
   act on a whim, but no choice can touch the dice.
 - The other two children fall quiet at random, and all three fidget. Neither means anything.
+- Where the narrator has several wordings for one thing, most go round in turn for the whole family.
+  So a sibling's ride can change which is printed, but never what it means.
 - A promise needs 4 trust to work, and never works again on a child who has caught him breaking one.
 - A ride's one promise is spent even if the child had no doubt for it to settle.
 - Being stranded at the bench counts as being caught in his last answer, so a promise costs double.

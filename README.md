@@ -8,9 +8,10 @@ question from the front. They have ways of checking, and before long they learn 
     tmp/main               # a new afternoon
     tmp/main --seed 12     # the same afternoon every time
 
-Type `h` to hold on or `l` to let go, and then `y` (yes), `p` (promise) or `n` (no). `l y` plays a
-stretch in one line. `help` prints the rules, and `quit` or the end of the input skips to the ice
-cream. A game is three laps for each child and a home straight: at most 48 stretches.
+Type `h` to hold on or `l` to let go, and then `y` (yes), `p` (promise) or `n` (no). During a wobble
+you can also answer `c`, to call it a fake. `l y` plays a stretch in one line. `help` prints the
+rules, and `quit` or the end of the input skips to the ice cream. A game is three laps for each
+child and a home straight: at most 48 stretches.
 
     --- 1 of 5: the football pitch (30 yards, sun behind, noisy, a stray ball)
     The under-nines are losing, and their parents have advice.
@@ -20,31 +21,41 @@ cream. A game is three laps for each child and a home straight: at most 48 stret
     Next: the yew hedge (shade, hushed)
     (h)old on for 1 puff, or (l)et go?
 
-The habits are dealt afresh in each game. NOTES.md has the fine print, which is full of spoilers.
+Fakers improve, but each has a tell. The habits and the tells are dealt afresh in each game.
+NOTES.md has the fine print, which is full of spoilers.
 
 ## What's proved
 These hold for any one stretch, whatever has gone before. The claims are in src/pupil.stet,
-src/secrets.stet, src/stake.stet, src/narrator.stet and src/ice_cream.stet.
+src/secrets.stet, src/calls.stet, src/stake.stet, src/narrator.stet and src/ice_cream.stet.
 - **The children don't cheat.** Take two afternoons in which a child remembers the same, whatever
   you did or banked in secret. The child chats, goes quiet, really wobbles or fakes alike in both,
   in the same words, and asks in the same tone. Where there's no difference to see or hear, the
-  child believes the same and makes the same decision to look. Unless a look, in mid-ride or at the
-  bench, finds something different, the child then remembers the same, so this goes for the next
-  stretch too.
+  child believes the same, makes the same decision to look and takes a call the same way. Unless a
+  look, in mid-ride or at the bench, finds something different, the child then remembers the same,
+  so this goes for the next stretch too.
 - A child who is sure that you've let go is never wrong, and the evidence was there to see or hear.
 - **No yard goes missing.** Each one ridden alone is in the pile, banked or lost. Holding on banks
-  the whole pile, letting go banks nothing, and a look at empty hands loses the pile.
+  the whole pile, and so does strolling up to a faker who has stopped. Otherwise letting go banks
+  nothing, and a look at empty hands loses the pile.
 - **Trust is fair.** Being caught with empty hands, by a look, a fall or at the bench, costs 2 after
   a yes and 4 after a promise. A wrong doubt raises it. Both stop at the ends of the scale. The
-  truth never lowers it, and a stretch with no look or fall leaves it alone, whatever the child
-  has noticed.
+  truth never lowers it, and a stretch with no look, fall or wrong call leaves it alone, whatever
+  the child has noticed.
 - **The habits are dependable.** Short of a real wobble, the shadow checker and the listener always
   notice a clue that gives you away. A child who notices one then looks, unless busy faking, in on
-  the secret, or fresh from finding your hand on the stretch before. So does a child with a doubt,
-  unless you promise, and that's no use once the child has caught you breaking one. The child who
-  goes quiet never turns in mid-ride without going quiet first, unless you say no, and on a lap a
-  plain yes never stops that turn.
+  the secret, or fresh from finding your hand or being rightly called on the stretch before. So does
+  a child with a doubt, unless you promise, and that's no use once the child has caught you breaking
+  one. The child who goes quiet never turns in mid-ride without going quiet first, unless you say
+  no, and on a lap a plain yes never stops that turn.
 - Only a child who has gained confidence fakes a wobble, and a fake never ends in a fall.
+- **A fake shows the child's tell, and a real wobble never does.** A child's first fake is on smooth
+  ground, and every later one is at a hazard. Putting that into words is only tested.
+- **A right call costs no trust and no yards,** and banks at least what a yes would. It stops the
+  faker, who doesn't check on the next stretch unless you say no. To the child who knows, it's just
+  the same as a yes.
+- A wrong call costs 2 trust, as far as the scale goes, or all of it if your hands are empty. No
+  call makes a child look. Apart from trust and that one unchecked stretch, the child remembers what
+  he or she would after a yes.
 - A child gets in on the secret only by really knowing, and after that always keeps pedaling,
   and waits at the bench wherever you are. No other child waits.
 - For the closing chat, a stretch is filed under "I knew" just when the child knew and didn't let
@@ -56,7 +67,10 @@ src/father.stet.
 - **Exactly one child ends up knowing,** unless you quit or the input ends, and never more than one.
   There's always a child for the home straight, and the choice of which goes by memory alone. It
   compares all three children, so what one has noticed can change another's last lap.
-- The three children are dealt three different habits.
+- The three children are dealt three different habits, and three different tells. No ride changes a
+  child's tell.
+- **A wrong call always costs trust,** since no child meets a hazard with none left.
+- Only a wobble can be called.
 - The game's loop asks for the clues and the question with the child as he or she was before you
   chose. It hands the rules the grip that you chose, and the wind that you had then.
 - You never hold on without the puff.
@@ -72,15 +86,20 @@ transcript.
   they say over ice cream. A game is played twice with one secret choice changed, and has to match
   until a child could tell.
 - That every habit can be learned. Each wording of a clue is checked, and is printed before you
-  choose. The child who goes quiet can be named by that alone. A player that reads only the printed
-  text names all three within a lap, and banks over half as much again as each of three routines.
-- The printed figures for puff, yards and trust, and the final total, against a score kept by hand.
-  That also checks that your answer reaches the rules, and what the other outcomes do to trust.
-- The odds of a real wobble at each level of confidence.
+  choose. The child who goes quiet can usually be named by that alone. A player that reads only the
+  printed text names all three within a lap, and banks over half as much again as each of three
+  routines.
+- That every wobble can be read. A reader who remembers each child's clumsy fake gets every wobble
+  right, and practiced fakes come in just the same wordings as real wobbles.
+- The printed figures for puff, yards and trust, and the final totals of yards and calls, against a
+  score kept by hand. That also checks that your answer reaches the rules, and what the other
+  outcomes do to trust.
+- The odds of a real wobble and of a fake at each level of confidence.
 - That the line which puts you back on the seat is printed just when that happens.
-- The words of the closing chat, in finished games and abandoned ones: the habits, the places and
-  laps, how each child knew, the excuses and the counts. Where only a hunch tells "had wondered"
-  from "had no idea", the transcript can't, so that rests on the proof of how a stretch is filed.
+- The words of the closing chat, in finished games and abandoned ones: the habits, the tells, the
+  places and laps, the calls, how each child knew, the excuses and the counts. Where only a hunch
+  tells "had wondered" from "had no idea", the transcript can't, so that rests on the proof of how a
+  stretch is filed.
 - The prompts, mistyped and oversized lines, and replay by seed.
 
 ## What's checked as the game runs
