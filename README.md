@@ -51,8 +51,8 @@ src/secrets.stet, src/calls.stet, src/stake.stet, src/narrator.stet and src/ice_
 - **A fake shows the child's tell, and a real wobble never does.** A child's first fake is on smooth
   ground, and every later one is at a hazard. Putting that into words is only tested.
 - **A right call costs no trust and no yards,** and banks at least what a yes would. It stops the
-  faker, who doesn't check on the next stretch unless you say no. To the child who knows, it's just
-  the same as a yes.
+  faker, who doesn't check on that ride's next stretch unless you say no. To the child who knows,
+  it's just the same as a yes.
 - A wrong call costs 2 trust, as far as the scale goes, or all of it if your hands are empty. No
   call makes a child look. Apart from trust and that one unchecked stretch, the child remembers what
   he or she would after a yes.
