@@ -1,5 +1,12 @@
 # Notes
 
+## Open question
+- **May he drink on the home straight before the child knows?** Taken as no, because of rule 6. He
+  has 2 puff for its 3 stretches, so that he has to let go by a window. With a swig he could hold on
+  all the way to the van, and nobody would ever know. So there, until that child knows, `t` gets
+  "Not until you've let go once. Otto still has something to find out.", and the prompt doesn't
+  offer it. To allow that swig, either rule 6 has to give or the home straight has to change.
+
 ## Rules that must always hold
 1. **The children don't cheat.** If two afternoons have looked and sounded the same to a child, that
    child does the same in both, and remembers the same afterwards. That includes real wobbles,
@@ -21,10 +28,20 @@
 9. **Every wobble can be read.** Before a child's first practiced fake I've been shown the same tell
    in a clumsy one, and no real wobble of that child's ever shows it.
 10. **A right call never costs me trust or yards, and a wrong one always costs trust.**
+11. **I get one swig at most in an afternoon, and never have more than 5 puff.**
+12. **The flask changes nothing but my puff.** An afternoon in which I don't drink goes as it would
+    with no flask, apart from the help and the prompt that offers it. A swig that's refused changes
+    nothing, and isn't used up.
 
 ## Other rules that a player would notice
 The game's `help` gives the costs in puff and trust. These are left for the player to find out.
 - Each ride starts with 5 puff on the first lap, 4 on the others and 2 on the home straight.
+- A swig prints one line and the new status line, and then he's asked about his hands again, on the
+  same stretch. The prompt offers it only where he hasn't the puff to hold and can take it.
+- A refused swig gets one line, and the same question again. When he's asked for his answer, that's
+  "Your hands have made their choice. Now it needs an answer." Otherwise it's "The flask is empty."
+  once it's drunk, and before that "You don't need it yet." with 5 puff.
+- The children don't notice the flask, and the ice cream, the score and the titles don't mention it.
 - Trust starts at 6 of 10. At 0 the child walks the rest of that ride. A child who starts a ride
   below 3 is brought up to 3 with a biscuit.
 - Caught, owning up or after a fall, he's put back on the seat if the ride has another stretch and
@@ -34,7 +51,7 @@ The game's `help` gives the costs in puff and trust. These are left for the play
   nothing in the shade.
 - The listener learns nothing in a noisy place. In a hushed one, a wheezing father (2 to 4 puff)
   gives away where he is, a honking one (0 or 1) always sounds close, and a fresh one raises doubts.
-  What counts is the puff that's shown before he chooses.
+  What counts is the puff that was last shown before he chooses, so a swig changes what's heard.
 - With nothing to go on, any child may have a hunch. The odds in twelfths are 3 for each stretch
   with no sign of him, counting this one, less half the trust. The child who goes quiet adds 3. The
   tone of the question hints at them. Being hauled out of a real wobble doesn't count as a sign.
