@@ -11,6 +11,11 @@ pub type Father { pub readonly puff: Puff, pub readonly grip: Grip = :hold }
 
 pub fn Father.new(puff: Puff) -> Father { Father { puff } }
 
+pub fn Father.start_ride(edit self, puff: Puff) {
+  @puff = puff
+  @grip = :hold
+}
+
 pub fn Father.wind(self) -> Wind {
   match @puff {
     0..=1 => :honking

@@ -133,8 +133,14 @@ fn play_stretch(
   turn
 }
 
-// Plays the stretches of a ride, up to a sulk if `may_sulk`, and returns what's left of the father.
-fn play_stretches(edit voice: Narrator, edit rider: Pupil, ride: Ride, may_sulk: Bool) -> Father {
+// Plays the stretches of a ride, up to a sulk if `may_sulk`.
+fn play_stretches(
+  edit voice: Narrator,
+  edit rider: Pupil,
+  edit dad: Father,
+  ride: Ride,
+  may_sulk: Bool,
+) {
   proved require may_sulk or plan.gives_him_away(ride)
 
   claim keeps_stage(old rider, rider) and rider.tell == (old rider).tell
@@ -155,7 +161,7 @@ fn play_stretches(edit voice: Narrator, edit rider: Pupil, ride: Ride, may_sulk:
         and follower.puff == ran.puff)
   }
 
-  var dad = Father.new(ride.puff)
+  dad.start_ride(ride.puff)
   if rider.mind.needs_biscuit() { Player.tell(narrator.biscuit(rider)) }
   rested = copy rider
   rider.start_ride()
@@ -176,14 +182,12 @@ fn play_stretches(edit voice: Narrator, edit rider: Pupil, ride: Ride, may_sulk:
       dad.take_hold()
     }
   }
-
-  dad
 }
 
-fn play_ride(edit voice: Narrator, edit rider: Pupil, lap: Int, ride: Ride) {
+fn play_ride(edit voice: Narrator, edit rider: Pupil, edit dad: Father, lap: Int, ride: Ride) {
   claim keeps_stage(old rider, rider) and rider.tell == (old rider).tell
 
-  dad = play_stretches(edit voice, edit rider, ride, may_sulk: true)
+  play_stretches(edit voice, edit rider, edit dad, ride, may_sulk: true)
   if rider.mind.is_sulking() { return Player.tell(narrator.sulk(rider)) }
 
   before = copy rider
@@ -193,7 +197,7 @@ fn play_ride(edit voice: Narrator, edit rider: Pupil, lap: Int, ride: Ride) {
 }
 
 // Nobody sulks with an ice cream van in sight.
-fn play_finale(edit voice: Narrator, edit pupils: List<Pupil>, ride: Ride) {
+fn play_finale(edit voice: Narrator, edit pupils: List<Pupil>, edit dad: Father, ride: Ride) {
   proved require count_chosen(pupils) == 1 and plan.gives_him_away(ride)
 
   claim count_chosen(pupils) == 1
@@ -201,7 +205,7 @@ fn play_finale(edit voice: Narrator, edit pupils: List<Pupil>, ride: Ride) {
 
   edit rider = pupils.first_where(each => each.mind.stage != :learning) else never
   tell_all(["", "=== The home straight: {rider.child.title} ===", narrator.finale_opening(rider)])
-  _ = play_stretches(edit voice, edit rider, ride, may_sulk: false)
+  play_stretches(edit voice, edit rider, edit dad, ride, may_sulk: false)
   tell_all(["", narrator.finale_ending(rider)])
 }
 
@@ -221,7 +225,7 @@ pub proof fn boldest_keeps_secrets(a: [Pupil], b: [Pupil]) {
   claim boldest(a) == boldest(b)
 }
 
-fn play_laps(edit voice: Narrator, edit pupils: List<Pupil>, laps: [Lap]) {
+fn play_laps(edit voice: Narrator, edit pupils: List<Pupil>, edit dad: Father, laps: [Lap]) {
   proved require count_chosen(pupils) == 0 and pupils.size > 0
   proved require laps.size > 0 and plan.are_in_order(laps, pupils.size)
 
@@ -239,7 +243,7 @@ fn play_laps(edit voice: Narrator, edit pupils: List<Pupil>, laps: [Lap]) {
       edit rider = pupils[index]
       tell_all(["", "=== Lap {lap.number} of {laps.size}: {rider.child.title} ==="])
       Player.tell(narrator.ride_opening(rider, lap.number))
-      play_ride(edit voice, edit rider, lap.number, ride)
+      play_ride(edit voice, edit rider, edit dad, lap.number, ride)
     }
   }
 }
@@ -252,13 +256,13 @@ pub fn play(seed: u64) -> List<Pupil> {
   claim never uses Pupil.ride except [play_stretch]
 
   Plan { pupils: beginners, laps, finale } = take Plan.new(seed)
-  var pupils = beginners, voice = Narrator.new(seed)
+  var pupils = beginners, dad = Father.new(father.max_puff), voice = Narrator.new(seed)
 
   tell_all(["ARE YOU STILL HOLDING ON", "", patter.opening, ""])
   tell_all(display.rules)
   {
-    play_laps(edit voice, edit pupils, laps)
-    play_finale(edit voice, edit pupils, finale)
+    play_laps(edit voice, edit pupils, edit dad, laps)
+    play_finale(edit voice, edit pupils, edit dad, finale)
   } catch StoppedEarly(_) {
     tell_all(["", "You announce that the bicycle needs a rest."])
   }
