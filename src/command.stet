@@ -2,7 +2,7 @@
 import ./father { Answer, Grip }
 
 // A grip may have the answer after it, as in "l y", to play a stretch in one line.
-pub type Command = grip(Grip, Answer?) | answer(Answer) | help | quit
+pub type Command = grip(Grip, Answer?) | answer(Answer) | tea | help | quit
 
 pub fn Command.has_call(self) -> Bool { self is :answer(:call) | :grip(_, some(:call)) }
 
@@ -22,6 +22,7 @@ table parse_answer(words: Str) -> Answer? {
 
 pub fn parse(line: Str) -> Command? {
   words = line.lower_ascii().words().list().join(" ")
+  if words is "t" | "tea" { return :tea }
   if words is "?" | "help" { return :help }
   if words is "q" | "quit" { return :quit }
   if parse_answer(words) is some(answer) { return :answer(answer) }
@@ -39,6 +40,8 @@ expect parse("hold on promise") == :grip(:hold, :promise)
 expect parse("No") == :answer(:no)
 expect parse("l c") == :grip(:let_go, :call)
 expect parse("Call") == :answer(:call)
+expect ["t", "tea", " Tea "].all(line => parse(line) == :tea)
+expect ["t y", "t h", "h t", "tea l y"].all(line => parse(line) is none)
 expect parse("?") == :help
 expect parse("quit") == :quit
 expect ["", "hl", "y h", "h l", "h y y", "é"].all(line => parse(line) is none)

@@ -1,5 +1,6 @@
 // The plain facts that the game prints: its rules, the state of play and the prompts.
 import ./father { Father }
+import ./flask { Refusal }
 import ./mind
 import ./park { Place }
 import ./pupil { Pupil, Stretch }
@@ -70,6 +71,15 @@ pub fn grip_prompt(dad: Father, must_sprint: Bool) -> Text {
   match dad.grip {
     :hold => "(h)old on for {cost} puff, or (l)et go?"
     :let_go => "Grab (h)old for {cost} puff, or (l)et go a bit longer?"
+  }
+}
+
+pub fn refusal(reason: Refusal, rider: Pupil) -> Text {
+  match reason {
+    :empty => "The flask is empty."
+    :not_needed => "You don't need it yet."
+    :too_soon =>
+      "Not until you've let go once. {rider.child.title} still has something to find out."
   }
 }
 

@@ -1,13 +1,18 @@
-// The father's side of the bicycle: his hands and his breath.
+// The father's side of the bicycle: his hands, his breath and his flask.
 
 pub const max_puff = 5
+const swig_puff = 2
 
 pub type Puff = Int where 0 <= it <= max_puff
 pub type Grip = hold | let_go
 pub type Answer = yes | promise | no | call
 pub type Wind = fresh | wheezing | honking
 
-pub type Father { pub readonly puff: Puff, pub readonly grip: Grip = :hold }
+pub type Father {
+  pub readonly puff: Puff,
+  pub readonly grip: Grip = :hold,
+  pub readonly has_tea: Bool = true,
+}
 
 pub fn Father.new(puff: Puff) -> Father { Father { puff } }
 
@@ -51,6 +56,13 @@ pub fn Father.take_hold(edit self) {
   claim @grip == :hold and @puff == old @puff
 
   @grip = :hold
+}
+
+pub fn Father.drink(edit self) {
+  proved require @has_tea
+
+  @puff = min(@puff + swig_puff, max_puff)
+  @has_tea = false
 }
 
 test "holding costs one puff, grabbing two, and a sprint one more" {

@@ -4,9 +4,10 @@ must only panic explicitly
 import ./command { Command }
 import ./display
 import ./father { Answer, Father, Grip }
+import ./flask
 import ./ice_cream
 import ./narrator { Narrator }
-import ./park
+import ./park { Place }
 import ./patter
 import ./plan { Lap, Plan, Ride }
 import ./pupil { Pupil, Stretch, Turn }
@@ -39,14 +40,20 @@ fn ask(prompt: Str, is_wobbling: Bool) -> Command {
   }
 }
 
-fn ask_grip(dad: Father, must_sprint: Bool) -> (Grip, Answer?) {
+fn ask_grip(edit dad: Father, rider: Pupil, place: Place, must_sprint: Bool) -> (Grip, Answer?) {
   claim if succeeds { result.0 == :let_go or dad.can_hold(must_sprint) }
   claim if succeeds and result.1 == :call { must_sprint }
 
   loop {
+    refusal = flask.refusal(dad, rider, place)
     match ask(display.grip_prompt(dad, must_sprint), is_wobbling: must_sprint) {
       :grip(:hold, _) if not dad.can_hold(must_sprint) => Player.tell("Your legs decline.")
       :grip(grip, answer) => return (grip, answer)
+      :tea if refusal is some(reason) => Player.tell(display.refusal(reason, rider))
+      :tea => {
+        dad.drink()
+        tell_all(["You take a swig from the flask.", display.status(rider, dad)])
+      }
       else => Player.tell("Nobody has asked you yet. Hands first.")
     }
   }
@@ -90,7 +97,7 @@ fn play_stretch(
   claim if succeeds and result.is_wrong_call() { rider.mind.trust < (old rider).mind.trust }
 
   // The clues are worked out before he chooses, and the question owes nothing to his choice.
-  claim before ask_grip(_, _) { Narrator.scene called }
+  claim before ask_grip(_, _, _, _) { Narrator.scene called }
   claim before Narrator.scene(_, shown, shown_on) { shown == old rider and shown_on == stretch }
   claim before narrator.question(asker, is_wobbling) {
     asker == old rider and is_wobbling == (old rider).needs_sprint(stretch)
@@ -113,13 +120,13 @@ fn play_stretch(
   Player.tell(display.status(rider, dad))
   Player.tell(display.preview(stretch, next))
   must_sprint = rider.needs_sprint(stretch)
-  (grip, early_answer) = ask_grip(dad, must_sprint)
+  (grip, early_answer) = ask_grip(edit dad, rider, stretch.place, must_sprint)
   Player.tell(narrator.hands(dad, grip))
   Player.tell(narrator.question(rider, is_wobbling: must_sprint))
   answer = early_answer else ask_answer(is_wobbling: must_sprint)
   Player.tell(voice.answer(answer))
 
-  // The child hears the wind that the status line showed, before this stretch has changed it.
+  // The child hears the wind that the status line last showed, before this stretch has changed it.
   before = copy rider
   turn = rider.ride(stretch, dad.wind(), grip, answer)
   dad.run(grip, must_sprint)

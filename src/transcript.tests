@@ -53,7 +53,10 @@ fn Scene.status_at(self) -> Int {
   @lines.find_where(line => line.starts_with("Puff ")) else panic("every stretch has a status line")
 }
 
-pub fn Scene.status(self) -> Str { @lines[@status_at()] }
+// The status line that he chooses by. After a swig, that's the stretch's second.
+pub fn Scene.status(self) -> Str {
+  @lines.last_where(line => line.starts_with("Puff ")) else panic("every stretch has a status line")
+}
 
 // What he has been shown by the time that he has to choose.
 pub fn Scene.clues(self) -> [Text] { @lines[..@status_at()] }

@@ -1,0 +1,18 @@
+// When he may take his one swig of tea.
+import ./father { Father }
+import ./park { Place }
+import ./pupil { Pupil }
+
+pub type Refusal = empty | not_needed | too_soon
+
+// Returns none if he may drink.
+pub fn refusal(dad: Father, rider: Pupil, place: Place) -> Refusal? {
+  if not dad.has_tea { return :empty }
+  if dad.puff == father.max_puff { return :not_needed }
+
+  // The home straight makes sure that one child knows, by leaving him too little puff to hold on
+  // past all its windows. A swig would be enough.
+  if rider.mind.stage == :ready and park.has_windows(place) { return :too_soon }
+
+  none
+}
