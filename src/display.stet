@@ -14,6 +14,9 @@ pub const rules: List<Text> = [
   "PUFF: holding on costs 1, or 2 if you have to catch up first. Letting go gets 1 back. If a ride "
     + "ends with yards on the pile, you need 3 left to lunge for the seat. If a ride goes on after "
     + "you're caught, own up or let a child fall, you're put back on the seat for free.",
+  "TEA: your flask has one swig in it, for the whole afternoon. When you're asked about your "
+    + "hands, type t on a line by itself to get 2 puff back, up to 5. Nobody notices the flask, "
+    + "but it can change how you sound. On the home straight you may have to let go first.",
   "TRUST: caught with empty hands, you lose the pile and 2 trust. Doubted while honest, you get to "
     + "act wounded and gain 2, and nobody checks again on the very next stretch. The less they "
     + "trust you, and the longer they go with no sign of you, the likelier they are to look.",
@@ -64,9 +67,12 @@ pub fn status(rider: Pupil, dad: Father) -> Text {
     + "Banked {rider.stake.banked} | Trust {rider.mind.trust}/{mind.max_trust}"
 }
 
-pub fn grip_prompt(dad: Father, must_sprint: Bool) -> Text {
+pub fn grip_prompt(dad: Father, must_sprint: Bool, can_drink: Bool) -> Text {
   cost = dad.cost_to_hold(must_sprint)
-  if not dad.can_hold(must_sprint) { return "Holding on would take {cost} puff. (l)et go?" }
+  if not dad.can_hold(must_sprint) {
+    choices = if can_drink { "(t)ea, or (l)et go?" } else { "(l)et go?" }
+    return "Holding on would take {cost} puff. {choices}"
+  }
 
   match dad.grip {
     :hold => "(h)old on for {cost} puff, or (l)et go?"

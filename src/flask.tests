@@ -20,6 +20,7 @@ fn reply_to(seed: u64, opening: Str, line: Str) -> List<Text> {
 
 test "a swig gives him the puff to save a real wobble, on the same stretch" {
   opening = "h y, h y, h y"
+  expect until_quitting(8, opening).last() == "Holding on would take 2 puff. (t)ea, or (l)et go?"
   expect reply_to(8, opening, "t") == [
     swig,
     "Puff 3 [###..] wheezing | Pile 0 | Banked 0 | Trust 6/10",
@@ -89,6 +90,12 @@ test "a swig can pay for the lunge at the bench" {
   expect read_scenes(type_lines(13, "{opening}, l y"))[4].is_stranded()
 }
 
+test "the prompt doesn't offer an empty flask" {
+  hedge = read_scenes(type_lines(0, "h y, t, h y, h y, h y, l y"))[4]
+  expect hedge.label == "the yew hedge (lap 1)" and hedge.status().starts_with("Puff 0")
+  expect hedge.lines.has("Holding on would take 1 puff. (l)et go?")
+}
+
 // Owning up every time takes him to the home straight with the flask still full.
 const three_laps = "l n, ".repeat(44) + "l n"
 
@@ -110,5 +117,7 @@ test "he can drink there as soon as he has let go" {
 test "and from the start if the child already knows, which lets him hold on all the way" {
   scenes = read_scenes(type_lines(2, "{three_laps}, t, h y, h y, h y"))
   expect scenes[45].says(swig) and scenes[45].says("almost singing")
+  expect until_quitting(2, "{three_laps}, h y, h y").last()
+    == "Holding on would take 1 puff. (t)ea, or (l)et go?"
   expect scenes[45..].map(scene => scene.is_alone()) == [false, false, false]
 }

@@ -46,7 +46,10 @@ fn ask_grip(edit dad: Father, rider: Pupil, place: Place, must_sprint: Bool) -> 
 
   loop {
     refusal = flask.refusal(dad, rider, place)
-    match ask(display.grip_prompt(dad, must_sprint), is_wobbling: must_sprint) {
+    match ask(
+      display.grip_prompt(dad, must_sprint, can_drink: refusal is none),
+      is_wobbling: must_sprint,
+    ) {
       :grip(:hold, _) if not dad.can_hold(must_sprint) => Player.tell("Your legs decline.")
       :grip(grip, answer) => return (grip, answer)
       :tea if refusal is some(reason) => Player.tell(display.refusal(reason, rider))

@@ -56,11 +56,17 @@ test "help explains calling, and says that fakers improve but have tells" with s
   })
 }
 
+test "help explains the flask" with scenarios {
+  with_game(() => {
+    expect transcript("help\n").count("TEA: your flask has one swig in it") == 2
+  })
+}
+
 test "he can't hold on without the puff" with scenarios {
   with_game(() => {
     text = transcript("h y\n".repeat(20))
     expect text.contains("Puff 0 [.....] honking")
-    expect text.contains("Holding on would take 1 puff. (l)et go?\nYour legs decline.")
+    expect text.contains("Holding on would take 1 puff. (t)ea, or (l)et go?\nYour legs decline.")
     expect not text.contains("brakes at the bench")
   })
 }
