@@ -1,5 +1,5 @@
 // Reaches for the flask from the keyboard, in particular games.
-import ./players { type_lines }
+import ./players { Moves, StretchIndex, play_moves, type_lines }
 import ./transcript { read_scenes }
 
 const swig = "You take a swig from the flask."
@@ -120,4 +120,31 @@ test "and from the start if the child already knows, which lets him hold on all 
   expect until_quitting(2, "{three_laps}, h y, h y").last()
     == "Holding on would take 1 puff. (t)ea, or (l)et go?"
   expect scenes[45..].map(scene => scene.is_alone()) == [false, false, false]
+}
+
+// Leaves out each refusal, and the prompt that follows it.
+fn without_refusals(printed: [Text]) -> List<Text> {
+  refusals = ["The flask is empty.", "You don't need it yet.", "Not until you've let go once."]
+  var kept = List<Text>(), was_refused = false
+  for line in printed {
+    is_refused = refusals.any(words => line.starts_with(words))
+    if was_refused { expect line == kept.last() } else if not is_refused { kept.push(line) }
+    was_refused = is_refused
+  }
+
+  kept
+}
+
+test "however often he reaches for it, he gets one swig, and the refusals change nothing" (
+  seed: u64,
+  moves: Moves,
+  tea_from: StretchIndex,
+) {
+  thirsty = play_moves(seed, moves, tea_from: tea_from).printed
+  expect thirsty.count(line => line == swig) <= 1
+
+  // This one first reaches for it where the other got it, or else never does.
+  drunk_at = read_scenes(thirsty).find_where(scene => scene.says(swig))
+  patient = play_moves(seed, moves, tea_from: drunk_at).printed
+  expect without_refusals(thirsty) == without_refusals(patient)
 }

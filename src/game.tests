@@ -1,4 +1,4 @@
-import ./players { Move, Moves, mixed_moves, play_moves, play_typed }
+import ./players { Move, Moves, StretchIndex, mixed_moves, play_moves, play_typed }
 import ./transcript { read_scenes }
 
 fn expect_one_child_knows(pupils: [Pupil]) {
@@ -12,6 +12,16 @@ test "however he plays, exactly one child ends up knowing" (seed: u64, moves: Mo
 
 test "that goes for a father with only one idea, too" {
   expect_one_child_knows(play_moves(u64(each(0..10)), [each(Move.all)]).pupils)
+}
+
+test "and for one who drinks" (seed: u64, moves: Moves, tea_from: StretchIndex) {
+  expect_one_child_knows(play_moves(seed, moves, tea_from: tea_from).pupils)
+}
+
+test "even if he saves his tea for the home straight, and holds on whenever he can" {
+  seed = u64(each(0..20))
+  tea_from = read_scenes(play_moves(seed, [:hold_yes]).printed).size - each(1..=3)
+  expect_one_child_knows(play_moves(seed, [:hold_yes], tea_from: tea_from).pupils)
 }
 
 test "a pile that's left on the home straight is never banked" {

@@ -1,7 +1,7 @@
 // Audits the closing chat against the rest of the printed game, without looking at any diary.
 import ./mind { Whims }
 import ./park { Place }
-import ./players { Moves, mixed_moves, play_moves, play_typed }
+import ./players { Moves, StretchIndex, mixed_moves, play_moves, play_typed }
 import ./pupil { Stretch }
 import ./transcript { Scene, names, read_scenes, read_testimony }
 
@@ -12,7 +12,7 @@ fn Scene.gave_proof(self, confessed: Str) -> Bool {
     and (@says(", windows)")
       or (@is_fake() and is_hushed)
       or (confessed.contains("I check your shadow") and @says(", sun behind"))
-      or (confessed.contains("I listen") and is_hushed and @says("] wheezing")))
+      or (confessed.contains("I listen") and is_hushed and @wind() == "wheezing"))
 }
 
 // The openings of the sentences in which the chat must name this stretch.
@@ -69,7 +69,7 @@ fn Scene.giveaway(self, confessed: Str) -> Str {
 fn Scene.had_doubts(self, confessed: Str) -> Bool? {
   if confessed.contains("I go quiet") { return @shows(" quiet.") }
   if @shows("sunlit ground") { return true }
-  if @shows("one ear") { @says("] fresh") } else { none }
+  if @shows("one ear") { @wind() == "fresh" } else { none }
 }
 
 fn is_forgiven(scenes: [Scene], index: Int) -> Bool {
@@ -235,6 +235,10 @@ fn audit(printed: [Text]) {
 
 test "the chat tells what happened, and all that each child knew" (seed: u64, moves: Moves) {
   audit(play_moves(seed, moves).printed)
+}
+
+test "so it does if he drinks" (seed: u64, moves: Moves, tea_from: StretchIndex) {
+  audit(play_moves(seed, moves, tea_from: tea_from).printed)
 }
 
 test "so it does in games that run to their full length" {

@@ -127,8 +127,8 @@ fn expect_habits_to_show(played: players.Played) {
     (is_watching, is_listening) = (scene.shows("sunlit ground"), scene.shows("one ear"))
     expect scene.says("lone shadow") == (is_watching and scene.shows("sun behind"))
     expect scene.says("can't find it") == (is_watching and scene.shows("sun ahead"))
-    expect scene.says("Your wheeze arrives") == (is_listening and scene.says("] wheezing"))
-    expect scene.says("breathing beautifully") == (is_listening and scene.says("] fresh"))
+    expect scene.says("Your wheeze arrives") == (is_listening and scene.wind() == "wheezing")
+    expect scene.says("breathing beautifully") == (is_listening and scene.wind() == "fresh")
   }
 }
 
@@ -139,6 +139,11 @@ test "every habit shows before he has to choose, all afternoon" (seed: u64, move
 test "it does in long and varied games too" {
   seed = u64(each(0..40))
   expect_habits_to_show(play_moves(seed, mixed_moves(seed)))
+}
+
+test "and wherever he drinks" {
+  seed = u64(each(0..3))
+  expect_habits_to_show(play_moves(seed, mixed_moves(seed), tea_from: each(0..48)))
 }
 
 test "the child who goes quiet can be named by that alone, with no other habit to rule out" {

@@ -22,14 +22,27 @@ pub table Move   | line: Str {
 }
 
 // Goes round a list of moves, and lets go whenever it has to. With no wobble to call, it says yes.
-type Repeater { moves: List<Move>, quit_after: Int?, count: Size = 0, printed: List<Text> = [] }
+// From the stretch `tea_from` on, it reaches for the flask before every move.
+type Repeater {
+  moves: List<Move>,
+  quit_after: Int?,
+  tea_from: Int?,
+  has_reached: Bool = false,
+  count: Size = 0,
+  printed: List<Text> = [],
+}
 
 Repeater is Player {
   fn tell(edit self, paragraph: Str) { @printed.push(paragraph) }
 
   fn reply(edit self) -> Player.reply {
     if @count == @quit_after { return :gone }
+    if @tea_from is some(first) and @count >= first and not @has_reached {
+      @has_reached = true
+      return :line("t")
+    }
 
+    @has_reached = false
     move = @moves[@count % @moves.size]
     @count += 1
     is_spent = @printed[@printed.size - 1].starts_with("Holding on would take")
@@ -45,6 +58,7 @@ Repeater is Player {
 }
 
 pub type Moves = List<Move> where it.size > 0
+pub type StretchIndex = Int where 0 <= it < 48
 
 // A move for each stretch of a game. It's mostly plain yeses, so that few rides end in a sulk.
 pub fn mixed_moves(seed: u64) -> Moves {
@@ -53,8 +67,13 @@ pub fn mixed_moves(seed: u64) -> Moves {
   List.filled_by(48, _ => bag[rng.below(bag.size)])
 }
 
-pub fn play_moves(seed: u64, moves: Moves, quit_after: Int? = none) -> Played {
-  var player = Repeater { moves, quit_after }, pupils = List<Pupil>()
+pub fn play_moves(
+  seed: u64,
+  moves: Moves,
+  quit_after: Int? = none,
+  tea_from: Int? = none,
+) -> Played {
+  var player = Repeater { moves, quit_after, tea_from }, pupils = List<Pupil>()
   with Player = edit player { pupils = game.play(seed) }
   Played { pupils, printed: player.printed }
 }

@@ -1,7 +1,7 @@
 // Keeps the score by hand, from what the transcript says happened and the rules in `help`, and
 // checks every figure that the game prints against it.
 import ./father { Answer }
-import ./players { Moves, mixed_moves, play_moves, play_typed }
+import ./players { Moves, StretchIndex, mixed_moves, play_moves, play_typed }
 import ./transcript { Scene, names, read_scenes }
 
 // There's a new one for every 150 yards.
@@ -94,9 +94,22 @@ fn audit_child(scenes: [Scene]) -> Tally {
   tally
 }
 
-fn audit_puff(scenes: [Scene]) {
-  var puff = 0, is_behind = false
-  for scene in scenes {
+const swig = "You take a swig from the flask."
+
+// How the line that answers `t` begins.
+fn reply_to_tea(scene: Scene, has_tea: Bool, puff: Int) -> Str {
+  if not has_tea { return "The flask is empty." }
+  if puff == 5 { return "You don't need it yet." }
+  if scene.lap is none and not scene.says("almost singing") {
+    "Not until you've let go"
+  } else {
+    swig
+  }
+}
+
+fn audit_puff(scenes: [Scene], tea_from: Int?) {
+  var puff = 0, is_behind = false, has_tea = true
+  for index, scene in scenes {
     if scene.says("--- 1 of ") {
       puff = match scene.lap {
         some(1) => 5
@@ -112,6 +125,17 @@ fn audit_puff(scenes: [Scene]) {
     expect scene.says(" {cost} puff")
     expect scene.says("Holding on would take") == (cost > puff)
 
+    reply = reply_to_tea(scene, has_tea, puff)
+    has_reached = tea_from is some(first) and index >= first
+    expect scene.says("(t)ea") == (cost > puff and reply == swig)
+    expect scene.says(reply) == has_reached
+    if has_reached and reply == swig {
+      puff = min(puff + 2, 5)
+      has_tea = false
+    }
+
+    expect scene.status().starts_with("Puff {puff} ")
+
     is_behind = scene.leaves_him_behind()
     puff = if scene.is_alone() { min(puff + 1, 5) } else { puff - cost }
     if is_behind and scene.says("brakes at the bench") and not scene.says("You lean on it") {
@@ -120,9 +144,9 @@ fn audit_puff(scenes: [Scene]) {
   }
 }
 
-fn audit(printed: [Text]) {
+fn audit(printed: [Text], tea_from: Int? = none) {
   scenes = read_scenes(printed)
-  audit_puff(scenes)
+  audit_puff(scenes, tea_from)
 
   var total = 0
   for name in names {
@@ -156,6 +180,15 @@ test "so it does in long and varied games" {
 
 test "and in games that he gives up, where a pile counts for nothing" {
   audit(play_moves(1, mixed_moves(1), quit_after: each(0..20)).printed)
+}
+
+test "and in games where he drinks" (seed: u64, moves: Moves, tea_from: StretchIndex) {
+  audit(play_moves(seed, moves, tea_from: tea_from).printed, tea_from)
+}
+
+test "whichever stretch he first tries on" {
+  (seed, tea_from) = (u64(each(0..3)), each(0..48))
+  audit(play_moves(seed, mixed_moves(seed), tea_from: tea_from).printed, tea_from)
 }
 
 test "a promise that's found broken at the bench costs double too" {

@@ -58,6 +58,8 @@ pub fn Scene.status(self) -> Str {
   @lines.last_where(line => line.starts_with("Puff ")) else panic("every stretch has a status line")
 }
 
+pub fn Scene.wind(self) -> Str? { @status().cut_text("] ").1?.cut(' ').0 }
+
 // What he has been shown by the time that he has to choose.
 pub fn Scene.clues(self) -> [Text] { @lines[..@status_at()] }
 

@@ -2,7 +2,7 @@
 // apart, everything that the children say and do has to be the same, word for word.
 import ./mind { Habit }
 import ./patter
-import ./players { Move, Moves, Played, mixed_moves, play_moves }
+import ./players { Move, Moves, Played, StretchIndex, mixed_moves, play_moves }
 import ./transcript { Scene, read_scenes, read_testimony }
 
 table other_grip(move: Move) -> Move {
@@ -23,8 +23,6 @@ fn Scene.reaction(self) -> Str? {
   line = @lines[@answer_at() + 1]
   if patter.holding.has(line) or patter.coasting.has(line) { none } else { line }
 }
-
-fn Scene.wind(self) -> Str? { @status().cut_text("] ").1?.cut(' ').0 }
 
 fn look_or_sound_different(a: Scene, b: Scene, habit: Habit) -> Bool {
   is_heard = habit == :listens and a.shows(", hushed")
@@ -69,8 +67,6 @@ fn play_twin(seed: u64, moves: Moves, changed: Int, quit_after: Int? = none) -> 
   play_moves(seed, twin_moves, quit_after)
 }
 
-type StretchIndex = Int where 0 <= it < 48
-
 test "no child acts on a secret" (seed: u64, moves: Moves, changed: StretchIndex) {
   _ = compare(play_moves(seed, moves), play_twin(seed, moves, changed))
 }
@@ -86,6 +82,19 @@ test "whichever stretch the secret is on" {
 
   // The comparison would be empty if it always stopped at the change.
   expect unnoticed.size >= 5
+}
+
+test "no child notices the flask" (seed: u64, moves: Moves, tea_from: StretchIndex) {
+  _ = compare(play_moves(seed, moves), play_moves(seed, moves, tea_from: tea_from))
+}
+
+test "nor mentions it over ice cream, straight afterwards" {
+  seed = u64(each(0..4))
+  moves = mixed_moves(seed)
+  for tea_from in 0..48 {
+    quit_after = tea_from + 1
+    _ = compare(play_moves(seed, moves, quit_after), play_moves(seed, moves, quit_after, tea_from))
+  }
 }
 
 test "a faker who can't hear whether he came running carries on the same either way" {
