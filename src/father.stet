@@ -61,6 +61,8 @@ pub fn Father.take_hold(edit self) {
 pub fn Father.drink(edit self) {
   proved require @has_tea
 
+  claim @puff == min(old @puff + 2, 5) and @grip == old @grip and not @has_tea
+
   @puff = min(@puff + swig_puff, max_puff)
   @has_tea = false
 }

@@ -40,16 +40,49 @@ fn ask(prompt: Str, is_wobbling: Bool) -> Command {
   }
 }
 
+spec fn swigs_left(dad: Father) -> Int {
+  if dad.has_tea { 1 } else { 0 }
+}
+
+// Every swig comes out of the flask, and nothing else empties or fills it.
+spec fn accounts_for_tea(before: Father, after: Father) -> Bool {
+  Father.drink.calls.size == swigs_left(before) - swigs_left(after)
+}
+
 fn ask_grip(edit dad: Father, rider: Pupil, place: Place, must_sprint: Bool) -> (Grip, Answer?) {
   claim if succeeds { result.0 == :let_go or dad.can_hold(must_sprint) }
   claim if succeeds and result.1 == :call { must_sprint }
 
+  // He drinks only when he asks to, and nothing else that he types here changes him.
+  claim before Father.drink(_) { last ask returned :tea }
+  claim accounts_for_tea(old dad, dad)
+  claim if Father.drink never called {
+    dad == old dad
+  } else {
+    dad.puff == min((old dad).puff + 2, 5) and dad.grip == (old dad).grip
+  }
+
+  // He gets no extra puff among the windows while the child has yet to find out.
+  claim if rider.mind.stage == :ready and park.has_windows(place) { dad == old dad }
+
+  // The status line that's on show is up to date.
+  claim if dad == old dad {
+    display.status never called
+  } else {
+    last display.status(_, shown) returned _ and shown == dad
+  }
+
+  // With tea left and puff to gain, asking is enough, unless it would get him past the windows.
+  claim (Father.drink called)
+    == (ask returned :tea
+      and (old dad).has_tea
+      and (old dad).puff < 5
+      and not (rider.mind.stage == :ready and park.has_windows(place)))
+
   loop {
     refusal = flask.refusal(dad, rider, place)
-    match ask(
-      display.grip_prompt(dad, must_sprint, can_drink: refusal is none),
-      is_wobbling: must_sprint,
-    ) {
+    prompt = display.grip_prompt(dad, must_sprint, can_drink: refusal is none)
+    match ask(prompt, is_wobbling: must_sprint) {
       :grip(:hold, _) if not dad.can_hold(must_sprint) => Player.tell("Your legs decline.")
       :grip(grip, answer) => return (grip, answer)
       :tea if refusal is some(reason) => Player.tell(display.refusal(reason, rider))
@@ -106,15 +139,21 @@ fn play_stretch(
     asker == old rider and is_wobbling == (old rider).needs_sprint(stretch)
   }
 
-  // The child meets the grip that he chose, and the wind that he had when he chose it.
-  claim before Pupil.ride(_, ridden, wind, grip, _) {
-    ridden == stretch
-      and wind == (old dad).wind()
+  // The child meets the grip that he chose, and the wind in the status line that he chose by. A
+  // swig changes nothing else about the child or the stretch.
+  claim before Pupil.ride(child, ridden, wind, grip, _) {
+    child == old rider
+      and ridden == stretch
+      and last display.status(_, shown) returned _
+      and wind == shown.wind()
+      and shown.puff
+        == if Father.drink called { min((old dad).puff + 2, 5) } else { (old dad).puff }
       and last ask_grip returned (chosen, _)
       and chosen == grip
   }
 
   claim keeps_stage(old rider, rider) and rider.tell == (old rider).tell
+  claim accounts_for_tea(old dad, dad)
   claim if succeeds and rider.mind.stage == :ready and park.has_windows(stretch.place) {
     dad.puff < (old dad).puff
   }
@@ -154,6 +193,7 @@ fn play_stretches(
   proved require may_sulk or plan.gives_him_away(ride)
 
   claim keeps_stage(old rider, rider) and rider.tell == (old rider).tell
+  claim accounts_for_tea(old dad, dad)
   claim if succeeds and not may_sulk and plan.gives_him_away(ride) { rider.mind.stage != :ready }
 
   // He starts a stretch behind just when he let go on the one before, and got away with it.
@@ -182,6 +222,15 @@ fn play_stretches(
       dad.puff <= ride.puff - index
     }
 
+    invariant index == ride.stretches.size
+      or (dad.grip == :let_go)
+        == (last Pupil.ride returned turn and turn.grip == :let_go and turn.outcome == :rode_on)
+    invariant Pupil.ride never called
+      or (last Pupil.ride(ridden) returned _
+        and rider == ridden
+        and last Father.run(ran) returned _
+        and dad.puff == ran.puff)
+
     tell_all(["", display.heading(stretch, index + 1, ride.stretches.size)])
     next = ride.stretches.get(index + 1)
     turn = play_stretch(edit voice, edit rider, edit dad, stretch, next)
@@ -196,6 +245,7 @@ fn play_stretches(
 
 fn play_ride(edit voice: Narrator, edit rider: Pupil, edit dad: Father, lap: Int, ride: Ride) {
   claim keeps_stage(old rider, rider) and rider.tell == (old rider).tell
+  claim accounts_for_tea(old dad, dad)
 
   play_stretches(edit voice, edit rider, edit dad, ride, may_sulk: true)
   if rider.mind.is_sulking() { return Player.tell(narrator.sulk(rider)) }
@@ -210,6 +260,7 @@ fn play_ride(edit voice: Narrator, edit rider: Pupil, edit dad: Father, lap: Int
 fn play_finale(edit voice: Narrator, edit pupils: List<Pupil>, edit dad: Father, ride: Ride) {
   proved require count_chosen(pupils) == 1 and plan.gives_him_away(ride)
 
+  claim accounts_for_tea(old dad, dad)
   claim count_chosen(pupils) == 1
   claim if succeeds { count_knowing(pupils) == 1 }
 
@@ -239,6 +290,7 @@ fn play_laps(edit voice: Narrator, edit pupils: List<Pupil>, edit dad: Father, l
   proved require count_chosen(pupils) == 0 and pupils.size > 0
   proved require laps.size > 0 and plan.are_in_order(laps, pupils.size)
 
+  claim accounts_for_tea(old dad, dad)
   claim count_chosen(pupils) <= 1
   claim if succeeds { count_chosen(pupils) == 1 }
 
@@ -264,6 +316,9 @@ pub fn play(seed: u64) -> List<Pupil> {
   claim ask failed _ or count_knowing(result) == 1
   claim count_knowing(result) <= 1
   claim never uses Pupil.ride except [play_stretch]
+
+  // There's one swig for the whole afternoon, whether or not he quits.
+  claim if succeeds { Father.drink.calls.size <= 1 }
 
   Plan { pupils: beginners, laps, finale } = take Plan.new(seed)
   var pupils = beginners, dad = Father.new(father.max_puff), voice = Narrator.new(seed)
