@@ -9,9 +9,10 @@ question from the front. They have ways of checking, and before long they learn 
     tmp/main --seed 12     # the same afternoon every time
 
 Type `h` to hold on or `l` to let go, and then `y` (yes), `p` (promise) or `n` (no). During a wobble
-you can also answer `c`, to call it a fake. `l y` plays a stretch in one line. `help` prints the
-rules, and `quit` or the end of the input skips to the ice cream. A game is three laps for each
-child and a home straight: at most 48 stretches.
+you can also answer `c`, to call it a fake. `l y` plays a stretch in one line. Before you choose
+your grip, `t` takes the afternoon's one swig of tea, for 2 puff. `help` prints the rules, and
+`quit` or the end of the input skips to the ice cream. A game is three laps for each child and a
+home straight: at most 48 stretches.
 
     --- 1 of 5: the football pitch (30 yards, sun behind, noisy, a stray ball)
     The under-nines are losing, and their parents have advice.
@@ -72,8 +73,13 @@ src/father.stet.
 - **A wrong call always costs trust,** since no child meets a hazard with none left.
 - Only a wobble can be called.
 - The game's loop asks for the clues and the question with the child as he or she was before you
-  chose. It hands the rules the grip that you chose, and the wind that you had then.
-- You never hold on without the puff.
+  chose. It hands the rules the grip that you chose, and the wind that you had then, after any
+  swig.
+- You never hold on without the puff, and never have more than 5.
+- **You get one swig at most in an afternoon,** and only by asking for it. It gives 2 puff, up to 5,
+  and leaves your grip, the stretch and the child as they were. A refused one changes nothing.
+- When you're asked about your hands, you get the swig if it's still there and you have under 5
+  puff. The one exception is the home straight, until its child knows.
 - **A child who has turned round or fallen, and seen your empty hands, doesn't ride another stretch
   until you have hold of the seat.** You start a stretch behind just when you let go on the one
   before, in the same ride, and the child rode on. Being put back changes nothing about your puff,
@@ -100,6 +106,9 @@ transcript.
   places and laps, the calls, how each child knew, the excuses and the counts. Where only a hunch
   tells "had wondered" from "had no idea", the transcript can't, so that rests on the proof of how a
   stretch is filed.
+- That no child notices the flask in print, and that the listener hears your breath after it. A game
+  is played with a swig and without, and has to match until a child could tell.
+- That the flask is full at the start, where the prompt offers it, and what each refusal says.
 - The prompts, mistyped and oversized lines, and replay by seed.
 
 ## What's checked as the game runs
