@@ -319,6 +319,7 @@ pub fn play(seed: u64) -> List<Pupil> {
 
   // There's one swig for the whole afternoon, whether or not he quits.
   claim if succeeds { Father.drink.calls.size <= 1 }
+  claim never uses Father.drink except [ask_grip]
 
   Plan { pupils: beginners, laps, finale } = take Plan.new(seed)
   var pupils = beginners, dad = Father.new(father.max_puff), voice = Narrator.new(seed)
