@@ -286,6 +286,30 @@ pub proof fn boldest_keeps_secrets(a: [Pupil], b: [Pupil]) {
   claim boldest(a) == boldest(b)
 }
 
+fn play_lap(
+  edit voice: Narrator,
+  edit pupils: List<Pupil>,
+  edit dad: Father,
+  lap: Lap,
+  lap_count: Int,
+) {
+  proved require count_chosen(pupils) == 0 and pupils.size > 0 and lap.rides.size == pupils.size
+
+  claim accounts_for_tea(old dad, dad)
+  claim count_chosen(pupils) == if lap.number == lap_count { 1 } else { 0 }
+
+  if lap.number == lap_count { pupils[boldest(pupils)].grow_ready() }
+
+  for index, ride in lap.rides {
+    invariant count_chosen(pupils) == if lap.number == lap_count { 1 } else { 0 }
+
+    edit rider = pupils[index]
+    tell_all(["", "=== Lap {lap.number} of {lap_count}: {rider.child.title} ==="])
+    Player.tell(narrator.ride_opening(rider, lap.number))
+    play_ride(edit voice, edit rider, edit dad, lap.number, ride)
+  }
+}
+
 fn play_laps(edit voice: Narrator, edit pupils: List<Pupil>, edit dad: Father, laps: [Lap]) {
   proved require count_chosen(pupils) == 0 and pupils.size > 0
   proved require laps.size > 0 and plan.are_in_order(laps, pupils.size)
@@ -297,16 +321,7 @@ fn play_laps(edit voice: Narrator, edit pupils: List<Pupil>, edit dad: Father, l
   for done, lap in laps {
     invariant count_chosen(pupils) == if done == laps.size { 1 } else { 0 }
 
-    if lap.number == laps.size { pupils[boldest(pupils)].grow_ready() }
-
-    for index, ride in lap.rides {
-      invariant count_chosen(pupils) == if lap.number == laps.size { 1 } else { 0 }
-
-      edit rider = pupils[index]
-      tell_all(["", "=== Lap {lap.number} of {laps.size}: {rider.child.title} ==="])
-      Player.tell(narrator.ride_opening(rider, lap.number))
-      play_ride(edit voice, edit rider, edit dad, lap.number, ride)
-    }
+    play_lap(edit voice, edit pupils, edit dad, lap, laps.size)
   }
 }
 
