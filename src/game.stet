@@ -114,7 +114,15 @@ spec fn keeps_stage(before: Pupil, after: Pupil) -> Bool {
     or (before.mind.stage == :ready and after.mind.stage == :in_on_it)
 }
 
-spec fn count_chosen(pupils: [Pupil]) -> Int { pupils.count(each => each.mind.stage != :learning) }
+spec fn is_chosen(rider: Pupil) -> Bool { rider.mind.stage != :learning }
+
+spec fn count_chosen(pupils: [Pupil]) -> Int { pupils.count(each => is_chosen(each)) }
+
+spec fn have_same_chosen(a: [Pupil], b: [Pupil]) -> Bool {
+  a.size == b.size and every index, each in a {
+    each.child == b[index].child and is_chosen(each) == is_chosen(b[index])
+  }
+}
 
 spec fn count_knowing(pupils: [Pupil]) -> Int { pupils.count(each => each.mind.stage == :in_on_it) }
 
@@ -261,13 +269,21 @@ fn play_finale(edit voice: Narrator, edit pupils: List<Pupil>, edit dad: Father,
   proved require count_chosen(pupils) == 1 and plan.gives_him_away(ride)
 
   claim accounts_for_tea(old dad, dad)
-  claim count_chosen(pupils) == 1
+  claim count_chosen(pupils) == 1 and have_same_chosen(old pupils, pupils)
   claim if succeeds { count_knowing(pupils) == 1 }
 
   edit rider = pupils.first_where(each => each.mind.stage != :learning) else never
   tell_all(["", "=== The home straight: {rider.child.title} ===", narrator.finale_opening(rider)])
   play_stretches(edit voice, edit rider, edit dad, ride, may_sulk: false)
   tell_all(["", narrator.finale_ending(rider)])
+}
+
+// Nobody is more confident than this child, and nobody who's as confident is older.
+spec fn should_know(rider: Pupil, pupils: [Pupil]) -> Bool {
+  every other in pupils {
+    other.mind.confidence < rider.mind.confidence
+      or (other.mind.confidence == rider.mind.confidence and Int(rider.child) <= Int(other.child))
+  }
 }
 
 fn boldest(pupils: [Pupil]) -> Int {
@@ -278,10 +294,11 @@ fn boldest(pupils: [Pupil]) -> Int {
   pupils.find_max_by(each => (each.mind.confidence, each.mind.trust)) else never
 }
 
-// Who gets to know depends on what the children remember, and not on what he has got away with.
+// The children can see who rides most boldly, but not how far another child trusts him, or what he
+// has got away with.
 pub proof fn boldest_keeps_secrets(a: [Pupil], b: [Pupil]) {
   require a.size > 0 and a.size == b.size
-  require every index in 0..a.size { a[index].mind == b[index].mind }
+  require every index in 0..a.size { a[index].mind.confidence == b[index].mind.confidence }
 
   claim boldest(a) == boldest(b)
 }
@@ -293,10 +310,16 @@ fn play_lap(
   lap: Lap,
   lap_count: Int,
 ) {
-  proved require count_chosen(pupils) == 0 and pupils.size > 0 and lap.rides.size == pupils.size
+  proved require count_chosen(pupils) == 0 and lap.rides.size == pupils.size
+  proved require pupil.are_eldest_first(pupils)
 
-  claim accounts_for_tea(old dad, dad)
+  claim accounts_for_tea(old dad, dad) and pupil.are_eldest_first(pupils)
   claim count_chosen(pupils) == if lap.number == lap_count { 1 } else { 0 }
+
+  // Who gets to know goes by confidence as the last lap begins, then by age, and by nothing else.
+  claim every index, each in old pupils {
+    is_chosen(pupils[index]) == (lap.number == lap_count and should_know(each, old pupils))
+  }
 
   if lap.number == lap_count { pupils[boldest(pupils)].grow_ready() }
 
@@ -311,15 +334,17 @@ fn play_lap(
 }
 
 fn play_laps(edit voice: Narrator, edit pupils: List<Pupil>, edit dad: Father, laps: [Lap]) {
-  proved require count_chosen(pupils) == 0 and pupils.size > 0
+  proved require count_chosen(pupils) == 0 and pupil.are_eldest_first(pupils)
   proved require laps.size > 0 and plan.are_in_order(laps, pupils.size)
 
   claim accounts_for_tea(old dad, dad)
   claim count_chosen(pupils) <= 1
   claim if succeeds { count_chosen(pupils) == 1 }
+  claim if succeeds { last play_lap(_, riders) returned _ and riders == pupils }
 
   for done, lap in laps {
     invariant count_chosen(pupils) == if done == laps.size { 1 } else { 0 }
+    invariant done == 0 or (last play_lap(_, riders) returned _ and riders == pupils)
 
     play_lap(edit voice, edit pupils, edit dad, lap, laps.size)
   }
@@ -331,6 +356,10 @@ pub fn play(seed: u64) -> List<Pupil> {
   claim ask failed _ or count_knowing(result) == 1
   claim count_knowing(result) <= 1
   claim never uses Pupil.ride except [play_stretch]
+
+  // It's the child who was chosen for the last lap.
+  claim ask failed _ or (last play_lap(_, riders) returned _ and have_same_chosen(riders, result))
+  claim never uses Pupil.grow_ready except [play_lap]
 
   // There's one swig for the whole afternoon, whether or not he quits.
   claim if succeeds { Father.drink.calls.size <= 1 }

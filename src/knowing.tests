@@ -1,5 +1,5 @@
 // Checks which child gets to know, in whole games.
-import ./players { type_lines }
+import ./players { Moves, StretchIndex, mixed_moves, play_moves, type_lines }
 import ./transcript { read_scenes }
 
 fn repeated(line: Str, times: Int) -> Text { List.filled(times, "{line}").join(", ") }
@@ -23,4 +23,37 @@ test "Otto wins a tie with Winnie, though she's the more trusting" {
 
 test "the most confident gets to know, though she's the youngest and the least trusting" {
   expect type_lines(14, repeated("l y", 33)).has("=== The home straight: Winnie ===")
+}
+
+// Returns whether there was a tie. Quitting as the last lap begins shows how confident they were.
+fn expect_right_child_to_know(seed: u64, moves: Moves, tea_from: Int? = none) -> Bool {
+  played = play_moves(seed, moves, tea_from: tea_from)
+  two_laps = read_scenes(played.printed).count(scene => scene.lap is some(1 | 2))
+  rivals = play_moves(seed, moves, two_laps, tea_from).pupils
+  most = rivals.map(each => each.mind.confidence).max()
+  tied = ["Mabel", "Otto", "Winnie"].filter(
+    name => rivals.any(each => each.child.title == name and each.mind.confidence == most)
+  )
+
+  expect played.printed.filter(line => line.starts_with("=== The home straight"))
+    == ["=== The home straight: {tied[0]} ==="]
+  expect played.pupils.all(each => (each.mind.stage == :in_on_it) == (each.child.title == tied[0]))
+  tied.size > 1
+}
+
+test "it's always the eldest of the most confident" (
+  seed: u64,
+  moves: Moves,
+  tea_from: StretchIndex?,
+) {
+  _ = expect_right_child_to_know(seed, moves, tea_from)
+}
+
+test "it is in long and varied games too, where ties are common" {
+  var ties = 0
+  for seed in 0..100 {
+    if expect_right_child_to_know(u64(seed), mixed_moves(u64(seed))) { ties += 1 }
+  }
+
+  expect ties >= 10
 }

@@ -59,6 +59,7 @@ fn plan_ride(
 
 pub fn Plan.new(seed: u64) -> Plan {
   claim result.pupils.size == 3 and every each in result.pupils { each.mind.stage == :learning }
+  claim pupil.are_eldest_first(result.pupils)
   claim every j in 0..result.pupils.size {
     every i in 0..j { result.pupils[i].mind.habit != result.pupils[j].mind.habit }
   }

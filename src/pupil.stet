@@ -9,10 +9,18 @@ import ./senses
 import ./stake { Stake }
 import ./tells { Tell }
 
+// The eldest comes first.
 pub table Child | title: Str {
   mabel         | "Mabel"
   otto          | "Otto"
   winnie        | "Winnie"
+}
+
+pub spec fn are_eldest_first(pupils: [Pupil]) -> Bool {
+  pupils.size == 3
+    and pupils[0].child == :mabel
+    and pupils[1].child == :otto
+    and pupils[2].child == :winnie
 }
 
 // `flail` picks the movement that a real wobble would end with.
