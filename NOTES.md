@@ -11,7 +11,9 @@
 1. **The children don't cheat.** If two afternoons have looked and sounded the same to a child, that
    child does the same in both, and remembers the same afterwards. That includes real wobbles,
    however many yards I've banked in secret. There's one way in which a child's lesson reaches
-   another's: they can all see who rides most boldly, so the most confident gets to know.
+   another's: they can all see who rides most boldly, so the most confident gets to know. If two or
+   three tie, it's the eldest of those: Mabel, then Otto, then Winnie. Nothing else has a say in it,
+   and no child can see how far another trusts me.
 2. **Yards are banked only by grabbing the seat before the child looks back.** Every yard ridden
    alone is in the pile, banked or lost, and a banked yard is never taken away.
 3. **Trust is fair.** Caught with empty hands, I lose the pile and some trust. Doubted while honest,
@@ -92,7 +94,7 @@ The game's `help` gives the costs in puff and trust. These are left for the play
   a fake called, but otherwise goes like a yes.
 - Calling a real wobble costs 2 trust if he's holding on. If he isn't, the child falls, the pile is
   lost and trust drops to 0.
-- Before the third lap, the most confident child becomes the one who will know. At the next clue
+- The child who will know is picked, by rule 1, just before the third lap. At the next clue
   that gives him away, that child stops looking back and really wobbling, and always waits at the
   bench, so that a pile needs no lunge. Catching him by a look or a fall isn't such a clue. The home
   straight is that child's, and its windows show everything.

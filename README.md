@@ -70,9 +70,9 @@ These hold for every seed, whatever moves you make. The claims are in src/game.s
 and src/father.stet.
 - **Exactly one child ends up knowing,** unless you quit or the input ends, and never more than one.
   There's always a child for the home straight.
-- The rule for picking that child takes the most confident, and goes only by what the three
-  remember. So what one has noticed can change another's last lap. That the game follows this rule
-  isn't proved.
+- **That child is the one who's most confident as the last lap begins,** or the eldest of those who
+  tie: Mabel, then Otto, then Winnie. Nothing else has a say, not even trust. So one child's confidence
+  can change another's last lap.
 - The three children are dealt three different habits, and three different tells. No ride changes a
   child's tell.
 - **A wrong call always costs trust,** since no child meets a hazard with none left.
@@ -104,6 +104,7 @@ Most of these tests play whole games, and read the transcript.
   score kept by hand. That also checks that your answer reaches the rules, what holding on costs,
   and what the other outcomes do to trust.
 - The odds of a real wobble and of a fake at each level of confidence.
+- That the home straight's heading names the child who was picked.
 - That the line which puts you back on the seat is printed just when that happens.
 - The words of the closing chat, in finished games and abandoned ones: the habits, the tells, the
   places and laps, the calls, how each child knew, the excuses and the counts. A hunch that isn't

@@ -286,12 +286,13 @@ spec fn should_know(rider: Pupil, pupils: [Pupil]) -> Bool {
   }
 }
 
+// A tie goes to the first in the list, who is the eldest.
 fn boldest(pupils: [Pupil]) -> Int {
   require pupils.size > 0
 
   claim every each in pupils { each.mind.confidence <= pupils[result].mind.confidence }
 
-  pupils.find_max_by(each => (each.mind.confidence, each.mind.trust)) else never
+  pupils.find_max_by(each => each.mind.confidence) else never
 }
 
 // The children can see who rides most boldly, but not how far another child trusts him, or what he
