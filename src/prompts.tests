@@ -1,4 +1,6 @@
 // Answers the prompts in their own words.
+import random
+import ./game { Player }
 import ./players { type_lines }
 import ./transcript { read_scenes }
 
@@ -40,4 +42,73 @@ test "the prompts' words are refused where their letters are" {
 
 test "a scrap of a choice isn't a choice" {
   expect type_lines(12, each("it", "call it it", "a bit longer")).has(out_of_breath)
+}
+
+data Choice { letter: Text, words: Text }
+
+// Reads "Grab (h)old for 2 puff" as the letter "h" and the words "Grab hold".
+fn read_choices(prompt: Str) -> List<Choice> {
+  question = prompt.cut_text(". ").1 else prompt
+  question.trim_suffix("?")
+    .replace(", or ", ", ")
+    .replace(" or ", ", ")
+    .split_text(", ")
+    .map(offer => Choice {
+      letter: offer.cut('(').1?.cut(')').0 else panic("every choice has a letter"),
+      words: offer.cut_text(" for ").0.replace("(", "").replace(")", ""),
+    })
+}
+
+type Style = letters | words | shouting
+
+// A new player, who types only what the prompts have offered him. Half the time it's an earlier
+// prompt's choice, or two on one line, which may well be refused.
+type Novice { style: Style, rng: random.Rng, seen: List<Choice> = [], printed: List<Text> = [] }
+
+fn Novice.spell(self, choice: Choice) -> Text {
+  match @style {
+    :letters => choice.letter
+    :words => choice.words
+    :shouting => " {choice.words.upper_ascii().replace(" ", " \t ")} "
+  }
+}
+
+Novice is Player {
+  fn tell(edit self, paragraph: Str) { @printed.push(paragraph) }
+
+  fn reply(edit self) -> Player.reply {
+    offered = read_choices(@printed[@printed.size - 1])
+    for choice in offered { @seen.push_unique(choice) }
+    picked: List<Choice> = match @rng.below(4) {
+      0 => @rng.sample(@seen, 1)
+      1 => @rng.sample(@seen, 2)
+      else => @rng.sample(offered, 1)
+    }
+
+    :line(picked.map(choice => @spell(choice)).join(" "))
+  }
+}
+
+fn play_novice(seed: u64, style: Style) -> Novice {
+  var novice = Novice { style, rng: random.stream(seed, 3) }
+  with Player = edit novice { _ = game.play(seed) }
+  novice
+}
+
+test "every choice can be typed in its prompt's words, and does what its letter does" (seed: u64) {
+  by_letter = play_novice(seed, :letters)
+  expect play_novice(seed, each(Style.words, Style.shouting)).printed == by_letter.printed
+
+  // The two games would also match if neither way of typing a choice was understood.
+  for choice in by_letter.seen { expect not type_lines(seed, choice.words).has(out_of_breath) }
+}
+
+test "the new player comes across every choice" {
+  var words = Set<Text>()
+  for seed in 0..10 {
+    for choice in play_novice(u64(seed), :letters).seen { words.add(choice.words) }
+  }
+
+  grips: List<Text> = ["hold on", "Grab hold", "let go", "let go a bit longer", "tea"]
+  expect words == Set.of(grips + ["yes", "promise", "no", "call it"])
 }
