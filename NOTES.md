@@ -34,6 +34,9 @@
 12. **The flask changes nothing but my puff.** An afternoon in which I don't drink goes as it would
     with no flask, apart from the help and the prompt that offers it. A swig that's refused changes
     nothing, and isn't used up.
+13. **Every choice that a prompt offers can be typed in the prompt's own words,** and then does just
+    what its letter does, with the same refusals. That includes a line with both the grip and the
+    answer. Capitals and spacing don't matter, and a price such as "for 2 puff" is no part of it.
 
 ## Other rules that a player would notice
 The game's `help` gives the costs in puff and trust. These are left for the player to find out.

@@ -10,9 +10,10 @@ question from the front. They have ways of checking, and before long they learn 
 
 Type `h` to hold on or `l` to let go, and then `y` (yes), `p` (promise) or `n` (no). During a wobble
 you can also answer `c`, to call it a fake. `l y` plays a stretch in one line. Before you choose
-your grip, `t` takes the afternoon's one swig of tea, for 2 puff. `help` prints the rules, and
-`quit` or the end of the input skips to the ice cream. A game is three laps for each child and a
-home straight: at most 48 stretches.
+your grip, `t` takes the afternoon's one swig of tea, for 2 puff. A prompt's own words, such as
+`grab hold` or `call it`, do the same as their letter. `help` prints the rules, and `quit` or the
+end of the input skips to the ice cream. A game is three laps for each child and a home straight: at
+most 48 stretches.
 
     --- 1 of 5: the football pitch (30 yards, sun behind, noisy, a stray ball)
     The under-nines are losing, and their parents have advice.
@@ -113,6 +114,8 @@ Most of these tests play whole games, and read the transcript.
 - That no child notices the flask in print, and that the listener hears your breath after it. A game
   is played with a swig and without, and has to match until a child could tell.
 - That the flask is full at the start, where the prompt offers it, and what each refusal says.
+- That every choice can be typed in its prompt's own words. A player who reads them from the prompts
+  gets the same game as with the letters.
 - Reading what you type, including mistyped and oversized lines, the prompts, and replay by seed.
 
 ## What's checked as the game runs

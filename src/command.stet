@@ -7,17 +7,17 @@ pub type Command = grip(Grip, Answer?) | answer(Answer) | tea | help | quit
 pub fn Command.has_call(self) -> Bool { self is :answer(:call) | :grip(_, some(:call)) }
 
 table parse_grip(words: Str) -> Grip? {
-  "h" or "hold" or "hold on" or "grab" => :hold
-  "l" or "let go" or "letgo" or "let"  => :let_go
-  else                                 => none
+  "h" or "hold" or "hold on" or "grab" or "grab hold" => :hold
+  "l" or "let go" or "letgo" or "let" or "let go a bit longer" => :let_go
+  else => none
 }
 
 table parse_answer(words: Str) -> Answer? {
-  "y" or "yes"     => :yes
-  "p" or "promise" => :promise
-  "n" or "no"      => :no
-  "c" or "call"    => :call
-  else             => none
+  "y" or "yes"               => :yes
+  "p" or "promise"           => :promise
+  "n" or "no"                => :no
+  "c" or "call" or "call it" => :call
+  else                       => none
 }
 
 pub fn parse(line: Str) -> Command? {
@@ -28,9 +28,14 @@ pub fn parse(line: Str) -> Command? {
   if parse_answer(words) is some(answer) { return :answer(answer) }
   if parse_grip(words) is some(grip) { return :grip(grip, none) }
 
-  (before, last) = words.cut_last(' ')
-  answer = try parse_answer(try last)
-  :grip(try parse_grip(before), answer)
+  // A grip and an answer may each have several words, so any space could be the one between them.
+  for at, byte in words.bytes {
+    if byte == ' ' and parse_grip(words[..at]) is some(grip) {
+      if parse_answer(words[at + 1..]) is some(answer) { return :grip(grip, answer) }
+    }
+  }
+
+  none
 }
 
 expect parse("h") == :grip(:hold, none)

@@ -1,5 +1,6 @@
 // Answers the prompts in their own words.
 import random
+import ./command
 import ./game { Player }
 import ./players { type_lines }
 import ./transcript { read_scenes }
@@ -111,4 +112,23 @@ test "the new player comes across every choice" {
 
   grips: List<Text> = ["hold on", "Grab hold", "let go", "let go a bit longer", "tea"]
   expect words == Set.of(grips + ["yes", "promise", "no", "call it"])
+}
+
+test "a line with a word too many or too few is refused, unless it's a move in its own right" {
+  holds: List<Text> = ["h", "hold", "hold on", "grab", "grab hold"]
+  grips = holds + ["l", "let", "letgo", "let go", "let go a bit longer"]
+  answers: List<Text> = ["y", "yes", "p", "promise", "n", "no", "c", "call", "call it"]
+  both = grips.flat_map(grip => answers.map(answer => "{grip} {answer}"))
+  taken = Set.of(grips + answers + both + ["t", "tea", "?", "help", "q", "quit"])
+  extras = Set.of("{taken.keys().join(" ")} for 2 puff".words().map(word => "{word}"))
+
+  for line in taken {
+    expect command.parse(line) is not none
+    words = line.words().map(word => "{word}")
+    for at in 0..=words.size {
+      var near = extras.map(extra => (words[..at] + [extra] + words[at..]).join(" "))
+      if at < words.size { near.push((words[..at] + words[at + 1..]).join(" ")) }
+      expect near.filter(other => (command.parse(other) is not none) != taken.has(other)) == []
+    }
+  }
 }
