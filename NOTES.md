@@ -1,12 +1,5 @@
 # Notes
 
-## Open question
-- **May he drink on the home straight before the child knows?** Taken as no, because of rule 6. He
-  has 2 puff for its 3 stretches, so that he has to let go by a window. With a swig he could hold on
-  all the way to the van, and nobody would ever know. So there, until that child knows, `t` gets
-  "Not until you've let go once. Otto still has something to find out.", and the prompt doesn't
-  offer it. To allow that swig, either rule 6 has to give or the home straight has to change.
-
 ## Rules that must always hold
 1. **The children don't cheat.** If two afternoons have looked and sounded the same to a child, that
    child does the same in both, and remembers the same afterwards. That includes real wobbles,
@@ -37,6 +30,10 @@
 13. **Every choice that a prompt offers can be typed in the prompt's own words,** and then does just
     what its letter does, with the same refusals. That includes a line with both the grip and the
     answer. Capitals and spacing don't matter, and a price such as "for 2 puff" is no part of it.
+14. **On the home straight I may not drink until that child knows,** because of rule 6. I have 2
+    puff for its 3 stretches, so that I have to let go by a window, and with a swig I could hold on
+    all the way to the van. Until then the prompt doesn't offer it, and with tea left, `t` gets
+    "Not until you've let go once. Otto still has something to find out."
 
 ## Other rules that a player would notice
 The game's `help` gives the costs in puff and trust. These are left for the player to find out.

@@ -114,7 +114,23 @@ test "he can drink there as soon as he has let go" {
   expect reply_to(6, "{three_laps}, t, l y", "t")[0] == swig
 }
 
-test "and from the start if the child already knows, which lets him hold on all the way" {
+test "a swig that was refused at one window is offered at the next, once the child knows" {
+  opening = "l p, ".repeat(15) + "h y"
+  expect reply_to(47, opening, "t") == [
+    "Not until you've let go once. Otto still has something to find out.",
+    "Holding on would take 1 puff. (l)et go?",
+  ]
+
+  [.., palm_house, pavilion] = read_scenes(type_lines(47, "{opening}, t, l y, t, l y")) else {
+    panic("he played the whole game")
+  }
+
+  expect palm_house.label == "the palm house" and palm_house.says("Not until you've let go once.")
+  expect pavilion.label == "the pavilion" and pavilion.says("(t)ea, or (l)et go?")
+  expect pavilion.says("Puff 1") and pavilion.says(swig) and pavilion.status().starts_with("Puff 3")
+}
+
+test "he can drink from the start if the child already knows, which lets him hold on all the way" {
   scenes = read_scenes(type_lines(2, "{three_laps}, t, h y, h y, h y"))
   expect scenes[45].says(swig) and scenes[45].says("almost singing")
   expect until_quitting(2, "{three_laps}, h y, h y").last()
