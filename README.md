@@ -72,8 +72,8 @@ and src/father.stet.
 - **Exactly one child ends up knowing,** unless you quit or the input ends, and never more than one.
   There's always a child for the home straight.
 - **That child is the one who's most confident as the last lap begins,** or the eldest of those who
-  tie: Mabel, then Otto, then Winnie. Nothing else has a say, not even trust. So one child's confidence
-  can change another's last lap.
+  tie: Mabel, then Otto, then Winnie. Nothing else has a say, not even trust. So one child's
+  confidence can change another's last lap.
 - The three children are dealt three different habits, and three different tells. No ride changes a
   child's tell.
 - **A wrong call always costs trust,** since no child meets a hazard with none left.

@@ -1,4 +1,5 @@
 # Reviews
+The owner has settled all three choices below. The answers are rules 1, 13 and 14 in NOTES.md.
 
 ## 2027-01-06, at 535da7b (after the flask)
 **No bug found.** What was tried, all on the built program:

@@ -344,6 +344,7 @@ fn play_laps(edit voice: Narrator, edit pupils: List<Pupil>, edit dad: Father, l
   claim if succeeds { last play_lap(_, riders) returned _ and riders == pupils }
 
   for done, lap in laps {
+    // Nobody is chosen before the last lap.
     invariant count_chosen(pupils) == if done == laps.size { 1 } else { 0 }
     invariant done == 0 or (last play_lap(_, riders) returned _ and riders == pupils)
 
