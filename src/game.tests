@@ -1,4 +1,4 @@
-import ./players { Move, Moves, StretchIndex, mixed_moves, play_moves, play_typed }
+import ./players { Move, Moves, StretchIndex, mixed_moves, play_moves, play_typed, type_lines }
 import ./transcript { read_scenes }
 
 fn expect_one_child_knows(pupils: [Pupil]) {
@@ -69,4 +69,16 @@ test "nor does she wait there just when he has let go, somewhere that she couldn
   expect alone.label == "the weir (lap 3)" and alone.says("facing front")
   expect not held.is_alone()
   expect held.says("facing front")
+}
+
+test "a child who sulked starts the next lap with a biscuit, and he starts it with 4 puff" {
+  printed = type_lines(3, "l c" + ", l n".repeat(10))
+  lap = printed[(printed.find("=== Lap 2 of 3: Mabel ===") else panic("she has a second lap"))..]
+  expect lap[1..4] == [
+    "Mabel climbs back on. You take hold of the seat, and of yourself.",
+    "Mabel won't set off until you've handed over a biscuit.",
+    "[trust up to 3]",
+  ]
+  expect lap.first_where(line => line.starts_with("Puff "))
+    == "Puff 4 [####.] wheezing | Pile 0 | Banked 0 | Trust 3/10"
 }

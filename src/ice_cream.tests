@@ -1,7 +1,7 @@
 // Audits the closing chat against the rest of the printed game, without looking at any diary.
 import ./mind { Whims }
 import ./park { Place }
-import ./players { Moves, StretchIndex, mixed_moves, play_moves, play_typed }
+import ./players { Moves, StretchIndex, mixed_moves, play_moves, play_typed, type_lines }
 import ./pupil { Stretch }
 import ./transcript { Scene, names, read_scenes, read_testimony }
 
@@ -291,6 +291,15 @@ test "so it does in varied games, which between them use every kind of remark" {
 test "so it does wherever he quits" {
   seed = u64(each(0..3))
   audit_chat(play_moves(seed, mixed_moves(seed), quit_after: each(0..48)).printed)
+}
+
+test "a fake that he quits before answering isn't mentioned, or counted" {
+  printed = type_lines(12, "l n, l n, l n, l")
+  at = printed.find("=== Ice cream ===") else panic("there's always ice cream")
+  expect printed[..at].any(line => line.starts_with("--- 4 of 5: the weir"))
+  expect not printed[at..].any(line => line.contains("the weir"))
+  expect printed.has("Mabel: 0 yards banked, 60 lost, trust 9/10")
+  expect printed.has("Fakes called: 0 of 0. Wrong calls: 0.")
 }
 
 test "a child who never rode has nothing to own up to but a habit and a tell" {

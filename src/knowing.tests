@@ -57,3 +57,15 @@ test "it is in long and varied games too, where ties are common" {
 
   expect ties >= 10
 }
+
+test "on the home straight, Otto goes by the windows and not by what he's told" {
+  printed = type_lines(0, "{repeated("l n", 45)}, h n, l n, h y")
+  [.., orangery, palm_house, pavilion] = read_scenes(printed) else panic("he played to the end")
+  expect orangery.label == "the orangery" and orangery.says("\"I think you have,\" says Otto")
+  expect palm_house.label == "the palm house" and palm_house.says("\"I know,\" says Otto")
+  expect pavilion.lines.has("[25 yards banked]")
+  expect pavilion.says("\"Thanks for holding on,\" says Otto")
+
+  score_at = printed.find("=== The score ===") else panic("there's always a score")
+  expect printed[score_at - 2] == "Otto: \"I like hearing you answer.\""
+}

@@ -77,3 +77,27 @@ test "a seed that isn't a number is refused" with scenarios {
     expect run_command("--help").stdout.contains("--seed N")
   })
 }
+
+test "a seed can be any number that fits in 64 bits, and no other" with scenarios {
+  with_game(() => {
+    largest = run_command("--seed 18446744073709551615", input: "quit\n")
+    expect largest.exit_code == 0
+    expect largest.stdout.lines().last()
+      == "To have this afternoon over again, use --seed 18446744073709551615."
+
+    for seed in ["18446744073709551616", "-1"] {
+      refused = run_command("--seed {seed}", input: "quit\n")
+      expect refused.exit_code == 2 and refused.stdout == ""
+      expect refused.stderr.contains("--seed is out of range")
+    }
+  })
+}
+
+test "he can read the rules again, and quit before anyone has had a go" with scenarios {
+  with_game(() => {
+    ran = run_command("--seed 12", input: "?\nq\n")
+    expect ran.exit_code == 0 and ran.stdout.count("HABITS:") == 2
+    expect ran.stdout.count("Not that I ever got a go.") == 3
+    expect ran.stdout.contains("the title of Human Stabilizer.")
+  })
+}
