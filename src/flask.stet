@@ -16,3 +16,12 @@ pub fn refusal(dad: Father, rider: Pupil, place: Place) -> Refusal? {
 
   none
 }
+
+spec fn swigs_left(dad: Father) -> Int {
+  if dad.has_tea { 1 } else { 0 }
+}
+
+// Every swig comes out of the flask, and nothing else empties or fills it.
+pub spec fn accounts_for_tea(before: Father, after: Father) -> Bool {
+  Father.drink.calls.size == swigs_left(before) - swigs_left(after)
+}

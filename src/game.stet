@@ -1,108 +1,16 @@
 // Runs the afternoon, a line at a time.
 must only panic explicitly
 
-import ./command { Command }
 import ./display
-import ./father { Answer, Father, Grip }
+import ./father { Father }
 import ./flask
 import ./ice_cream
 import ./narrator { Narrator }
-import ./park { Place }
+import ./park
 import ./patter
 import ./plan { Lap, Plan, Ride }
+import ./prompts { Player, StoppedEarly, tell_all }
 import ./pupil { Pupil, Stretch, Turn }
-
-pub port Player {
-  tell(paragraph: Str)
-  reply() within forever -> line(Text) | gone
-}
-
-type StoppedEarly {}
-
-fn tell_all(paragraphs: [Text]) {
-  for paragraph in paragraphs { Player.tell(paragraph) }
-}
-
-// Asks until the player types a move. The end of the input counts as quitting.
-fn ask(prompt: Str, is_wobbling: Bool) -> Command {
-  claim if succeeds and result.has_call() { is_wobbling }
-
-  loop {
-    Player.tell(prompt)
-    :line(line) = Player.reply() else fail StoppedEarly {}
-    match command.parse(line) {
-      none => Player.tell("You're too out of breath for that. Type help for the rules.")
-      some(:help) => tell_all(display.rules)
-      some(:quit) => fail StoppedEarly {}
-      some(move) if move.has_call() and not is_wobbling => Player.tell("Nobody's wobbling.")
-      some(move) => return move
-    }
-  }
-}
-
-spec fn swigs_left(dad: Father) -> Int {
-  if dad.has_tea { 1 } else { 0 }
-}
-
-// Every swig comes out of the flask, and nothing else empties or fills it.
-spec fn accounts_for_tea(before: Father, after: Father) -> Bool {
-  Father.drink.calls.size == swigs_left(before) - swigs_left(after)
-}
-
-fn ask_grip(edit dad: Father, rider: Pupil, place: Place, must_sprint: Bool) -> (Grip, Answer?) {
-  claim if succeeds { result.0 == :let_go or dad.can_hold(must_sprint) }
-  claim if succeeds and result.1 == :call { must_sprint }
-
-  // He drinks only when he asks to, and nothing else that he types here changes him.
-  claim before Father.drink(_) { last ask returned :tea }
-  claim accounts_for_tea(old dad, dad)
-  claim if Father.drink never called {
-    dad == old dad
-  } else {
-    dad.puff == min((old dad).puff + 2, 5) and dad.grip == (old dad).grip
-  }
-
-  // He gets no extra puff among the windows while the child has yet to find out.
-  claim if rider.mind.stage == :ready and park.has_windows(place) { dad == old dad }
-
-  // The status line that's on show is up to date.
-  claim if dad == old dad {
-    display.status never called
-  } else {
-    last display.status(_, shown) returned _ and shown == dad
-  }
-
-  // With tea left and puff to gain, asking is enough, unless it would get him past the windows.
-  claim (Father.drink called)
-    == (ask returned :tea
-      and (old dad).has_tea
-      and (old dad).puff < 5
-      and not (rider.mind.stage == :ready and park.has_windows(place)))
-
-  loop {
-    refusal = flask.refusal(dad, rider, place)
-    prompt = display.grip_prompt(dad, must_sprint, can_drink: refusal is none)
-    match ask(prompt, is_wobbling: must_sprint) {
-      :grip(:hold, _) if not dad.can_hold(must_sprint) => Player.tell("Your legs decline.")
-      :grip(grip, answer) => return (grip, answer)
-      :tea if refusal is some(reason) => Player.tell(display.refusal(reason, rider))
-      :tea => {
-        dad.drink()
-        tell_all(["You take a swig from the flask.", display.status(rider, dad)])
-      }
-      else => Player.tell("Nobody has asked you yet. Hands first.")
-    }
-  }
-}
-
-fn ask_answer(is_wobbling: Bool) -> Answer {
-  claim if succeeds and result == :call { is_wobbling }
-
-  loop {
-    if ask(display.answer_prompt(is_wobbling), is_wobbling) is :answer(answer) { return answer }
-    Player.tell("Your hands have made their choice. Now it needs an answer.")
-  }
-}
 
 fn tell_changes(before: Pupil, after: Pupil) {
   if display.changes(before, after) is some(line) { Player.tell(line) }
@@ -141,7 +49,7 @@ fn play_stretch(
   claim if succeeds and result.is_wrong_call() { rider.mind.trust < (old rider).mind.trust }
 
   // The clues are worked out before he chooses, and the question owes nothing to his choice.
-  claim before ask_grip(_, _, _, _) { Narrator.scene called }
+  claim before prompts.ask_grip(_, _, _, _) { Narrator.scene called }
   claim before Narrator.scene(_, shown, shown_on) { shown == old rider and shown_on == stretch }
   claim before narrator.question(asker, is_wobbling) {
     asker == old rider and is_wobbling == (old rider).needs_sprint(stretch)
@@ -156,12 +64,12 @@ fn play_stretch(
       and wind == shown.wind()
       and shown.puff
         == if Father.drink called { min((old dad).puff + 2, 5) } else { (old dad).puff }
-      and last ask_grip returned (chosen, _)
+      and last prompts.ask_grip returned (chosen, _)
       and chosen == grip
   }
 
   claim keeps_stage(old rider, rider) and rider.tell == (old rider).tell
-  claim accounts_for_tea(old dad, dad)
+  claim flask.accounts_for_tea(old dad, dad)
   claim if succeeds and rider.mind.stage == :ready and park.has_windows(stretch.place) {
     dad.puff < (old dad).puff
   }
@@ -170,10 +78,10 @@ fn play_stretch(
   Player.tell(display.status(rider, dad))
   Player.tell(display.preview(stretch, next))
   must_sprint = rider.needs_sprint(stretch)
-  (grip, early_answer) = ask_grip(edit dad, rider, stretch.place, must_sprint)
+  (grip, early_answer) = prompts.ask_grip(edit dad, rider, stretch.place, must_sprint)
   Player.tell(narrator.hands(dad, grip))
   Player.tell(narrator.question(rider, is_wobbling: must_sprint))
-  answer = early_answer else ask_answer(is_wobbling: must_sprint)
+  answer = early_answer else prompts.ask_answer(is_wobbling: must_sprint)
   Player.tell(voice.answer(answer))
 
   // The child hears the wind that the status line last showed, before this stretch has changed it.
@@ -201,7 +109,7 @@ fn play_stretches(
   proved require may_sulk or plan.gives_him_away(ride)
 
   claim keeps_stage(old rider, rider) and rider.tell == (old rider).tell
-  claim accounts_for_tea(old dad, dad)
+  claim flask.accounts_for_tea(old dad, dad)
   claim if succeeds and not may_sulk and plan.gives_him_away(ride) { rider.mind.stage != :ready }
 
   // He starts a stretch behind just when he let go on the one before, and got away with it.
@@ -253,7 +161,7 @@ fn play_stretches(
 
 fn play_ride(edit voice: Narrator, edit rider: Pupil, edit dad: Father, lap: Int, ride: Ride) {
   claim keeps_stage(old rider, rider) and rider.tell == (old rider).tell
-  claim accounts_for_tea(old dad, dad)
+  claim flask.accounts_for_tea(old dad, dad)
 
   play_stretches(edit voice, edit rider, edit dad, ride, may_sulk: true)
   if rider.mind.is_sulking() { return Player.tell(narrator.sulk(rider)) }
@@ -268,7 +176,7 @@ fn play_ride(edit voice: Narrator, edit rider: Pupil, edit dad: Father, lap: Int
 fn play_finale(edit voice: Narrator, edit pupils: List<Pupil>, edit dad: Father, ride: Ride) {
   proved require count_chosen(pupils) == 1 and plan.gives_him_away(ride)
 
-  claim accounts_for_tea(old dad, dad)
+  claim flask.accounts_for_tea(old dad, dad)
   claim count_chosen(pupils) == 1 and have_same_chosen(old pupils, pupils)
   claim if succeeds { count_knowing(pupils) == 1 }
 
@@ -314,7 +222,7 @@ fn play_lap(
   proved require count_chosen(pupils) == 0 and lap.rides.size == pupils.size
   proved require pupil.are_eldest_first(pupils)
 
-  claim accounts_for_tea(old dad, dad) and pupil.are_eldest_first(pupils)
+  claim flask.accounts_for_tea(old dad, dad) and pupil.are_eldest_first(pupils)
   claim count_chosen(pupils) == if lap.number == lap_count { 1 } else { 0 }
 
   // Who gets to know goes by confidence as the last lap begins, then by age, and by nothing else.
@@ -338,7 +246,7 @@ fn play_laps(edit voice: Narrator, edit pupils: List<Pupil>, edit dad: Father, l
   proved require count_chosen(pupils) == 0 and pupil.are_eldest_first(pupils)
   proved require laps.size > 0 and plan.are_in_order(laps, pupils.size)
 
-  claim accounts_for_tea(old dad, dad)
+  claim flask.accounts_for_tea(old dad, dad)
   claim count_chosen(pupils) <= 1
   claim if succeeds { count_chosen(pupils) == 1 }
   claim if succeeds { last play_lap(_, riders) returned _ and riders == pupils }
@@ -355,17 +263,18 @@ fn play_laps(edit voice: Narrator, edit pupils: List<Pupil>, edit dad: Father, l
 // Plays one whole game, and returns the children as it leaves them.
 pub fn play(seed: u64) -> List<Pupil> {
   // Unless he quits, exactly one child ends up knowing. It's never more than one.
-  claim ask failed _ or count_knowing(result) == 1
+  claim prompts.ask failed _ or count_knowing(result) == 1
   claim count_knowing(result) <= 1
   claim never uses Pupil.ride except [play_stretch]
 
   // It's the child who was chosen for the last lap.
-  claim ask failed _ or (last play_lap(_, riders) returned _ and have_same_chosen(riders, result))
+  claim prompts.ask failed _
+    or (last play_lap(_, riders) returned _ and have_same_chosen(riders, result))
   claim never uses Pupil.grow_ready except [play_lap]
 
   // There's one swig for the whole afternoon, whether or not he quits.
   claim if succeeds { Father.drink.calls.size <= 1 }
-  claim never uses Father.drink except [ask_grip]
+  claim never uses Father.drink except [prompts.ask_grip]
 
   Plan { pupils: beginners, laps, finale } = take Plan.new(seed)
   var pupils = beginners, dad = Father.new(father.max_puff), voice = Narrator.new(seed)

@@ -1,7 +1,8 @@
 // Checks that the habits can be learned from the printed clues, and that learning them pays.
-import ./game { Player }
+import ./game
 import ./mind { Habit }
 import ./players { Moves, mixed_moves, play_moves }
+import ./prompts { Player }
 import ./pupil { Pupil }
 import ./transcript { Scene, movements, names, read_scenes }
 

@@ -3,7 +3,8 @@ import cli
 import io
 import system
 import unicode/wrapping
-import ./game { Player }
+import ./game
+import ./prompts { Player }
 
 const columns = 78.0
 

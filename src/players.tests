@@ -1,7 +1,8 @@
 // Stand-ins for the person at the keyboard. They're given only the printed text.
 import random
-import ./game { Player }
+import ./game
 import ./mind { Habit }
+import ./prompts { Player }
 import ./pupil { Pupil }
 
 pub data Played { pupils: List<Pupil>, printed: List<Text> }

@@ -1,7 +1,6 @@
 // Answers the prompts in their own words.
 import random
-import ./command
-import ./game { Player }
+import ./game
 import ./players { type_lines }
 import ./transcript { read_scenes }
 
