@@ -1,9 +1,11 @@
-// The plain facts that the game prints: its rules, the state of play and the prompts.
+// The plain facts that the game prints: its rules, the state of play, the prompts and the score.
 import ./father { Father }
 import ./flask { Refusal }
 import ./mind
 import ./park { Place }
 import ./pupil { Pupil, Stretch }
+
+pub const title = "ARE YOU STILL HOLDING ON"
 
 pub const rules: List<Text> = [
   "On each stretch of path you secretly hold on or let go, and then answer the question from the "
@@ -47,7 +49,15 @@ fn conditions(place: Place) -> Text {
   if park.has_windows(place) { "{surroundings}, windows" } else { surroundings }
 }
 
-pub fn heading(stretch: Stretch, number: Int, count: Int) -> Text {
+pub fn lap_heading(rider: Pupil, number: Int, count: Int) -> Text {
+  "=== Lap {number} of {count}: {rider.child.title} ==="
+}
+
+pub fn home_straight_heading(rider: Pupil) -> Text {
+  "=== The home straight: {rider.child.title} ==="
+}
+
+pub fn stretch_heading(stretch: Stretch, number: Int, count: Int) -> Text {
   place = stretch.place
   "--- {number} of {count}: {place.title} ({place.yards} yards, {conditions(place)})"
 }
@@ -80,7 +90,14 @@ pub fn grip_prompt(dad: Father, must_sprint: Bool, can_drink: Bool) -> Text {
   }
 }
 
-pub fn refusal(reason: Refusal, rider: Pupil) -> Text {
+// The replies to a line that isn't taken. The same prompt follows each.
+pub const not_understood = "You're too out of breath for that. Type help for the rules."
+pub const nothing_to_call = "Nobody's wobbling."
+pub const too_little_puff = "Your legs decline."
+pub const grip_comes_first = "Nobody has asked you yet. Hands first."
+pub const answer_comes_next = "Your hands have made their choice. Now it needs an answer."
+
+pub fn tea_refusal(reason: Refusal, rider: Pupil) -> Text {
   match reason {
     :empty => "The flask is empty."
     :not_needed => "You don't need it yet."
@@ -103,12 +120,12 @@ pub fn changes(before: Pupil, after: Pupil) -> Text? {
   if parts.is_empty() { none } else { "[{parts.join(", ")}]" }
 }
 
-pub fn score(rider: Pupil) -> Text {
+fn score(rider: Pupil) -> Text {
   "{rider.child.title}: {rider.stake.banked} yards banked, {rider.stake.lost} lost, "
     + "trust {rider.mind.trust}/{mind.max_trust}"
 }
 
-pub fn calls(pupils: [Pupil]) -> Text {
+fn calls(pupils: [Pupil]) -> Text {
   turns = pupils.flat_map(rider => rider.diary)
   fakes = turns.count(turn => turn.manner == :faking)
   "Fakes called: {turns.count(turn => turn.is_right_call())} of {fakes}. "
@@ -123,7 +140,14 @@ table rank(banked: Int) -> Str {
   else      => "Invisible Hand"
 }
 
-pub fn verdict(pupils: [Pupil]) -> Text {
+fn verdict(pupils: [Pupil]) -> Text {
   banked = pupils.sum(rider => rider.stake.banked)
   "That's {banked} yards in all. The family awards you the title of {rank(banked)}."
 }
+
+pub fn scoreboard(pupils: [Pupil]) -> List<Text> {
+  heading: List<Text> = ["", "=== The score ==="]
+  heading + pupils.map(rider => score(rider)) + [calls(pupils), verdict(pupils)]
+}
+
+pub fn how_to_replay(seed: u64) -> Text { "To have this afternoon over again, use --seed {seed}." }

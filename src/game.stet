@@ -147,7 +147,7 @@ fn play_stretches(
         and last Father.run(ran) returned _
         and dad.puff == ran.puff)
 
-    tell_all(["", display.heading(stretch, index + 1, ride.stretches.size)])
+    tell_all(["", display.stretch_heading(stretch, index + 1, ride.stretches.size)])
     next = ride.stretches.get(index + 1)
     turn = play_stretch(edit voice, edit rider, edit dad, stretch, next)
     if may_sulk and rider.mind.is_sulking() { break }
@@ -181,7 +181,7 @@ fn play_finale(edit voice: Narrator, edit pupils: List<Pupil>, edit dad: Father,
   claim if succeeds { count_knowing(pupils) == 1 }
 
   edit rider = pupils.first_where(each => each.mind.stage != :learning) else never
-  tell_all(["", "=== The home straight: {rider.child.title} ===", narrator.finale_opening(rider)])
+  tell_all(["", display.home_straight_heading(rider), narrator.finale_opening(rider)])
   play_stretches(edit voice, edit rider, edit dad, ride, may_sulk: false)
   tell_all(["", narrator.finale_ending(rider)])
 }
@@ -236,7 +236,7 @@ fn play_lap(
     invariant count_chosen(pupils) == if lap.number == lap_count { 1 } else { 0 }
 
     edit rider = pupils[index]
-    tell_all(["", "=== Lap {lap.number} of {lap_count}: {rider.child.title} ==="])
+    tell_all(["", display.lap_heading(rider, lap.number, lap_count)])
     Player.tell(narrator.ride_opening(rider, lap.number))
     play_ride(edit voice, edit rider, edit dad, lap.number, ride)
   }
@@ -279,19 +279,17 @@ pub fn play(seed: u64) -> List<Pupil> {
   Plan { pupils: beginners, laps, finale } = take Plan.new(seed)
   var pupils = beginners, dad = Father.new(father.max_puff), voice = Narrator.new(seed)
 
-  tell_all(["ARE YOU STILL HOLDING ON", "", patter.opening, ""])
+  tell_all([display.title, "", patter.opening, ""])
   tell_all(display.rules)
   {
     play_laps(edit voice, edit pupils, edit dad, laps)
     play_finale(edit voice, edit pupils, edit dad, finale)
   } catch StoppedEarly(_) {
-    tell_all(["", "You announce that the bicycle needs a rest."])
+    tell_all(["", narrator.early_stop])
   }
 
   tell_all(ice_cream.chat(pupils))
-  tell_all(["", "=== The score ==="])
-  for each in pupils { Player.tell(display.score(each)) }
-  tell_all([display.calls(pupils), display.verdict(pupils), ""])
-  Player.tell("To have this afternoon over again, use --seed {seed}.")
+  tell_all(display.scoreboard(pupils))
+  tell_all(["", display.how_to_replay(seed)])
   pupils
 }

@@ -239,6 +239,8 @@ pub fn Narrator.outcome(edit self, rider: Pupil, turn: Turn) -> Text {
 }
 
 pub const stroll = "You stroll up and take the seat."
+pub const swig = "You take a swig from the flask."
+pub const early_stop = "You announce that the bicycle needs a rest."
 
 pub fn demand_hold(rider: Pupil) -> Text {
   "{rider.child.title} won't go on until you've got hold of the seat again."

@@ -5,6 +5,7 @@ import ./command { Command }
 import ./display
 import ./father { Answer, Father, Grip }
 import ./flask
+import ./narrator
 import ./park { Place }
 import ./pupil { Pupil }
 
@@ -28,10 +29,10 @@ fn ask(prompt: Str, is_wobbling: Bool) -> Command {
     Player.tell(prompt)
     :line(line) = Player.reply() else fail StoppedEarly {}
     match command.parse(line) {
-      none => Player.tell("You're too out of breath for that. Type help for the rules.")
+      none => Player.tell(display.not_understood)
       some(:help) => tell_all(display.rules)
       some(:quit) => fail StoppedEarly {}
-      some(move) if move.has_call() and not is_wobbling => Player.tell("Nobody's wobbling.")
+      some(move) if move.has_call() and not is_wobbling => Player.tell(display.nothing_to_call)
       some(move) => return move
     }
   }
@@ -76,14 +77,14 @@ pub fn ask_grip(
     refusal = flask.refusal(dad, rider, place)
     prompt = display.grip_prompt(dad, must_sprint, can_drink: refusal is none)
     match ask(prompt, is_wobbling: must_sprint) {
-      :grip(:hold, _) if not dad.can_hold(must_sprint) => Player.tell("Your legs decline.")
+      :grip(:hold, _) if not dad.can_hold(must_sprint) => Player.tell(display.too_little_puff)
       :grip(grip, answer) => return (grip, answer)
-      :tea if refusal is some(reason) => Player.tell(display.refusal(reason, rider))
+      :tea if refusal is some(reason) => Player.tell(display.tea_refusal(reason, rider))
       :tea => {
         dad.drink()
-        tell_all(["You take a swig from the flask.", display.status(rider, dad)])
+        tell_all([narrator.swig, display.status(rider, dad)])
       }
-      else => Player.tell("Nobody has asked you yet. Hands first.")
+      else => Player.tell(display.grip_comes_first)
     }
   }
 }
@@ -93,6 +94,6 @@ pub fn ask_answer(is_wobbling: Bool) -> Answer {
 
   loop {
     if ask(display.answer_prompt(is_wobbling), is_wobbling) is :answer(answer) { return answer }
-    Player.tell("Your hands have made their choice. Now it needs an answer.")
+    Player.tell(display.answer_comes_next)
   }
 }
