@@ -1,6 +1,7 @@
 // Runs the afternoon, a line at a time.
 must only panic explicitly
 
+import ./chosen { count_chosen, count_knowing, have_same_chosen, is_chosen, keeps_stage }
 import ./display
 import ./father { Father }
 import ./flask
@@ -15,24 +16,6 @@ import ./pupil { Pupil, Stretch, Turn }
 fn tell_changes(before: Pupil, after: Pupil) {
   if display.changes(before, after) is some(line) { Player.tell(line) }
 }
-
-// Riding never makes a child ready, and never takes back what a child has come to know.
-spec fn keeps_stage(before: Pupil, after: Pupil) -> Bool {
-  after.mind.stage == before.mind.stage
-    or (before.mind.stage == :ready and after.mind.stage == :in_on_it)
-}
-
-spec fn is_chosen(rider: Pupil) -> Bool { rider.mind.stage != :learning }
-
-spec fn count_chosen(pupils: [Pupil]) -> Int { pupils.count(each => is_chosen(each)) }
-
-spec fn have_same_chosen(a: [Pupil], b: [Pupil]) -> Bool {
-  a.size == b.size and every index, each in a {
-    each.child == b[index].child and is_chosen(each) == is_chosen(b[index])
-  }
-}
-
-spec fn count_knowing(pupils: [Pupil]) -> Int { pupils.count(each => each.mind.stage == :in_on_it) }
 
 fn play_stretch(
   edit voice: Narrator,
@@ -64,8 +47,8 @@ fn play_stretch(
       and wind == shown.wind()
       and shown.puff
         == if Father.drink called { min((old dad).puff + 2, 5) } else { (old dad).puff }
-      and last prompts.ask_grip returned (chosen, _)
-      and chosen == grip
+      and last prompts.ask_grip returned (typed, _)
+      and typed == grip
   }
 
   claim keeps_stage(old rider, rider) and rider.tell == (old rider).tell
@@ -186,32 +169,6 @@ fn play_finale(edit voice: Narrator, edit pupils: List<Pupil>, edit dad: Father,
   tell_all(["", narrator.finale_ending(rider)])
 }
 
-// Nobody is more confident than this child, and nobody who's as confident is older.
-spec fn should_know(rider: Pupil, pupils: [Pupil]) -> Bool {
-  every other in pupils {
-    other.mind.confidence < rider.mind.confidence
-      or (other.mind.confidence == rider.mind.confidence and Int(rider.child) <= Int(other.child))
-  }
-}
-
-// A tie goes to the first in the list, who is the eldest.
-fn boldest(pupils: [Pupil]) -> Int {
-  require pupils.size > 0
-
-  claim every each in pupils { each.mind.confidence <= pupils[result].mind.confidence }
-
-  pupils.find_max_by(each => each.mind.confidence) else never
-}
-
-// The children can see who rides most boldly, but not how far another child trusts him, or what he
-// has got away with.
-pub proof fn boldest_keeps_secrets(a: [Pupil], b: [Pupil]) {
-  require a.size > 0 and a.size == b.size
-  require every index in 0..a.size { a[index].mind.confidence == b[index].mind.confidence }
-
-  claim boldest(a) == boldest(b)
-}
-
 fn play_lap(
   edit voice: Narrator,
   edit pupils: List<Pupil>,
@@ -227,10 +184,10 @@ fn play_lap(
 
   // Who gets to know goes by confidence as the last lap begins, then by age, and by nothing else.
   claim every index, each in old pupils {
-    is_chosen(pupils[index]) == (lap.number == lap_count and should_know(each, old pupils))
+    is_chosen(pupils[index]) == (lap.number == lap_count and chosen.should_know(each, old pupils))
   }
 
-  if lap.number == lap_count { pupils[boldest(pupils)].grow_ready() }
+  if lap.number == lap_count { pupils[chosen.boldest(pupils)].grow_ready() }
 
   for index, ride in lap.rides {
     invariant count_chosen(pupils) == if lap.number == lap_count { 1 } else { 0 }

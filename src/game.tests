@@ -1,28 +1,6 @@
-import ./players { Move, Moves, StretchIndex, mixed_moves, play_moves, play_typed, type_lines }
+// Checks the course of whole games: laps, previews and what he is told.
+import ./players { mixed_moves, play_moves, type_lines }
 import ./transcript { read_scenes }
-
-fn expect_one_child_knows(pupils: [Pupil]) {
-  expect pupils.count(each => each.mind.stage == :in_on_it) == 1
-  expect pupils.count(each => each.mind.stage == :learning) == 2
-}
-
-test "however he plays, exactly one child ends up knowing" (seed: u64, moves: Moves) {
-  expect_one_child_knows(play_moves(seed, moves).pupils)
-}
-
-test "that goes for a father with only one idea, too" {
-  expect_one_child_knows(play_moves(u64(each(0..10)), [each(Move.all)]).pupils)
-}
-
-test "and for one who drinks" (seed: u64, moves: Moves, tea_from: StretchIndex) {
-  expect_one_child_knows(play_moves(seed, moves, tea_from: tea_from).pupils)
-}
-
-test "even if he saves his tea for the home straight, and holds on whenever he can" {
-  seed = u64(each(0..20))
-  tea_from = read_scenes(play_moves(seed, [:hold_yes]).printed).size - each(1..=3)
-  expect_one_child_knows(play_moves(seed, [:hold_yes], tea_from: tea_from).pupils)
-}
 
 test "a pile that's left on the home straight is never banked" {
   played = play_moves(1, [:let_go_no])
@@ -51,24 +29,6 @@ test "he's never told that he did one thing when he did the other" {
     untrue = if scene.is_alone() { held } else { alone }
     expect untrue.filter(words => scene.says(words)) == []
   }
-}
-
-test "the child who knows doesn't turn round at the bench, even if he has the puff for a lunge" {
-  typed = "l y, h n, h y, l n, l n, h y, h p, l p, l p, l p, l p, h y, l y, l y, h n, l y, l p, "
-    + "l y, l y, h p, l y, l y, l n, l p"
-  scene = read_scenes(play_typed(91, typed).printed)[23]
-  expect scene.says("almost singing") and scene.says("Puff 5") and scene.says("[90 yards banked]")
-  expect not scene.says("helmet turns")
-}
-
-test "nor does she wait there just when he has let go, somewhere that she couldn't tell" {
-  opening = "h p, l p, l p, l y, h y, h p, l y, h y, h y, l y, l y, h n, h y, l y, h y, l p, h y, "
-    + "l n, h p, l n, l p, l n, l y, l y, l y, l y, h y, h n, h y, l y, l p, l y, h n, l y, h y"
-  alone = read_scenes(play_typed(44, "{opening}, l y").printed)[35]
-  held = read_scenes(play_typed(44, "{opening}, h y").printed)[35]
-  expect alone.label == "the weir (lap 3)" and alone.says("facing front")
-  expect not held.is_alone()
-  expect held.says("facing front")
 }
 
 test "a child who sulked starts the next lap with a biscuit, and he starts it with 4 puff" {

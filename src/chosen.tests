@@ -1,8 +1,31 @@
-// Checks which child gets to know, in whole games.
-import ./players { Moves, StretchIndex, mixed_moves, play_moves, type_lines }
+// Checks which child gets to know, and what that child does then, in whole games.
+import ./players { Move, Moves, StretchIndex, mixed_moves, play_moves, play_typed, type_lines }
 import ./transcript { read_scenes }
 
 fn repeated(line: Str, times: Int) -> Text { List.filled(times, "{line}").join(", ") }
+
+fn expect_one_child_knows(pupils: [Pupil]) {
+  expect pupils.count(each => each.mind.stage == :in_on_it) == 1
+  expect pupils.count(each => each.mind.stage == :learning) == 2
+}
+
+test "however he plays, exactly one child ends up knowing" (seed: u64, moves: Moves) {
+  expect_one_child_knows(play_moves(seed, moves).pupils)
+}
+
+test "that goes for a father with only one idea, too" {
+  expect_one_child_knows(play_moves(u64(each(0..10)), [each(Move.all)]).pupils)
+}
+
+test "and for one who drinks" (seed: u64, moves: Moves, tea_from: StretchIndex) {
+  expect_one_child_knows(play_moves(seed, moves, tea_from: tea_from).pupils)
+}
+
+test "even if he saves his tea for the home straight, and holds on whenever he can" {
+  seed = u64(each(0..20))
+  tea_from = read_scenes(play_moves(seed, [:hold_yes]).printed).size - each(1..=3)
+  expect_one_child_knows(play_moves(seed, [:hold_yes], tea_from: tea_from).pupils)
+}
 
 test "Otto does the same, whatever Mabel thinks of her father" {
   (twentieth, mabel_trust) = each(("l n", "Trust 10/10"), ("l y", "Trust 8/10"))
@@ -56,6 +79,24 @@ test "it is in long and varied games too, where ties are common" {
   }
 
   expect ties >= 10
+}
+
+test "the child who knows doesn't turn round at the bench, even if he has the puff for a lunge" {
+  typed = "l y, h n, h y, l n, l n, h y, h p, l p, l p, l p, l p, h y, l y, l y, h n, l y, l p, "
+    + "l y, l y, h p, l y, l y, l n, l p"
+  scene = read_scenes(play_typed(91, typed).printed)[23]
+  expect scene.says("almost singing") and scene.says("Puff 5") and scene.says("[90 yards banked]")
+  expect not scene.says("helmet turns")
+}
+
+test "nor does she wait there just when he has let go, somewhere that she couldn't tell" {
+  opening = "h p, l p, l p, l y, h y, h p, l y, h y, h y, l y, l y, h n, h y, l y, h y, l p, h y, "
+    + "l n, h p, l n, l p, l n, l y, l y, l y, l y, h y, h n, h y, l y, l p, l y, h n, l y, h y"
+  alone = read_scenes(play_typed(44, "{opening}, l y").printed)[35]
+  held = read_scenes(play_typed(44, "{opening}, h y").printed)[35]
+  expect alone.label == "the weir (lap 3)" and alone.says("facing front")
+  expect not held.is_alone()
+  expect held.says("facing front")
 }
 
 test "on the home straight, Otto goes by the windows and not by what he's told" {

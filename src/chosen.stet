@@ -1,0 +1,50 @@
+// Which child gets to know, and the terms in which the game's claims talk about it.
+must only panic explicitly
+
+import ./pupil { Pupil }
+
+// A tie goes to the first in the list, who is the eldest.
+pub fn boldest(pupils: [Pupil]) -> Int {
+  require pupils.size > 0
+
+  claim every each in pupils { each.mind.confidence <= pupils[result].mind.confidence }
+
+  pupils.find_max_by(each => each.mind.confidence) else never
+}
+
+// The children can see who rides most boldly, but not how far another child trusts him, or what he
+// has got away with.
+pub proof fn boldest_keeps_secrets(a: [Pupil], b: [Pupil]) {
+  require a.size > 0 and a.size == b.size
+  require every index in 0..a.size { a[index].mind.confidence == b[index].mind.confidence }
+
+  claim boldest(a) == boldest(b)
+}
+
+// Nobody is more confident than this child, and nobody who's as confident is older.
+pub spec fn should_know(rider: Pupil, pupils: [Pupil]) -> Bool {
+  every other in pupils {
+    other.mind.confidence < rider.mind.confidence
+      or (other.mind.confidence == rider.mind.confidence and Int(rider.child) <= Int(other.child))
+  }
+}
+
+// Riding never makes a child ready, and never takes back what a child has come to know.
+pub spec fn keeps_stage(before: Pupil, after: Pupil) -> Bool {
+  after.mind.stage == before.mind.stage
+    or (before.mind.stage == :ready and after.mind.stage == :in_on_it)
+}
+
+pub spec fn is_chosen(rider: Pupil) -> Bool { rider.mind.stage != :learning }
+
+pub spec fn count_chosen(pupils: [Pupil]) -> Int { pupils.count(each => is_chosen(each)) }
+
+pub spec fn have_same_chosen(a: [Pupil], b: [Pupil]) -> Bool {
+  a.size == b.size and every index, each in a {
+    each.child == b[index].child and is_chosen(each) == is_chosen(b[index])
+  }
+}
+
+pub spec fn count_knowing(pupils: [Pupil]) -> Int {
+  pupils.count(each => each.mind.stage == :in_on_it)
+}
