@@ -3,10 +3,10 @@ part of pupil
 
 // This rides one wobble twice, and returns the child who was called and the one who was told yes.
 pub fn call_and_yes(pupil: Pupil, stretch: Stretch, wind: Wind, grip: Grip) -> (Pupil, Pupil) {
-  require pupil.needs_sprint(stretch)
+  require pupil.is_wobbling(stretch)
 
   // Calling a fake never leaves him worse off than playing along would.
-  claim if pupil.manner(stretch) == :faking {
+  claim if pupil.manner(stretch) == :fake_wobble {
     result.0.mind.trust == result.1.mind.trust
       and result.0.stake.banked >= result.1.stake.banked
       and result.0.stake.lost == result.1.stake.lost

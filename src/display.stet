@@ -77,9 +77,9 @@ pub fn status(rider: Pupil, dad: Father) -> Text {
     + "Banked {rider.stake.banked} | Trust {rider.mind.trust}/{mind.max_trust}"
 }
 
-pub fn grip_prompt(dad: Father, must_sprint: Bool, can_drink: Bool) -> Text {
-  cost = dad.cost_to_hold(must_sprint)
-  if not dad.can_hold(must_sprint) {
+pub fn grip_prompt(dad: Father, is_wobbling: Bool, can_drink: Bool) -> Text {
+  cost = dad.cost_to_hold(is_wobbling)
+  if not dad.can_hold(is_wobbling) {
     choices = if can_drink { "(t)ea, or (l)et go?" } else { "(l)et go?" }
     return "Holding on would take {cost} puff. {choices}"
   }
@@ -127,7 +127,7 @@ fn score(rider: Pupil) -> Text {
 
 fn calls(pupils: [Pupil]) -> Text {
   turns = pupils.flat_map(rider => rider.diary)
-  fakes = turns.count(turn => turn.manner == :faking)
+  fakes = turns.count(turn => turn.manner == :fake_wobble)
   "Fakes called: {turns.count(turn => turn.is_right_call())} of {fakes}. "
     + "Wrong calls: {turns.count(turn => turn.is_wrong_call())}."
 }

@@ -29,22 +29,22 @@ pub fn Father.wind(self) -> Wind {
   }
 }
 
-// Catching up costs more than keeping up, and a sprint costs more again.
-pub fn Father.cost_to_hold(self, must_sprint: Bool) -> Int {
-  (if @grip == :hold { 1 } else { 2 }) + (if must_sprint { 1 } else { 0 })
+// Catching up costs more than keeping up, and the sprint for a wobble costs more again.
+pub fn Father.cost_to_hold(self, is_wobbling: Bool) -> Int {
+  (if @grip == :hold { 1 } else { 2 }) + (if is_wobbling { 1 } else { 0 })
 }
 
-pub fn Father.can_hold(self, must_sprint: Bool) -> Bool { @cost_to_hold(must_sprint) <= @puff }
+pub fn Father.can_hold(self, is_wobbling: Bool) -> Bool { @cost_to_hold(is_wobbling) <= @puff }
 
-pub fn Father.run(edit self, grip: Grip, must_sprint: Bool) {
-  require grip == :let_go or @can_hold(must_sprint)
-  proved require grip == :let_go or @can_hold(must_sprint)
+pub fn Father.run(edit self, grip: Grip, is_wobbling: Bool) {
+  require grip == :let_go or @can_hold(is_wobbling)
+  proved require grip == :let_go or @can_hold(is_wobbling)
 
   claim @grip == grip
   claim if grip == :hold { @puff < old @puff } else { @puff >= old @puff }
 
   @puff = match grip {
-    :hold => @puff - @cost_to_hold(must_sprint)
+    :hold => @puff - @cost_to_hold(is_wobbling)
     :let_go => min(@puff + 1, max_puff)
   }
 

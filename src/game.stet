@@ -35,7 +35,7 @@ fn play_stretch(
   claim before prompts.ask_grip(_, _, _, _) { Narrator.scene called }
   claim before Narrator.scene(_, shown, shown_on) { shown == old rider and shown_on == stretch }
   claim before narrator.question(asker, is_wobbling) {
-    asker == old rider and is_wobbling == (old rider).needs_sprint(stretch)
+    asker == old rider and is_wobbling == (old rider).is_wobbling(stretch)
   }
 
   // The child meets the grip that he chose, and the wind in the status line that he chose by. A
@@ -60,17 +60,17 @@ fn play_stretch(
   tell_all(voice.scene(rider, stretch))
   Player.tell(display.status(rider, dad))
   Player.tell(display.preview(stretch, next))
-  must_sprint = rider.needs_sprint(stretch)
-  (grip, early_answer) = prompts.ask_grip(edit dad, rider, stretch.place, must_sprint)
+  is_wobbling = rider.is_wobbling(stretch)
+  (grip, early_answer) = prompts.ask_grip(edit dad, rider, stretch.place, is_wobbling)
   Player.tell(narrator.hands(dad, grip))
-  Player.tell(narrator.question(rider, is_wobbling: must_sprint))
-  answer = early_answer else prompts.ask_answer(is_wobbling: must_sprint)
+  Player.tell(narrator.question(rider, is_wobbling))
+  answer = early_answer else prompts.ask_answer(is_wobbling)
   Player.tell(voice.answer(answer))
 
   // The child hears the wind that the status line last showed, before this stretch has changed it.
   before = copy rider
   turn = rider.ride(stretch, dad.wind(), grip, answer)
-  dad.run(grip, must_sprint)
+  dad.run(grip, is_wobbling)
   Player.tell(voice.outcome(rider, turn))
   if turn.outcome == :called_out and grip == :let_go {
     Player.tell(narrator.stroll)

@@ -155,7 +155,9 @@ fn what_was_seen(rider: Pupil) -> List<Text> {
 
 // Whether the faker could tell that he came running, or none if there was no way to tell.
 fn noticed_run(fake: Turn) -> Bool? {
-  claim if fake.manner == :faking and result is some(did_run) { did_run == (fake.grip == :hold) }
+  claim if fake.manner == :fake_wobble and result is some(did_run) {
+    did_run == (fake.grip == :hold)
+  }
 
   if fake.belief == :reassured or fake.outcome is :wounded | :teased { return true }
   if fake.belief is :knows(_) or fake.outcome.shows_hands { false } else { none }
@@ -177,7 +179,7 @@ fn gloat(fakes: [Turn]) -> Text {
 // Why a child who knew on this stretch didn't turn round. If it wasn't a fake, then the reason is
 // what happened on the stretch before.
 fn excuse(turn: Turn, earlier: [Turn]) -> Str {
-  if turn.manner == :faking { return "I was busy pretending" }
+  if turn.manner == :fake_wobble { return "I was busy pretending" }
   if earlier.last()?.outcome == :called_out {
     "I was still too embarrassed"
   } else {
@@ -187,7 +189,7 @@ fn excuse(turn: Turn, earlier: [Turn]) -> Str {
 
 fn what_was_hidden(rider: Pupil) -> List<Text> {
   var said = List<Text>()
-  fakes = rider.diary.filter(turn => turn.manner == :faking)
+  fakes = rider.diary.filter(turn => turn.manner == :fake_wobble)
   if occasions(fakes) is some(places) {
     said.push("I was only pretending to wobble at {places}. {gloat(fakes)}.")
   }

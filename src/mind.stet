@@ -13,8 +13,9 @@ pub type Roll = Int where 0 <= it < 12
 
 pub type Habit = checks_shadow | listens | goes_quiet
 
-// How the child seems from behind, before the father chooses.
-pub type Manner = chatting | quiet | wobbling | faking
+// How the child seems from behind, before the father chooses. A child `is_wobbling` in either kind
+// of wobble, and he has to sprint for both.
+pub type Manner = chatting | quiet | real_wobble | fake_wobble
 
 pub type Evidence = shadow_apart | distant_wheeze | no_footsteps | reflection
 pub type Doubt = no_shadow | no_wheeze | hunch
@@ -90,9 +91,9 @@ table fake_odds(confidence: Size, has_faked: Bool, has_hazard: Bool) -> Int {
 }
 
 pub fn Mind.manner(self, whims: Whims, bump: Roll, has_hazard: Bool) -> Manner {
-  if has_hazard and @stage != :in_on_it and bump < upset_odds(@confidence) { return :wobbling }
+  if has_hazard and @stage != :in_on_it and bump < upset_odds(@confidence) { return :real_wobble }
   if @habit == :goes_quiet and whims.hunch < @hunch_odds() { return :quiet }
-  if whims.mischief < fake_odds(@confidence, @has_faked, has_hazard) { return :faking }
+  if whims.mischief < fake_odds(@confidence, @has_faked, has_hazard) { return :fake_wobble }
 
   // The other two children fall quiet now and then as well, but it means nothing.
   if @habit != :goes_quiet and whims.daydream < 2 { :quiet } else { :chatting }
@@ -118,15 +119,15 @@ fn read_clues(habit: Habit, senses: Senses) -> Belief? {
 }
 
 pub fn Mind.belief(self, manner: Manner, whims: Whims, senses: Senses) -> Belief {
-  if manner == :wobbling { return :content }  // There's no attention to spare.
+  if manner == :real_wobble { return :content }  // There's no attention to spare.
 
   // It takes a good rider to look sideways.
   if @stage != :learning and senses.reflection == :apart { return :knows(:reflection) }
   if @stage != :learning and senses.reflection == :joined { return :reassured }
 
   // The point of a fake is to hear him come running.
-  if manner == :faking and senses.footsteps == :absent { return :knows(:no_footsteps) }
-  if manner == :faking and senses.footsteps == :pounding { return :reassured }
+  if manner == :fake_wobble and senses.footsteps == :absent { return :knows(:no_footsteps) }
+  if manner == :fake_wobble and senses.footsteps == :pounding { return :reassured }
 
   if read_clues(@habit, senses) is some(belief) { return belief }
   if whims.hunch < @hunch_odds() { :suspects(:hunch) } else { :content }
@@ -145,7 +146,7 @@ pub fn Mind.looks_back(self, manner: Manner, belief: Belief, answer: Answer) -> 
   if answer == :no { return true }
 
   // Nobody who was really wobbling could turn round, so looking would give the act away.
-  if manner == :faking { return false }
+  if manner == :fake_wobble { return false }
 
   // It would be too embarrassing to be shown up twice running.
   if @is_embarrassed { return false }
@@ -159,27 +160,27 @@ pub fn Mind.looks_back(self, manner: Manner, belief: Belief, answer: Answer) -> 
 
 // Whether a faker who has been called is shamed into stopping. The child who knows only laughs.
 pub fn Mind.stops_for_call(self, manner: Manner, belief: Belief, answer: Answer) -> Bool {
-  manner == :faking and answer == :call and not @is_content_to_know(belief)
+  manner == :fake_wobble and answer == :call and not @is_content_to_know(belief)
 }
 
 table trust_change(manner: Manner, sight: Sight?, answer: Answer) -> Int {
-  :wobbling | some(:fell)         | :call            => -max_trust
-  :wobbling | _                   | :call            => -2
-  _         | _                   | :call            => 0
-  _         | none                | _                => 0
-  _         | some(:hand_on_seat) | :yes or :promise => 2
-  _         | some(:hand_on_seat) | :no              => -1
-  _         | some(:empty_hands)  | :yes             => -2
-  _         | some(:empty_hands)  | :promise         => -4
-  _         | some(:empty_hands)  | :no              => 1
-  _         | some(:fell)         | :yes             => -2
-  _         | some(:fell)         | :promise         => -4
-  _         | some(:fell)         | :no              => 0
+  :real_wobble | some(:fell)         | :call            => -max_trust
+  :real_wobble | _                   | :call            => -2
+  _            | _                   | :call            => 0
+  _            | none                | _                => 0
+  _            | some(:hand_on_seat) | :yes or :promise => 2
+  _            | some(:hand_on_seat) | :no              => -1
+  _            | some(:empty_hands)  | :yes             => -2
+  _            | some(:empty_hands)  | :promise         => -4
+  _            | some(:empty_hands)  | :no              => 1
+  _            | some(:fell)         | :yes             => -2
+  _            | some(:fell)         | :promise         => -4
+  _            | some(:fell)         | :no              => 0
 }
 
 // `sight` is none if the child neither looked back nor fell.
 pub fn Mind.remember(edit self, manner: Manner, belief: Belief, answer: Answer, sight: Sight?) {
-  if manner == :faking { @has_faked = true }
+  if manner == :fake_wobble { @has_faked = true }
   if @is_content_to_know(belief) { @stage = :in_on_it }
   @unease = if sight is not none or belief is :reassured { 0 } else { @unease + 1 }
   @is_embarrassed = sight is some(:hand_on_seat) or @stops_for_call(manner, belief, answer)

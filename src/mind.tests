@@ -66,21 +66,21 @@ test "from 6 confidence, 8 throws in 12 are a fake: on smooth ground first, and 
   (has_faked, has_hazard) = (each(false, true), each(false, true))
   mind = Mind { habit: :listens, confidence: each(0..16), has_faked }
   for mischief in 0..12 {
-    expect (mind.manner(Whims { ..calm, mischief }, no_bump, has_hazard) == :faking)
+    expect (mind.manner(Whims { ..calm, mischief }, no_bump, has_hazard) == :fake_wobble)
       == (mind.confidence >= 6 and mischief < 8 and has_hazard == has_faked)
   }
 }
 
 test "a real wobble, or the quiet child's hunch, comes before a fake" {
   mind = Mind { habit: :goes_quiet, confidence: 6, has_faked: true }
-  expect mind.manner(Whims { ..calm, mischief: 0 }, no_bump, true) == :faking
-  expect mind.manner(Whims { ..calm, mischief: 0 }, 0, true) == :wobbling
+  expect mind.manner(Whims { ..calm, mischief: 0 }, no_bump, true) == :fake_wobble
+  expect mind.manner(Whims { ..calm, mischief: 0 }, 0, true) == :real_wobble
   expect mind.manner(Whims { ..jumpy, mischief: 0 }, no_bump, true) == :quiet
 }
 
 test "a faker who hears nobody running knows, but can't turn round to say so" {
   mind = Mind.new(:goes_quiet)
-  expect mind.belief(:faking, calm, everything) == :knows(:no_footsteps)
-  expect mind.belief(:faking, calm, nothing) == :content
-  expect not mind.looks_back(:faking, :knows(:no_footsteps), :yes)
+  expect mind.belief(:fake_wobble, calm, everything) == :knows(:no_footsteps)
+  expect mind.belief(:fake_wobble, calm, nothing) == :content
+  expect not mind.looks_back(:fake_wobble, :knows(:no_footsteps), :yes)
 }

@@ -74,7 +74,7 @@ fn Narrator.wobble(edit self, rider: Pupil, stretch: Stretch) -> Text {
   ])
 
   // A practiced fake shares the real wobbles' topic, so not even the order of the lines betrays it.
-  feet = if rider.manner(stretch) == :faking and not rider.mind.has_faked {
+  feet = if rider.manner(stretch) == :fake_wobble and not rider.mind.has_faked {
     @pick("fake", [
       "Both feet keep pedaling.",
       "Down below, two feet go on pedaling.",
@@ -104,7 +104,7 @@ pub fn Narrator.scene(edit self, rider: Pupil, stretch: Stretch) -> List<Text> {
       "{name} starts to say something, and goes quiet.",
       "{name} is being unusually quiet.",
     ])
-    :wobbling | :faking => @wobble(rider, stretch)
+    :real_wobble | :fake_wobble => @wobble(rider, stretch)
   })
 
   lines
@@ -184,9 +184,10 @@ pub fn Narrator.outcome(edit self, rider: Pupil, turn: Turn) -> Text {
       "\"{reply},\" says {name}, and keeps pedaling."
     }
     :rode_on if turn.answer == :call => "{name} just laughs, and keeps pedaling."
-    :rode_on if turn.manner == :wobbling => "You haul the bicycle upright. {name} breathes again."
+    :rode_on if turn.manner == :real_wobble =>
+      "You haul the bicycle upright. {name} breathes again."
     // A faker can only gloat or grumble about what could be seen or heard.
-    :rode_on if turn.manner == :faking => match turn.belief {
+    :rode_on if turn.manner == :fake_wobble => match turn.belief {
       :reassured => "You sprint like a man on fire. " + @pick("fooled", [
         "The wobble stops at once. {name}'s shoulders are shaking.",
         "\"Phew,\" says {name}. \"That was close.\" Was that a snigger?",

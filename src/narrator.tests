@@ -25,8 +25,8 @@ fn stretch_for(manner: Manner, has_faked: Bool) -> Stretch {
   match manner {
     :chatting => pond
     :quiet => Stretch { ..pond, whims: Whims { ..calm, hunch: 0, daydream: 0 } }
-    :wobbling => Stretch { ..pond, bump: 0 }
-    :faking => if has_faked { Stretch { ..pond, whims: naughty } } else { weir(naughty) }
+    :real_wobble => Stretch { ..pond, bump: 0 }
+    :fake_wobble => if has_faked { Stretch { ..pond, whims: naughty } } else { weir(naughty) }
   }
 }
 
@@ -41,10 +41,10 @@ test "every wording of a manner gives its own clue, and no other" {
     text = voice.scene(rider, stretch).join(" ")
     expect text.contains("quiet") == (manner == :quiet)
     expect text.contains("{child.title}: \"") == (manner == :chatting)
-    expect text.contains("WOBBLE!") == (manner is :wobbling | :faking)
-    expect text.contains("pedaling") == (manner == :faking and not has_faked)
-    expect text.ends_with("Both knees knock.") == (manner == :faking)
-    expect text.contains(" pedal") == (manner is :wobbling | :faking)
+    expect text.contains("WOBBLE!") == (manner is :real_wobble | :fake_wobble)
+    expect text.contains("pedaling") == (manner == :fake_wobble and not has_faked)
+    expect text.ends_with("Both knees knock.") == (manner == :fake_wobble)
+    expect text.contains(" pedal") == (manner is :real_wobble | :fake_wobble)
   }
 }
 

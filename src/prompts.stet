@@ -42,10 +42,10 @@ pub fn ask_grip(
   edit dad: Father,
   rider: Pupil,
   place: Place,
-  must_sprint: Bool,
+  is_wobbling: Bool,
 ) -> (Grip, Answer?) {
-  claim if succeeds { result.0 == :let_go or dad.can_hold(must_sprint) }
-  claim if succeeds and result.1 == :call { must_sprint }
+  claim if succeeds { result.0 == :let_go or dad.can_hold(is_wobbling) }
+  claim if succeeds and result.1 == :call { is_wobbling }
 
   // He drinks only when he asks to, and nothing else that he types here changes him.
   claim before Father.drink(_) { last ask returned :tea }
@@ -75,9 +75,9 @@ pub fn ask_grip(
 
   loop {
     refusal = flask.refusal(dad, rider, place)
-    prompt = display.grip_prompt(dad, must_sprint, can_drink: refusal is none)
-    match ask(prompt, is_wobbling: must_sprint) {
-      :grip(:hold, _) if not dad.can_hold(must_sprint) => Player.tell(display.too_little_puff)
+    prompt = display.grip_prompt(dad, is_wobbling, can_drink: refusal is none)
+    match ask(prompt, is_wobbling) {
+      :grip(:hold, _) if not dad.can_hold(is_wobbling) => Player.tell(display.too_little_puff)
       :grip(grip, answer) => return (grip, answer)
       :tea if refusal is some(reason) => Player.tell(display.tea_refusal(reason, rider))
       :tea => {

@@ -54,24 +54,25 @@ pub type Turn {
   // A child who knows is never wrong.
   claim if @belief is :knows(_) { @grip == :let_go }
   // Nor is a faker who thinks that he came running.
-  claim if @manner == :faking and @belief == :reassured { @grip == :hold }
+  claim if @manner == :fake_wobble and @belief == :reassured { @grip == :hold }
   claim if @outcome is :caught | :owned_up { @grip == :let_go }
   claim if @outcome is :wounded | :teased { @grip == :hold }
   claim if @outcome is :owned_up | :teased { @answer == :no }
   claim if @outcome is :caught | :wounded { @answer is :yes | :promise }
   // Only a wobble can be called. That stops a faker who isn't in on it, and outrages a child who
   // really needed the hand that he gave.
-  claim if @answer == :call { @manner is :wobbling | :faking }
-  claim (@outcome == :called_out) == (@answer == :call and @manner == :faking and not @is_in_on_it)
-  claim (@outcome == :outraged) == (@answer == :call and @manner == :wobbling and @grip == :hold)
+  claim if @answer == :call { @manner is :real_wobble | :fake_wobble }
+  claim (@outcome == :called_out)
+    == (@answer == :call and @manner == :fake_wobble and not @is_in_on_it)
+  claim (@outcome == :outraged) == (@answer == :call and @manner == :real_wobble and @grip == :hold)
   // A child falls just when he leaves a real wobble to itself.
-  claim (@outcome == :toppled) == (@manner == :wobbling and @grip == :let_go)
+  claim (@outcome == :toppled) == (@manner == :real_wobble and @grip == :let_go)
   // A child who's in on it keeps pedaling.
   claim if @is_in_on_it { @outcome == :rode_on }
 
-pub fn Turn.is_right_call(self) -> Bool { @answer == :call and @manner == :faking }
+pub fn Turn.is_right_call(self) -> Bool { @answer == :call and @manner == :fake_wobble }
 
-pub fn Turn.is_wrong_call(self) -> Bool { @answer == :call and @manner == :wobbling }
+pub fn Turn.is_wrong_call(self) -> Bool { @answer == :call and @manner == :real_wobble }
 
 pub type Pupil {
   pub readonly child: Child,
@@ -85,7 +86,7 @@ pub type Pupil {
   claim if @mind.is_embarrassed { was_just_shown_up(@diary) }
   claim @mind.has_just_had_promise == has_just_promised(@diary)
   // It takes a fake that he has been shown to make the next one a practiced one.
-  claim @mind.has_faked == @diary.any(turn => turn.manner == :faking)
+  claim @mind.has_faked == @diary.any(turn => turn.manner == :fake_wobble)
 
 spec fn was_just_shown_up(diary: [Turn]) -> Bool {
   diary.last() is some(turn) and turn.outcome is :wounded | :teased | :called_out
@@ -124,40 +125,45 @@ pub fn Pupil.start_ride(edit self) {
 }
 
 pub fn Pupil.manner(self, stretch: Stretch) -> Manner {
-  claim if result == :wobbling { park.hazard(stretch.place) is not none }
+  claim if result == :real_wobble { park.hazard(stretch.place) is not none }
 
   // A child's first fake is on smooth ground, and every later one is at a hazard.
-  claim if result == :faking {
-    (park.hazard(stretch.place) is not none) == @diary.any(turn => turn.manner == :faking)
+  claim if result == :fake_wobble {
+    (park.hazard(stretch.place) is not none) == @diary.any(turn => turn.manner == :fake_wobble)
   }
 
   @mind.manner(stretch.whims, stretch.bump, has_hazard: park.hazard(stretch.place) is not none)
 }
 
-pub fn Pupil.needs_sprint(self, stretch: Stretch) -> Bool {
-  @manner(stretch) is :wobbling | :faking
+// Whether there's a wobble here, real or fake.
+pub fn Pupil.is_wobbling(self, stretch: Stretch) -> Bool {
+  @manner(stretch) is :real_wobble | :fake_wobble
 }
 
 // The movement that a wobble here ends with.
 pub fn Pupil.shown_tell(self, stretch: Stretch) -> Tell {
   // A fake always shows the child's own tell, and a real wobble never does.
-  claim (result == @tell) == (@manner(stretch) == :faking)
+  claim (result == @tell) == (@manner(stretch) == :fake_wobble)
 
-  if @manner(stretch) == :faking { @tell } else { tells.other(@tell, is_heads: stretch.flail < 6) }
+  if @manner(stretch) == :fake_wobble {
+    @tell
+  } else {
+    tells.other(@tell, is_heads: stretch.flail < 6)
+  }
 }
 
 table outcome_of(manner: Manner, sight: Sight?, answer: Answer) -> Outcome {
-  :wobbling | none                | :call => :outraged
-  _         | none                | _     => :rode_on
-  _         | some(:hand_on_seat) | :no   => :teased
-  _         | some(:hand_on_seat) | _     => :wounded
-  _         | some(:empty_hands)  | :no   => :owned_up
-  _         | some(:empty_hands)  | _     => :caught
-  _         | some(:fell)         | _     => :toppled
+  :real_wobble | none                | :call => :outraged
+  _            | none                | _     => :rode_on
+  _            | some(:hand_on_seat) | :no   => :teased
+  _            | some(:hand_on_seat) | _     => :wounded
+  _            | some(:empty_hands)  | :no   => :owned_up
+  _            | some(:empty_hands)  | _     => :caught
+  _            | some(:fell)         | _     => :toppled
 }
 
 pub fn Pupil.ride(edit self, stretch: Stretch, wind: Wind, grip: Grip, answer: Answer) -> Turn {
-  proved require answer != :call or @needs_sprint(stretch)
+  proved require answer != :call or @is_wobbling(stretch)
 
   // The diary says what was chosen, and what the child had shown beforehand.
   claim @diary == old @diary + [result]
@@ -192,16 +198,19 @@ pub fn Pupil.ride(edit self, stretch: Stretch, wind: Wind, grip: Grip, answer: A
 
   // A right call costs neither trust nor yards. A wrong one costs 2 trust, or after a fall all of
   // it.
-  claim if answer == :call and result.manner == :faking {
+  claim if answer == :call and result.manner == :fake_wobble {
     @mind.trust == (old @mind).trust and @stake.lost == (old @stake).lost
   }
 
-  claim if answer == :call and result.manner == :wobbling {
+  claim if answer == :call and result.manner == :real_wobble {
     @mind.trust == if grip == :hold { max((old @mind).trust - 2, 0) } else { 0 }
   }
 
   // Fakes come with practice, and do no harm.
-  claim if result.manner == :faking { (old @mind).confidence >= 6 and result.outcome != :toppled }
+  claim if result.manner == :fake_wobble {
+    (old @mind).confidence >= 6 and result.outcome != :toppled
+  }
+
   claim @mind.confidence <= (old @mind).confidence + if result.outcome == :toppled { 0 } else { 2 }
 
   // It takes real knowledge to get in on it, and after that there's no looking back.
@@ -220,7 +229,7 @@ pub fn Pupil.ride(edit self, stretch: Stretch, wind: Wind, grip: Grip, answer: A
   }
 
   // The habits have teeth: short of a real wobble, a clue that gives him away is always noticed.
-  claim if grip == :let_go and result.manner != :wobbling {
+  claim if grip == :let_go and result.manner != :real_wobble {
     match @mind.habit {
       :checks_shadow => stretch.place.light != :sun_behind or result.belief is :knows(_)
       :listens => stretch.place.sound == :noisy or wind != :wheezing or result.belief is :knows(_)
@@ -234,20 +243,20 @@ pub fn Pupil.ride(edit self, stretch: Stretch, wind: Wind, grip: Grip, answer: A
       :shadow_apart => @mind.habit == :checks_shadow and stretch.place.light == :sun_behind
       :distant_wheeze =>
         @mind.habit == :listens and stretch.place.sound == :hushed and wind == :wheezing
-      :no_footsteps => result.manner == :faking and stretch.place.sound == :hushed
+      :no_footsteps => result.manner == :fake_wobble and stretch.place.sound == :hushed
       :reflection => park.has_windows(stretch.place)
     }
   }
 
   // A child who knows turns round, unless in on it, busy faking or only just shown up.
   claim if result.belief is :knows(_) and not result.outcome.shows_hands {
-    result.is_in_on_it or result.manner == :faking or was_just_shown_up(old @diary)
+    result.is_in_on_it or result.manner == :fake_wobble or was_just_shown_up(old @diary)
   }
 
   // So does a child who has doubts. A promise may settle those, until he's caught breaking one.
   claim if result.belief is :suspects(_) and not result.outcome.shows_hands {
     result.is_in_on_it
-      or result.manner == :faking
+      or result.manner == :fake_wobble
       or was_just_shown_up(old @diary)
       or (answer == :promise and not (old @mind).has_seen_broken_promise)
   }
@@ -260,7 +269,7 @@ pub fn Pupil.ride(edit self, stretch: Stretch, wind: Wind, grip: Grip, answer: A
   // Otherwise it takes a doubt or a clue, and a child who has one of those excuses never looks.
   claim if result.outcome is :caught | :wounded {
     result.belief is :suspects(_) | :knows(_)
-      and result.manner != :faking
+      and result.manner != :fake_wobble
       and not (old @mind).is_embarrassed
   }
 
@@ -278,7 +287,7 @@ pub fn Pupil.ride(edit self, stretch: Stretch, wind: Wind, grip: Grip, answer: A
 
   manner = @manner(stretch)
   belief = @mind.belief(manner, stretch.whims, senses.perceive(stretch.place, wind, grip))
-  sight: Sight? = if manner == :wobbling and grip == :let_go {
+  sight: Sight? = if manner == :real_wobble and grip == :let_go {
     :fell
   } else if not @mind.looks_back(manner, belief, answer) {
     none
@@ -332,7 +341,7 @@ pub fn Pupil.finish_ride(edit self, lap: Int, father: Father) -> Finish {
   }
 
   if @stake.pile == 0 { return :no_pile }
-  if father.can_hold(must_sprint: true) {
+  if father.can_hold(is_wobbling: true) {
     @stake.bank()
     return :lunged
   }

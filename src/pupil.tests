@@ -96,7 +96,7 @@ fn bumpy(place: Place, bump: Roll) -> Stretch { Stretch { ..calm(place), bump } 
 
 test "a real wobble needs a hand, or it ends in a fall" {
   var held = with_pile(), dropped = with_pile()
-  expect held.needs_sprint(bumpy(:duck_pond, 0))
+  expect held.is_wobbling(bumpy(:duck_pond, 0))
   expect held.ride(bumpy(:duck_pond, 0), :fresh, :hold, :yes).outcome == :rode_on
   expect held.score() == (0, 45, 6)
   expect dropped.ride(bumpy(:duck_pond, 0), :fresh, :let_go, :yes).outcome == :toppled
@@ -109,8 +109,8 @@ test "real wobbles need a hazard, and grow rarer with confidence, whatever has b
   for confidence, odds in [4, 4, 4, 4, 4, 4, 3, 3, 3, 3, 3, 2, 2, 2, 2, 2] {
     expect pupil.mind.confidence == confidence
     for bump in 0..12 {
-      expect pupil.manner(bumpy(:weir, bump)) != :wobbling
-      expect (pupil.manner(bumpy(:duck_pond, bump)) == :wobbling) == (bump < odds)
+      expect pupil.manner(bumpy(:weir, bump)) != :real_wobble
+      expect (pupil.manner(bumpy(:duck_pond, bump)) == :real_wobble) == (bump < odds)
     }
 
     pupil.start_ride()  // Otherwise she'd grow uneasy, and look.

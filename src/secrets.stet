@@ -5,7 +5,7 @@ part of pupil
 // park and the habits, and doesn't use the senses that it checks.
 spec fn is_hidden(habit: Habit, manner: Manner, place: Place, wind: Wind) -> Bool {
   if park.has_windows(place) { return false }
-  if manner == :wobbling or (manner == :faking and place.sound == :hushed) { return false }
+  if manner == :real_wobble or (manner == :fake_wobble and place.sound == :hushed) { return false }
   match habit {
     :checks_shadow => place.light != :sun_behind
     :listens => place.sound == :noisy or wind != :wheezing
@@ -15,7 +15,7 @@ spec fn is_hidden(habit: Habit, manner: Manner, place: Place, wind: Wind) -> Boo
 
 // This rides one stretch both ways, and compares the two children.
 pub fn secret_is_kept(pupil: Pupil, stretch: Stretch, wind: Wind, answer: Answer) -> Bool {
-  require answer != :call or pupil.needs_sprint(stretch)
+  require answer != :call or pupil.is_wobbling(stretch)
 
   claim if is_hidden(pupil.mind.habit, pupil.manner(stretch), stretch.place, wind) { result }
 
@@ -59,7 +59,7 @@ pub fn ride_keeps_secrets(
   stretch: Stretch,
   answer: Answer,
 ) -> Bool {
-  require answer != :call or (a.needs_sprint(stretch) and b.needs_sprint(stretch))
+  require answer != :call or (a.is_wobbling(stretch) and b.is_wobbling(stretch))
 
   claim if a.mind == b.mind
       and seem_alike(a.mind.habit, a.manner(stretch), stretch.place, behind_a, behind_b) {

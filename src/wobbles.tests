@@ -13,8 +13,8 @@ fn audit(played: Played) {
     scenes = read_scenes(played.printed).filter(scene => scene.name == name)
     for index, turn in rider.diary {
       scene = scenes[index]
-      expect scene.is_fake() == (turn.manner == :faking)
-      expect scene.is_real_wobble() == (turn.manner == :wobbling)
+      expect scene.is_fake() == (turn.manner == :fake_wobble)
+      expect scene.is_real_wobble() == (turn.manner == :real_wobble)
       expect (scene.movement() == tell) == scene.is_fake()
     }
 
