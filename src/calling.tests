@@ -87,7 +87,7 @@ test "in a wobble, his hands still come first" {
   expect type_lines(3, "c").has("Nobody has asked you yet. Hands first.")
 }
 
-test "a child who comes to know as she's called just laughs, and he's left behind" {
+test "a child who gets in on it as she's called just laughs, and he's left behind" {
   typed = "l n, ".repeat(31) + "l c"
   expect type_lines(15, typed).has("Fakes called: 1 of 4. Wrong calls: 0.")
 

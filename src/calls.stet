@@ -15,7 +15,7 @@ pub fn call_and_yes(pupil: Pupil, stretch: Stretch, wind: Wind, grip: Grip) -> (
   // The child notices and remembers the same, so no promise is spent or broken.
   claim mind.differ_only_in_feelings(result.0.mind, result.1.mind)
 
-  // To the child who knows, even as of this stretch, it's no different at all.
+  // To a child who's in on it, even as of this stretch, it's no different at all.
   claim if result.0.mind.stage == :in_on_it {
     result.0.mind == result.1.mind and result.0.stake == result.1.stake
   }

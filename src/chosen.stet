@@ -1,4 +1,5 @@
-// Which child gets to know, and the terms in which the game's claims talk about it.
+// Which child is chosen to end up in on it, and the terms that the game's claims use for that.
+// `mind.Stage` says how being chosen, being in on it and knowing differ.
 must only panic explicitly
 
 import ./pupil { Pupil }
@@ -22,29 +23,30 @@ pub proof fn boldest_keeps_secrets(a: [Pupil], b: [Pupil]) {
 }
 
 // Nobody is more confident than this child, and nobody who's as confident is older.
-pub spec fn should_know(rider: Pupil, pupils: [Pupil]) -> Bool {
+pub spec fn should_be_chosen(rider: Pupil, pupils: [Pupil]) -> Bool {
   every other in pupils {
     other.mind.confidence < rider.mind.confidence
       or (other.mind.confidence == rider.mind.confidence and Int(rider.child) <= Int(other.child))
   }
 }
 
-// Riding never makes a child ready, and never takes back what a child has come to know.
+// The only step that riding can take is from being chosen to being in on it.
 pub spec fn keeps_stage(before: Pupil, after: Pupil) -> Bool {
   after.mind.stage == before.mind.stage
-    or (before.mind.stage == :ready and after.mind.stage == :in_on_it)
+    or (before.mind.stage == :chosen and after.mind.stage == :in_on_it)
 }
 
-pub spec fn is_chosen(rider: Pupil) -> Bool { rider.mind.stage != :learning }
+// This stays true once the child is in on it.
+pub spec fn has_been_chosen(rider: Pupil) -> Bool { rider.mind.stage != :learning }
 
-pub spec fn count_chosen(pupils: [Pupil]) -> Int { pupils.count(each => is_chosen(each)) }
+pub spec fn count_chosen(pupils: [Pupil]) -> Int { pupils.count(each => has_been_chosen(each)) }
 
 pub spec fn have_same_chosen(a: [Pupil], b: [Pupil]) -> Bool {
   a.size == b.size and every index, each in a {
-    each.child == b[index].child and is_chosen(each) == is_chosen(b[index])
+    each.child == b[index].child and has_been_chosen(each) == has_been_chosen(b[index])
   }
 }
 
-pub spec fn count_knowing(pupils: [Pupil]) -> Int {
+pub spec fn count_in_on_it(pupils: [Pupil]) -> Int {
   pupils.count(each => each.mind.stage == :in_on_it)
 }

@@ -1,30 +1,30 @@
-// Checks which child gets to know, and what that child does then, in whole games.
+// Checks which child is chosen and ends up in on it, and what that child does then, in whole games.
 import ./players { Move, Moves, StretchIndex, mixed_moves, play_moves, play_typed, type_lines }
 import ./transcript { read_scenes }
 
 fn repeated(line: Str, times: Int) -> Text { List.filled(times, "{line}").join(", ") }
 
-fn expect_one_child_knows(pupils: [Pupil]) {
+fn expect_one_child_in_on_it(pupils: [Pupil]) {
   expect pupils.count(each => each.mind.stage == :in_on_it) == 1
   expect pupils.count(each => each.mind.stage == :learning) == 2
 }
 
-test "however he plays, exactly one child ends up knowing" (seed: u64, moves: Moves) {
-  expect_one_child_knows(play_moves(seed, moves).pupils)
+test "however he plays, exactly one child ends up in on it" (seed: u64, moves: Moves) {
+  expect_one_child_in_on_it(play_moves(seed, moves).pupils)
 }
 
 test "that goes for a father with only one idea, too" {
-  expect_one_child_knows(play_moves(u64(each(0..10)), [each(Move.all)]).pupils)
+  expect_one_child_in_on_it(play_moves(u64(each(0..10)), [each(Move.all)]).pupils)
 }
 
 test "and for one who drinks" (seed: u64, moves: Moves, tea_from: StretchIndex) {
-  expect_one_child_knows(play_moves(seed, moves, tea_from: tea_from).pupils)
+  expect_one_child_in_on_it(play_moves(seed, moves, tea_from: tea_from).pupils)
 }
 
 test "even if he saves his tea for the home straight, and holds on whenever he can" {
   seed = u64(each(0..20))
   tea_from = read_scenes(play_moves(seed, [:hold_yes]).printed).size - each(1..=3)
-  expect_one_child_knows(play_moves(seed, [:hold_yes], tea_from: tea_from).pupils)
+  expect_one_child_in_on_it(play_moves(seed, [:hold_yes], tea_from: tea_from).pupils)
 }
 
 test "Otto does the same, whatever Mabel thinks of her father" {
@@ -44,12 +44,12 @@ test "Otto wins a tie with Winnie, though she's the more trusting" {
   expect type_lines(213, repeated("l y", 37)).has("=== The home straight: Otto ===")
 }
 
-test "the most confident gets to know, though she's the youngest and the least trusting" {
+test "the most confident is chosen, though she's the youngest and the least trusting" {
   expect type_lines(14, repeated("l y", 33)).has("=== The home straight: Winnie ===")
 }
 
 // Returns whether there was a tie. Quitting as the last lap begins shows how confident they were.
-fn expect_right_child_to_know(seed: u64, moves: Moves, tea_from: Int? = none) -> Bool {
+fn expect_right_child_chosen(seed: u64, moves: Moves, tea_from: Int? = none) -> Bool {
   played = play_moves(seed, moves, tea_from: tea_from)
   two_laps = read_scenes(played.printed).count(scene => scene.lap is some(1 | 2))
   rivals = play_moves(seed, moves, two_laps, tea_from).pupils
@@ -69,19 +69,19 @@ test "it's always the eldest of the most confident" (
   moves: Moves,
   tea_from: StretchIndex?,
 ) {
-  _ = expect_right_child_to_know(seed, moves, tea_from)
+  _ = expect_right_child_chosen(seed, moves, tea_from)
 }
 
 test "it is in long and varied games too, where ties are common" {
   var ties = 0
   for seed in 0..100 {
-    if expect_right_child_to_know(u64(seed), mixed_moves(u64(seed))) { ties += 1 }
+    if expect_right_child_chosen(u64(seed), mixed_moves(u64(seed))) { ties += 1 }
   }
 
   expect ties >= 10
 }
 
-test "the child who knows doesn't turn round at the bench, even if he has the puff for a lunge" {
+test "a child who's in on it doesn't turn round at the bench, even if he could lunge" {
   typed = "l y, h n, h y, l n, l n, h y, h p, l p, l p, l p, l p, h y, l y, l y, h n, l y, l p, "
     + "l y, l y, h p, l y, l y, l n, l p"
   scene = read_scenes(play_typed(91, typed).printed)[23]

@@ -10,9 +10,9 @@ pub fn refusal(dad: Father, rider: Pupil, place: Place) -> Refusal? {
   if not dad.has_tea { return :empty }
   if dad.puff == father.max_puff { return :not_needed }
 
-  // The home straight makes sure that one child knows, by leaving him too little puff to hold on
-  // past all its windows. A swig would be enough.
-  if rider.mind.stage == :ready and park.has_windows(place) { return :too_soon }
+  // The home straight makes sure that the chosen child finds out, by leaving him too little puff to
+  // hold on past all its windows. A swig would be enough.
+  if rider.mind.stage == :chosen and park.has_windows(place) { return :too_soon }
 
   none
 }

@@ -99,7 +99,7 @@ test "the prompt doesn't offer an empty flask" {
 // Owning up every time takes him to the home straight with the flask still full.
 const three_laps = "l n, ".repeat(44) + "l n"
 
-test "he can't drink his way past the windows, if the child doesn't know yet" {
+test "he can't drink his way past the windows, if the child isn't in on it yet" {
   too_soon = "Not until you've let go once. Mabel still has something to find out."
   expect reply_to(6, three_laps, "t") == [too_soon, cheap_hold]
   expect reply_to(6, "{three_laps}, h y", "t") == [too_soon, cheap_hold]
@@ -114,7 +114,7 @@ test "he can drink there as soon as he has let go" {
   expect reply_to(6, "{three_laps}, t, l y", "t")[0] == swig
 }
 
-test "a swig that was refused at one window is offered at the next, once the child knows" {
+test "a swig that was refused at one window is offered at the next, once the child is in on it" {
   opening = "l p, ".repeat(15) + "h y"
   expect reply_to(47, opening, "t") == [
     "Not until you've let go once. Otto still has something to find out.",
@@ -130,7 +130,7 @@ test "a swig that was refused at one window is offered at the next, once the chi
   expect pavilion.says("Puff 1") and pavilion.says(swig) and pavilion.status().starts_with("Puff 3")
 }
 
-test "he can drink from the start if the child already knows, which lets him hold on all the way" {
+test "if the child is already in on it, he can drink at the first window and hold on all the way" {
   scenes = read_scenes(type_lines(2, "{three_laps}, t, h y, h y, h y"))
   expect scenes[45].says(swig) and scenes[45].says("almost singing")
   expect until_quitting(2, "{three_laps}, h y, h y").last()

@@ -1,7 +1,7 @@
 // Runs the afternoon, a line at a time.
 must only panic explicitly
 
-import ./chosen { count_chosen, count_knowing, have_same_chosen, is_chosen, keeps_stage }
+import ./chosen { count_chosen, count_in_on_it, has_been_chosen, have_same_chosen, keeps_stage }
 import ./display
 import ./father { Father }
 import ./flask
@@ -53,7 +53,7 @@ fn play_stretch(
 
   claim keeps_stage(old rider, rider) and rider.tell == (old rider).tell
   claim flask.accounts_for_tea(old dad, dad)
-  claim if succeeds and rider.mind.stage == :ready and park.has_windows(stretch.place) {
+  claim if succeeds and rider.mind.stage == :chosen and park.has_windows(stretch.place) {
     dad.puff < (old dad).puff
   }
 
@@ -93,7 +93,7 @@ fn play_stretches(
 
   claim keeps_stage(old rider, rider) and rider.tell == (old rider).tell
   claim flask.accounts_for_tea(old dad, dad)
-  claim if succeeds and not may_sulk and plan.gives_him_away(ride) { rider.mind.stage != :ready }
+  claim if succeeds and not may_sulk and plan.gives_him_away(ride) { rider.mind.stage != :chosen }
 
   // He starts a stretch behind just when he let go on the one before, and got away with it.
   claim before play_stretch(_, _, follower, _, _) {
@@ -117,7 +117,7 @@ fn play_stretches(
   tell_changes(rested, rider)
 
   for index, stretch in ride.stretches {
-    invariant if rider.mind.stage == :ready and plan.gives_him_away(ride) {
+    invariant if rider.mind.stage == :chosen and plan.gives_him_away(ride) {
       dad.puff <= ride.puff - index
     }
 
@@ -161,7 +161,7 @@ fn play_finale(edit voice: Narrator, edit pupils: List<Pupil>, edit dad: Father,
 
   claim flask.accounts_for_tea(old dad, dad)
   claim count_chosen(pupils) == 1 and have_same_chosen(old pupils, pupils)
-  claim if succeeds { count_knowing(pupils) == 1 }
+  claim if succeeds { count_in_on_it(pupils) == 1 }
 
   edit rider = pupils.first_where(each => each.mind.stage != :learning) else never
   tell_all(["", display.home_straight_heading(rider), narrator.finale_opening(rider)])
@@ -182,12 +182,13 @@ fn play_lap(
   claim flask.accounts_for_tea(old dad, dad) and pupil.are_eldest_first(pupils)
   claim count_chosen(pupils) == if lap.number == lap_count { 1 } else { 0 }
 
-  // Who gets to know goes by confidence as the last lap begins, then by age, and by nothing else.
+  // Who is chosen goes by confidence as the last lap begins, then by age, and by nothing else.
   claim every index, each in old pupils {
-    is_chosen(pupils[index]) == (lap.number == lap_count and chosen.should_know(each, old pupils))
+    has_been_chosen(pupils[index])
+      == (lap.number == lap_count and chosen.should_be_chosen(each, old pupils))
   }
 
-  if lap.number == lap_count { pupils[chosen.boldest(pupils)].grow_ready() }
+  if lap.number == lap_count { pupils[chosen.boldest(pupils)].become_chosen() }
 
   for index, ride in lap.rides {
     invariant count_chosen(pupils) == if lap.number == lap_count { 1 } else { 0 }
@@ -219,15 +220,15 @@ fn play_laps(edit voice: Narrator, edit pupils: List<Pupil>, edit dad: Father, l
 
 // Plays one whole game, and returns the children as it leaves them.
 pub fn play(seed: u64) -> List<Pupil> {
-  // Unless he quits, exactly one child ends up knowing. It's never more than one.
-  claim prompts.ask failed _ or count_knowing(result) == 1
-  claim count_knowing(result) <= 1
+  // Unless he quits, exactly one child ends up in on it. It's never more than one.
+  claim prompts.ask failed _ or count_in_on_it(result) == 1
+  claim count_in_on_it(result) <= 1
   claim never uses Pupil.ride except [play_stretch]
 
   // It's the child who was chosen for the last lap.
   claim prompts.ask failed _
     or (last play_lap(_, riders) returned _ and have_same_chosen(riders, result))
-  claim never uses Pupil.grow_ready except [play_lap]
+  claim never uses Pupil.become_chosen except [play_lap]
 
   // There's one swig for the whole afternoon, whether or not he quits.
   claim if succeeds { Father.drink.calls.size <= 1 }

@@ -24,9 +24,12 @@ pub type Belief = content | reassured | suspects(Doubt) | knows(Evidence)
 // What the child finds by looking back, or by looking up from the ground.
 pub type Sight = hand_on_seat | empty_hands | fell
 
-// A child who is `ready` will take the next sure sign of riding alone as good news, and from then
-// on is `in_on_it`.
-pub type Stage = learning | ready | in_on_it
+// Any child may *know*, on one stretch, that he has let go: that's a Belief. Only one child gets
+// to be *in on it*, which lasts for the rest of the afternoon.
+pub type Stage =
+  | learning  // Every child starts here, and two of them stay here.
+  | chosen    // Picked before the last lap, and will be in on it as soon as he or she knows.
+  | in_on_it  // Was chosen and then knew, and now keeps pedaling whatever he does.
 
 pub data Whims { hunch: Roll, daydream: Roll, mischief: Roll }
 
@@ -53,8 +56,8 @@ pub spec fn differ_only_in_feelings(a: Mind, b: Mind) -> Bool {
 
 pub fn Mind.new(habit: Habit) -> Mind { Mind { habit } }
 
-pub fn Mind.grow_ready(edit self) {
-  if @stage == :learning { @stage = :ready }
+pub fn Mind.become_chosen(edit self) {
+  if @stage == :learning { @stage = :chosen }
 }
 
 pub fn Mind.is_sulking(self) -> Bool { @trust == 0 }
@@ -137,12 +140,13 @@ pub fn Mind.would_take_promise(self) -> Bool {
   @trust >= 4 and not @has_had_promise and not @has_seen_broken_promise
 }
 
-fn Mind.is_content_to_know(self, belief: Belief) -> Bool {
-  @stage == :in_on_it or (@stage == :ready and belief is :knows(_))
+// Whether the child is in on it, counting what he or she believes on this very stretch.
+fn Mind.is_in_on_it_after(self, belief: Belief) -> Bool {
+  @stage == :in_on_it or (@stage == :chosen and belief is :knows(_))
 }
 
 pub fn Mind.looks_back(self, manner: Manner, belief: Belief, answer: Answer) -> Bool {
-  if @is_content_to_know(belief) { return false }
+  if @is_in_on_it_after(belief) { return false }
   if answer == :no { return true }
 
   // Nobody who was really wobbling could turn round, so looking would give the act away.
@@ -158,9 +162,9 @@ pub fn Mind.looks_back(self, manner: Manner, belief: Belief, answer: Answer) -> 
   }
 }
 
-// Whether a faker who has been called is shamed into stopping. The child who knows only laughs.
+// Whether a faker who has been called is shamed into stopping. One who's in on it only laughs.
 pub fn Mind.stops_for_call(self, manner: Manner, belief: Belief, answer: Answer) -> Bool {
-  manner == :fake_wobble and answer == :call and not @is_content_to_know(belief)
+  manner == :fake_wobble and answer == :call and not @is_in_on_it_after(belief)
 }
 
 table trust_change(manner: Manner, sight: Sight?, answer: Answer) -> Int {
@@ -181,7 +185,7 @@ table trust_change(manner: Manner, sight: Sight?, answer: Answer) -> Int {
 // `sight` is none if the child neither looked back nor fell.
 pub fn Mind.remember(edit self, manner: Manner, belief: Belief, answer: Answer, sight: Sight?) {
   if manner == :fake_wobble { @has_faked = true }
-  if @is_content_to_know(belief) { @stage = :in_on_it }
+  if @is_in_on_it_after(belief) { @stage = :in_on_it }
   @unease = if sight is not none or belief is :reassured { 0 } else { @unease + 1 }
   @is_embarrassed = sight is some(:hand_on_seat) or @stops_for_call(manner, belief, answer)
   @has_just_had_promise = answer == :promise

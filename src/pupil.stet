@@ -112,10 +112,10 @@ pub fn Pupil.new(child: Child, habit: Habit, tell: Tell) -> Pupil {
   Pupil { child, tell, mind: Mind.new(habit) }
 }
 
-pub fn Pupil.grow_ready(edit self) {
+pub fn Pupil.become_chosen(edit self) {
   claim @tell == old @tell
 
-  @mind.grow_ready()
+  @mind.become_chosen()
 }
 
 pub fn Pupil.start_ride(edit self) {
@@ -218,13 +218,13 @@ pub fn Pupil.ride(edit self, stretch: Stretch, wind: Wind, grip: Grip, answer: A
   claim if (old @mind).stage == :in_on_it {
     result.is_in_on_it
   } else {
-    result.is_in_on_it == ((old @mind).stage == :ready and result.belief is :knows(_))
+    result.is_in_on_it == ((old @mind).stage == :chosen and result.belief is :knows(_))
   }
 
   claim (@mind.stage == :learning) == ((old @mind).stage == :learning)
 
-  // Letting go by a window is all that it takes for a child who's ready.
-  claim if (old @mind).stage == :ready and grip == :let_go and park.has_windows(stretch.place) {
+  // Letting go by a window is all that it takes for the chosen child.
+  claim if (old @mind).stage == :chosen and grip == :let_go and park.has_windows(stretch.place) {
     result.is_in_on_it
   }
 

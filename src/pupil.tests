@@ -120,9 +120,9 @@ test "real wobbles need a hazard, and grow rarer with confidence, whatever has b
   expect pupil.stake.banked == if grips[0] == :let_go { 200 } else { 0 }
 }
 
-test "a ready child who sees the truth keeps pedaling, and goes on keeping it to themselves" {
+test "a chosen child who sees the truth keeps pedaling, and goes on keeping it to themselves" {
   var pupil = with_pile()
-  pupil.grow_ready()
+  pupil.become_chosen()
   expect not pupil.ride(calm(:weir), :fresh, :let_go, :yes).is_in_on_it
   expect pupil.ride(calm(:rose_garden), :fresh, :let_go, :yes).is_in_on_it
   expect pupil.ride(bumpy(:duck_pond, 0), :fresh, :let_go, :no).outcome == :rode_on
@@ -172,9 +172,9 @@ test "it buys one stretch without a check, but not on another ride" {
   expect pupil.ride(calm(:long_meadow), :fresh, :let_go, :yes).outcome == :caught
 }
 
-test "the child who knows, even as of this stretch, takes a call as a yes" {
+test "a child who's in on it, even as of this stretch, takes a call as a yes" {
   var called = faker()
-  called.grow_ready()
+  called.become_chosen()
   var told = copy called
   expect called.ride(naughty(:yew_hedge), :fresh, :let_go, :call).outcome == :rode_on
   _ = told.ride(naughty(:yew_hedge), :fresh, :let_go, :yes)

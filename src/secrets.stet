@@ -83,7 +83,7 @@ pub fn bench_keeps_secrets(
   dad_a: Father,
   dad_b: Father,
   lap: Int,
-  grows: Bool,
+  gets_chosen: Bool,
 ) -> Bool {
   claim if a.mind == b.mind { result }
 
@@ -91,9 +91,9 @@ pub fn bench_keeps_secrets(
   is_stranded = one.finish_ride(lap, dad_a) == :stranded
   if is_stranded != (other.finish_ride(lap, dad_b) == :stranded) { return true }
 
-  if grows {
-    one.grow_ready()
-    other.grow_ready()
+  if gets_chosen {
+    one.become_chosen()
+    other.become_chosen()
   }
 
   one.start_ride()
