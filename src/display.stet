@@ -46,7 +46,7 @@ pub fn answer_prompt(is_wobbling: Bool) -> Str {
 fn conditions(place: Place) -> Text {
   surroundings = "{place.light.name.replace("_", " ")}, {place.sound.name}"
   if park.hazard(place) is some(hazard) { return "{surroundings}, {hazard}" }
-  if park.has_windows(place) { "{surroundings}, windows" } else { surroundings }
+  if park.is_on_home_straight(place) { "{surroundings}, windows" } else { surroundings }
 }
 
 pub fn lap_heading(rider: Pupil, number: Int, count: Int) -> Text {
@@ -64,7 +64,7 @@ pub fn stretch_heading(stretch: Stretch, number: Int, count: Int) -> Text {
 
 pub fn preview(stretch: Stretch, next: Stretch?) -> Text {
   place = next?.place else {
-    if park.home_straight.has(stretch.place) { return "Next: the ice cream van" }
+    if park.is_on_home_straight(stretch.place) { return "Next: the ice cream van" }
     return "Next: the bench (it takes 3 puff there to save a pile)"
   }
 

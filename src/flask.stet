@@ -12,7 +12,7 @@ pub fn refusal(dad: Father, rider: Pupil, place: Place) -> Refusal? {
 
   // The home straight makes sure that the chosen child finds out, by leaving him too little puff to
   // hold on past all its windows. A swig would be enough.
-  if rider.mind.stage == :chosen and park.has_windows(place) { return :too_soon }
+  if rider.mind.stage == :chosen and park.is_on_home_straight(place) { return :too_soon }
 
   none
 }

@@ -53,7 +53,7 @@ fn play_stretch(
 
   claim keeps_stage(old rider, rider) and rider.tell == (old rider).tell
   claim flask.accounts_for_tea(old dad, dad)
-  claim if succeeds and rider.mind.stage == :chosen and park.has_windows(stretch.place) {
+  claim if succeeds and rider.mind.stage == :chosen and park.is_on_home_straight(stretch.place) {
     dad.puff < (old dad).puff
   }
 
@@ -81,19 +81,11 @@ fn play_stretch(
   turn
 }
 
-// Plays the stretches of a ride, up to a sulk if `may_sulk`.
-fn play_stretches(
-  edit voice: Narrator,
-  edit rider: Pupil,
-  edit dad: Father,
-  ride: Ride,
-  may_sulk: Bool,
-) {
-  proved require may_sulk or plan.gives_him_away(ride)
-
+// Plays the stretches of a ride, up to any sulk.
+fn play_stretches(edit voice: Narrator, edit rider: Pupil, edit dad: Father, ride: Ride) {
   claim keeps_stage(old rider, rider) and rider.tell == (old rider).tell
   claim flask.accounts_for_tea(old dad, dad)
-  claim if succeeds and not may_sulk and plan.gives_him_away(ride) { rider.mind.stage != :chosen }
+  claim if succeeds and plan.gives_him_away(ride) { rider.mind.stage != :chosen }
 
   // He starts a stretch behind just when he let go on the one before, and got away with it.
   claim before play_stretch(_, _, follower, _, _) {
@@ -121,6 +113,10 @@ fn play_stretches(
       dad.puff <= ride.puff - index
     }
 
+    invariant if index < ride.stretches.size and pupil.has_just_seen_empty_hands(rider.diary) {
+      dad.grip == :hold
+    }
+
     invariant index == ride.stretches.size
       or (dad.grip == :let_go)
         == (last Pupil.ride returned turn and turn.grip == :let_go and turn.outcome == :rode_on)
@@ -133,7 +129,9 @@ fn play_stretches(
     tell_all(["", display.stretch_heading(stretch, index + 1, ride.stretches.size)])
     next = ride.stretches.get(index + 1)
     turn = play_stretch(edit voice, edit rider, edit dad, stretch, next)
-    if may_sulk and rider.mind.is_sulking() { break }
+
+    // Nobody sulks with an ice cream van in sight.
+    if rider.mind.is_sulking() and not ride.is_home_straight() { break }
 
     if next is not none and turn.outcome is :caught | :owned_up | :toppled {
       Player.tell(narrator.demand_hold(rider))
@@ -146,7 +144,7 @@ fn play_ride(edit voice: Narrator, edit rider: Pupil, edit dad: Father, lap: Int
   claim keeps_stage(old rider, rider) and rider.tell == (old rider).tell
   claim flask.accounts_for_tea(old dad, dad)
 
-  play_stretches(edit voice, edit rider, edit dad, ride, may_sulk: true)
+  play_stretches(edit voice, edit rider, edit dad, ride)
   if rider.mind.is_sulking() { return Player.tell(narrator.sulk(rider)) }
 
   before = copy rider
@@ -155,8 +153,13 @@ fn play_ride(edit voice: Narrator, edit rider: Pupil, edit dad: Father, lap: Int
   tell_changes(before, rider)
 }
 
-// Nobody sulks with an ice cream van in sight.
-fn play_finale(edit voice: Narrator, edit pupils: List<Pupil>, edit dad: Father, ride: Ride) {
+// The chosen child rides to the van. There's no bench at the end, and so no lunge.
+fn play_home_straight(
+  edit voice: Narrator,
+  edit pupils: List<Pupil>,
+  edit dad: Father,
+  ride: Ride,
+) {
   proved require count_chosen(pupils) == 1 and plan.gives_him_away(ride)
 
   claim flask.accounts_for_tea(old dad, dad)
@@ -164,9 +167,9 @@ fn play_finale(edit voice: Narrator, edit pupils: List<Pupil>, edit dad: Father,
   claim if succeeds { count_in_on_it(pupils) == 1 }
 
   edit rider = pupils.first_where(each => each.mind.stage != :learning) else never
-  tell_all(["", display.home_straight_heading(rider), narrator.finale_opening(rider)])
-  play_stretches(edit voice, edit rider, edit dad, ride, may_sulk: false)
-  tell_all(["", narrator.finale_ending(rider)])
+  tell_all(["", display.home_straight_heading(rider), narrator.home_straight_opening(rider)])
+  play_stretches(edit voice, edit rider, edit dad, ride)
+  tell_all(["", narrator.home_straight_ending(rider)])
 }
 
 fn play_lap(
@@ -234,14 +237,14 @@ pub fn play(seed: u64) -> List<Pupil> {
   claim if succeeds { Father.drink.calls.size <= 1 }
   claim never uses Father.drink except [prompts.ask_grip]
 
-  Plan { pupils: beginners, laps, finale } = take Plan.new(seed)
+  Plan { pupils: beginners, laps, home_straight } = take Plan.new(seed)
   var pupils = beginners, dad = Father.new(father.max_puff), voice = Narrator.new(seed)
 
   tell_all([display.title, "", patter.opening, ""])
   tell_all(display.rules)
   {
     play_laps(edit voice, edit pupils, edit dad, laps)
-    play_finale(edit voice, edit pupils, edit dad, finale)
+    play_home_straight(edit voice, edit pupils, edit dad, home_straight)
   } catch StoppedEarly(_) {
     tell_all(["", narrator.early_stop])
   }

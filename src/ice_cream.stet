@@ -89,7 +89,11 @@ fn and_list(items: [Text]) -> Text {
 
 fn occasion(turn: Turn) -> Text {
   place = turn.stretch.place
-  if park.home_straight.has(place) { place.title } else { "{place.title} (lap {turn.stretch.lap})" }
+  if park.is_on_home_straight(place) {
+    place.title
+  } else {
+    "{place.title} (lap {turn.stretch.lap})"
+  }
 }
 
 // Returns none if it never happened.

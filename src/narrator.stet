@@ -263,12 +263,12 @@ pub fn finish(rider: Pupil, ending: Finish) -> Text {
   }
 }
 
-pub fn finale_opening(rider: Pupil) -> Text {
+pub fn home_straight_opening(rider: Pupil) -> Text {
   "Somewhere ahead, an ice cream van is playing Greensleeves. {rider.child.title} bags the last "
     + "go. You have almost nothing left, and there'll be no lunging at the end of this one."
 }
 
-pub fn finale_ending(rider: Pupil) -> Text {
+pub fn home_straight_ending(rider: Pupil) -> Text {
   name = rider.child.title
   if rider.stake.pile == 0 {
     return "You arrive together, with your hand on the seat. \"Thanks for holding on,\" says "

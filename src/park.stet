@@ -28,10 +28,10 @@ pub table Place  | title: Str           | yards: Yards | light: Light | sound: S
   pavilion       | "the pavilion"       | 30           | :sun_ahead   | :hushed
 }
 
-// The way to the ice cream van, which no lap takes.
+// The way to the ice cream van, which no lap takes. It's lined with windows, and nowhere else is.
 pub const home_straight: [Place; 3] = [:orangery, :palm_house, :pavilion]
 
-pub fn has_windows(place: Place) -> Bool { place is :orangery | :palm_house | :pavilion }
+pub fn is_on_home_straight(place: Place) -> Bool { home_straight.has(place) }
 
 // Only these places can upset a bicycle.
 pub table hazard(place: Place) -> Str? {
@@ -84,4 +84,4 @@ test "every route has each kind of light and of sound" (seed: u64) {
   }
 }
 
-expect Place.all.filter(place => has_windows(place)) == home_straight
+expect Place.all.filter(place => is_on_home_straight(place)) == [:orangery, :palm_house, :pavilion]

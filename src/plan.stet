@@ -11,14 +11,18 @@ import ./tells { Tell }
 const puff_by_lap: [Puff; 3] = [5, 4, 4]
 
 // This is too little to hold on for the whole of the home straight.
-const finale_puff = 2
+const home_straight_puff = 2
 
 pub data Ride { puff: Puff, stretches: List<Stretch> }
+
+pub fn Ride.is_home_straight(self) -> Bool {
+  @stretches.all(stretch => park.is_on_home_straight(stretch.place))
+}
 
 // Holding on costs at least one puff a stretch, so on such a ride he has to let go by a window.
 pub spec fn gives_him_away(ride: Ride) -> Bool {
   ride.puff < ride.stretches.size
-    and every stretch in ride.stretches { park.has_windows(stretch.place) }
+    and every stretch in ride.stretches { park.is_on_home_straight(stretch.place) }
 }
 
 pub spec fn are_in_order(laps: [Lap], children: Int) -> Bool {
@@ -28,7 +32,7 @@ pub spec fn are_in_order(laps: [Lap], children: Int) -> Bool {
 // There's one ride for each pupil, in the same order.
 pub data Lap { number: Int, rides: List<Ride> }
 
-pub data Plan { pupils: List<Pupil>, laps: List<Lap>, finale: Ride }
+pub data Plan { pupils: List<Pupil>, laps: List<Lap>, home_straight: Ride }
 
 fn roll(edit rng: random.Rng) -> Roll { rng.below(12) }
 
@@ -69,7 +73,7 @@ pub fn Plan.new(seed: u64) -> Plan {
   }
 
   claim result.laps.size > 0 and are_in_order(result.laps, result.pupils.size)
-  claim gives_him_away(result.finale)
+  claim gives_him_away(result.home_straight)
 
   // The tells have dice of their own. Throwing the others for them would change every seed's game.
   var rng = random.new(seed), tell_rng = random.stream(seed, 1)
@@ -86,8 +90,9 @@ pub fn Plan.new(seed: u64) -> Plan {
     laps.push(Lap { number, rides })
   }
 
-  finale = plan_ride(edit rng, edit tell_rng, laps.size + 1, finale_puff, park.home_straight)
-  Plan { pupils, laps, finale }
+  home_straight =
+    plan_ride(edit rng, edit tell_rng, laps.size + 1, home_straight_puff, park.home_straight)
+  Plan { pupils, laps, home_straight }
 }
 
 test "each child has a different habit, and a ride on every lap" (seed: u64) {
@@ -121,6 +126,6 @@ test "a seed keeps the habits, routes and dice that it had before there were tel
   expect plan.laps[2].rides[2].stretches.map(stretch => stretch.place)
     == [:weir, :playground, :yew_hedge, :keepers_shed, :rose_garden]
 
-  last = plan.finale.stretches[2]
+  last = plan.home_straight.stretches[2]
   expect last.bump == 3 and last.whims == Whims { hunch: 7, daydream: 10, mischief: 7 }
 }

@@ -57,7 +57,7 @@ pub fn ask_grip(
   }
 
   // He gets no extra puff among the windows while the child has yet to find out.
-  claim if rider.mind.stage == :chosen and park.has_windows(place) { dad == old dad }
+  claim if rider.mind.stage == :chosen and park.is_on_home_straight(place) { dad == old dad }
 
   // The status line that's on show is up to date.
   claim if dad == old dad {
@@ -71,7 +71,7 @@ pub fn ask_grip(
     == (ask returned :tea
       and (old dad).has_tea
       and (old dad).puff < 5
-      and not (rider.mind.stage == :chosen and park.has_windows(place)))
+      and not (rider.mind.stage == :chosen and park.is_on_home_straight(place)))
 
   loop {
     refusal = flask.refusal(dad, rider, place)

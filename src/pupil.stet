@@ -224,7 +224,9 @@ pub fn Pupil.ride(edit self, stretch: Stretch, wind: Wind, grip: Grip, answer: A
   claim (@mind.stage == :learning) == ((old @mind).stage == :learning)
 
   // Letting go by a window is all that it takes for the chosen child.
-  claim if (old @mind).stage == :chosen and grip == :let_go and park.has_windows(stretch.place) {
+  claim if (old @mind).stage == :chosen
+      and grip == :let_go
+      and park.is_on_home_straight(stretch.place) {
     result.is_in_on_it
   }
 
@@ -244,7 +246,7 @@ pub fn Pupil.ride(edit self, stretch: Stretch, wind: Wind, grip: Grip, answer: A
       :distant_wheeze =>
         @mind.habit == :listens and stretch.place.sound == :hushed and wind == :wheezing
       :no_footsteps => result.manner == :fake_wobble and stretch.place.sound == :hushed
-      :reflection => park.has_windows(stretch.place)
+      :reflection => park.is_on_home_straight(stretch.place)
     }
   }
 
@@ -277,7 +279,7 @@ pub fn Pupil.ride(edit self, stretch: Stretch, wind: Wind, grip: Grip, answer: A
 
   // On a lap, a plain yes never stops the child who has gone quiet from turning.
   claim if @mind.habit == :goes_quiet and result.manner == :quiet and answer == :yes {
-    park.has_windows(stretch.place) or result.outcome != :rode_on
+    park.is_on_home_straight(stretch.place) or result.outcome != :rode_on
   }
 
   // Unless he tells them to, the child who goes quiet never turns without going quiet first.

@@ -4,7 +4,7 @@ part of pupil
 // Whether this child has no way to tell a held seat from an empty one here. It's worded from the
 // park and the habits, and doesn't use the senses that it checks.
 spec fn is_hidden(habit: Habit, manner: Manner, place: Place, wind: Wind) -> Bool {
-  if park.has_windows(place) { return false }
+  if park.is_on_home_straight(place) { return false }
   if manner == :real_wobble or (manner == :fake_wobble and place.sound == :hushed) { return false }
   match habit {
     :checks_shadow => place.light != :sun_behind

@@ -38,7 +38,8 @@ table footsteps(sound: Sound, grip: Grip) -> Footsteps {
   :hushed | :let_go => :absent
 }
 
-table reflection(has_windows: Bool, grip: Grip) -> Reflection {
+// The home straight has windows to be seen in.
+table reflection(is_on_home_straight: Bool, grip: Grip) -> Reflection {
   false | _       => :no_glass
   true  | :hold   => :joined
   true  | :let_go => :apart
@@ -49,7 +50,7 @@ pub fn perceive(place: Place, wind: Wind, grip: Grip) -> Senses {
     shadow: shadow(place.light, grip),
     breath: breath(place.sound, wind, grip),
     footsteps: footsteps(place.sound, grip),
-    reflection: reflection(park.has_windows(place), grip),
+    reflection: reflection(park.is_on_home_straight(place), grip),
   }
 }
 
