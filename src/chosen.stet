@@ -2,6 +2,7 @@
 // `mind.Stage` says how being chosen, being in on it and knowing differ.
 must only panic explicitly
 
+import ./park { Place }
 import ./pupil { Pupil }
 
 // A tie goes to the first in the list, who is the eldest.
@@ -34,6 +35,12 @@ pub spec fn should_be_chosen(rider: Pupil, pupils: [Pupil]) -> Bool {
 pub spec fn keeps_stage(before: Pupil, after: Pupil) -> Bool {
   after.mind.stage == before.mind.stage
     or (before.mind.stage == :chosen and after.mind.stage == :in_on_it)
+}
+
+// The chosen child is among the home straight's windows, and isn't in on it yet. The next time
+// that he lets go, that will change.
+pub spec fn is_about_to_find_out(rider: Pupil, place: Place) -> Bool {
+  rider.mind.stage == :chosen and park.is_on_home_straight(place)
 }
 
 // This stays true once the child is in on it.

@@ -53,7 +53,7 @@ fn play_stretch(
 
   claim keeps_stage(old rider, rider) and rider.tell == (old rider).tell
   claim flask.accounts_for_tea(old dad, dad)
-  claim if succeeds and rider.mind.stage == :chosen and park.is_on_home_straight(stretch.place) {
+  claim if succeeds and chosen.is_about_to_find_out(rider, stretch.place) {
     dad.puff < (old dad).puff
   }
 
@@ -81,26 +81,30 @@ fn play_stretch(
   turn
 }
 
+// He starts a stretch behind just when he let go on the one before, and got away with it.
+spec fn starts_in_right_place(dad: Father) -> Bool {
+  (dad.grip == :let_go)
+    == (last Pupil.ride returned turn and turn.grip == :let_go and turn.outcome == :rode_on)
+}
+
+// Between two stretches, even if he's put back, nothing happens to his puff, or to the child's
+// yards or memory.
+spec fn carry_on_as_they_were(rider: Pupil, dad: Father) -> Bool {
+  Pupil.ride never called
+    or (last Pupil.ride(ridden) returned _
+      and rider == ridden
+      and last Father.run(ran) returned _
+      and dad.puff == ran.puff)
+}
+
 // Plays the stretches of a ride, up to any sulk.
 fn play_stretches(edit voice: Narrator, edit rider: Pupil, edit dad: Father, ride: Ride) {
   claim keeps_stage(old rider, rider) and rider.tell == (old rider).tell
   claim flask.accounts_for_tea(old dad, dad)
   claim if succeeds and plan.gives_him_away(ride) { rider.mind.stage != :chosen }
 
-  // He starts a stretch behind just when he let go on the one before, and got away with it.
-  claim before play_stretch(_, _, follower, _, _) {
-    (follower.grip == :let_go)
-      == (last Pupil.ride returned turn and turn.grip == :let_go and turn.outcome == :rode_on)
-  }
-
-  // Being put back changes nothing else: not his puff, nor the child's yards or memory.
-  claim before play_stretch(_, child, follower, _, _) {
-    Pupil.ride never called
-      or (last Pupil.ride(ridden) returned _
-        and child == ridden
-        and last Father.run(ran) returned _
-        and follower.puff == ran.puff)
-  }
+  claim before play_stretch(_, _, follower, _, _) { starts_in_right_place(follower) }
+  claim before play_stretch(_, child, follower, _, _) { carry_on_as_they_were(child, follower) }
 
   dad.start_ride(ride.puff)
   if rider.mind.needs_biscuit() { Player.tell(narrator.biscuit(rider)) }
@@ -117,14 +121,8 @@ fn play_stretches(edit voice: Narrator, edit rider: Pupil, edit dad: Father, rid
       dad.grip == :hold
     }
 
-    invariant index == ride.stretches.size
-      or (dad.grip == :let_go)
-        == (last Pupil.ride returned turn and turn.grip == :let_go and turn.outcome == :rode_on)
-    invariant Pupil.ride never called
-      or (last Pupil.ride(ridden) returned _
-        and rider == ridden
-        and last Father.run(ran) returned _
-        and dad.puff == ran.puff)
+    invariant index == ride.stretches.size or starts_in_right_place(dad)
+    invariant carry_on_as_they_were(rider, dad)
 
     tell_all(["", display.stretch_heading(stretch, index + 1, ride.stretches.size)])
     next = ride.stretches.get(index + 1)

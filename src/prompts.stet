@@ -1,6 +1,7 @@
 // Asks the player for moves, and asks again until a move is allowed.
 must only panic explicitly
 
+import ./chosen
 import ./command { Command }
 import ./display
 import ./father { Answer, Father, Grip }
@@ -57,7 +58,7 @@ pub fn ask_grip(
   }
 
   // He gets no extra puff among the windows while the child has yet to find out.
-  claim if rider.mind.stage == :chosen and park.is_on_home_straight(place) { dad == old dad }
+  claim if chosen.is_about_to_find_out(rider, place) { dad == old dad }
 
   // The status line that's on show is up to date.
   claim if dad == old dad {
@@ -71,7 +72,7 @@ pub fn ask_grip(
     == (ask returned :tea
       and (old dad).has_tea
       and (old dad).puff < 5
-      and not (rider.mind.stage == :chosen and park.is_on_home_straight(place)))
+      and not chosen.is_about_to_find_out(rider, place))
 
   loop {
     refusal = flask.refusal(dad, rider, place)
