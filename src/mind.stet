@@ -1,6 +1,7 @@
 // How a child decides. Nothing here is given the father's grip: only what can be seen and heard,
 // and what the child remembers.
 import ./father { Answer }
+import ./outcomes { Outcome }
 import ./senses { Senses }
 
 pub const max_trust = 10
@@ -20,9 +21,6 @@ pub type Manner = chatting | quiet | real_wobble | fake_wobble
 pub type Evidence = shadow_apart | distant_wheeze | no_footsteps | reflection
 pub type Doubt = no_shadow | no_wheeze | hunch
 pub type Belief = content | reassured | suspects(Doubt) | knows(Evidence)
-
-// What the child finds by looking back, or by looking up from the ground.
-pub type Sight = hand_on_seat | empty_hands | fell
 
 // Any child may *know*, on one stretch, that he has let go: that's a Belief. Only one child gets
 // to be *in on it*, which lasts for the rest of the afternoon.
@@ -141,7 +139,7 @@ pub fn Mind.would_take_promise(self) -> Bool {
 }
 
 // Whether the child is in on it, counting what he or she believes on this very stretch.
-fn Mind.is_in_on_it_after(self, belief: Belief) -> Bool {
+pub fn Mind.is_in_on_it_after(self, belief: Belief) -> Bool {
   @stage == :in_on_it or (@stage == :chosen and belief is :knows(_))
 }
 
@@ -162,38 +160,29 @@ pub fn Mind.looks_back(self, manner: Manner, belief: Belief, answer: Answer) -> 
   }
 }
 
-// Whether a faker who has been called is shamed into stopping. One who's in on it only laughs.
-pub fn Mind.stops_for_call(self, manner: Manner, belief: Belief, answer: Answer) -> Bool {
-  manner == :fake_wobble and answer == :call and not @is_in_on_it_after(belief)
+table trust_change(outcome: Outcome, answer: Answer) -> Int {
+  :rode_on or :called_out | _        => 0
+  :outraged               | _        => -2
+  :wounded                | _        => 2
+  :teased                 | _        => -1
+  :owned_up               | _        => 1
+  :caught or :toppled     | :yes     => -2
+  :caught or :toppled     | :promise => -4
+  :caught or :toppled     | :no      => 0
+  :caught or :toppled     | :call    => -max_trust
 }
 
-table trust_change(manner: Manner, sight: Sight?, answer: Answer) -> Int {
-  :real_wobble | some(:fell)         | :call            => -max_trust
-  :real_wobble | _                   | :call            => -2
-  _            | _                   | :call            => 0
-  _            | none                | _                => 0
-  _            | some(:hand_on_seat) | :yes or :promise => 2
-  _            | some(:hand_on_seat) | :no              => -1
-  _            | some(:empty_hands)  | :yes             => -2
-  _            | some(:empty_hands)  | :promise         => -4
-  _            | some(:empty_hands)  | :no              => 1
-  _            | some(:fell)         | :yes             => -2
-  _            | some(:fell)         | :promise         => -4
-  _            | some(:fell)         | :no              => 0
-}
-
-// `sight` is none if the child neither looked back nor fell.
-pub fn Mind.remember(edit self, manner: Manner, belief: Belief, answer: Answer, sight: Sight?) {
+pub fn Mind.remember(edit self, manner: Manner, belief: Belief, answer: Answer, outcome: Outcome) {
   if manner == :fake_wobble { @has_faked = true }
   if @is_in_on_it_after(belief) { @stage = :in_on_it }
-  @unease = if sight is not none or belief is :reassured { 0 } else { @unease + 1 }
-  @is_embarrassed = sight is some(:hand_on_seat) or @stops_for_call(manner, belief, answer)
+  @unease = if outcome.shows_hands or belief is :reassured { 0 } else { @unease + 1 }
+  @is_embarrassed = outcome is :wounded | :teased | :called_out
   @has_just_had_promise = answer == :promise
   if answer == :promise { @has_had_promise = true }
-  if sight is not some(:fell) {
-    @confidence += if belief is :knows(_) or sight is some(:empty_hands) { 2 } else { 1 }
+  if outcome != :toppled {
+    @confidence += if belief is :knows(_) or outcome is :caught | :owned_up { 2 } else { 1 }
   }
 
-  @trust = (@trust + trust_change(manner, sight, answer)).clamp(0, max_trust)
-  if sight is some(:empty_hands | :fell) and answer == :promise { @has_seen_broken_promise = true }
+  @trust = (@trust + trust_change(outcome, answer)).clamp(0, max_trust)
+  if outcome is :caught | :toppled and answer == :promise { @has_seen_broken_promise = true }
 }

@@ -19,12 +19,12 @@ test "a clue that's missing raises a doubt" {
 test "hunches grow likelier with no sign of him, and a sign settles them" {
   var mind = Mind.new(:listens)
   expect mind.belief(:chatting, jumpy, nothing) == :content
-  mind.remember(:chatting, :content, :yes, none)
+  mind.remember(:chatting, :content, :yes, :rode_on)
   expect mind.hunch_odds() == 3
   expect mind.belief(:chatting, jumpy, nothing) == :suspects(:hunch)
-  mind.remember(:chatting, :content, :yes, none)
+  mind.remember(:chatting, :content, :yes, :rode_on)
   expect mind.hunch_odds() == 6
-  mind.remember(:chatting, :reassured, :yes, none)
+  mind.remember(:chatting, :reassured, :yes, :rode_on)
   expect mind.hunch_odds() == 0
 }
 
@@ -39,7 +39,7 @@ test "a promise beats a doubt once a ride, and never beats evidence" {
   var mind = Mind.new(:listens)
   expect mind.looks_back(:chatting, :knows(:distant_wheeze), :promise)
   expect not mind.looks_back(:chatting, :suspects(:hunch), :promise)
-  mind.remember(:chatting, :suspects(:hunch), :promise, none)
+  mind.remember(:chatting, :suspects(:hunch), :promise, :rode_on)
   expect mind.looks_back(:chatting, :suspects(:hunch), :promise)
   mind.start_ride()
   expect not mind.looks_back(:chatting, :suspects(:hunch), :promise)
@@ -47,7 +47,7 @@ test "a promise beats a doubt once a ride, and never beats evidence" {
 
 test "a broken promise is remembered all afternoon" {
   var mind = Mind { habit: :listens, trust: 10 }
-  mind.remember(:chatting, :knows(:distant_wheeze), :promise, :empty_hands)
+  mind.remember(:chatting, :knows(:distant_wheeze), :promise, :caught)
   mind.start_ride()
   expect mind.trust == 6
   expect not mind.would_take_promise()
@@ -55,10 +55,10 @@ test "a broken promise is remembered all afternoon" {
 
 test "a child who has just been proved wrong lets one stretch go by" {
   var mind = Mind.new(:checks_shadow)
-  mind.remember(:chatting, :suspects(:no_shadow), :yes, :hand_on_seat)
+  mind.remember(:chatting, :suspects(:no_shadow), :yes, :wounded)
   expect not mind.looks_back(:chatting, :knows(:shadow_apart), :yes)
   expect mind.looks_back(:chatting, :content, :no)
-  mind.remember(:chatting, :knows(:shadow_apart), :yes, none)
+  mind.remember(:chatting, :knows(:shadow_apart), :yes, :rode_on)
   expect mind.looks_back(:chatting, :knows(:shadow_apart), :yes)
 }
 

@@ -3,7 +3,8 @@
 part calls, secrets
 
 import ./father { Answer, Father, Grip, Wind }
-import ./mind { Belief, Habit, Manner, Mind, Roll, Sight, Whims }
+import ./mind { Belief, Habit, Manner, Mind, Roll, Whims }
+import ./outcomes { Outcome }
 import ./park { Place }
 import ./senses
 import ./stake { Stake }
@@ -25,18 +26,6 @@ pub spec fn are_eldest_first(pupils: [Pupil]) -> Bool {
 
 // `flail` picks the movement that a real wobble would end with.
 pub data Stretch { lap: Int, place: Place, bump: Roll, flail: Roll, whims: Whims }
-
-// `shows_hands` says whether the child sees for certain where they are, by a look or a fall.
-pub table Outcome | shows_hands: Bool {
-  rode_on         | false
-  called_out      | false  // He called a fake, and the child stopped.
-  outraged        | false  // He called a real wobble, but saved it.
-  wounded         | true
-  teased          | true
-  caught          | true
-  owned_up        | true
-  toppled         | true
-}
 
 // What happened when the child braked at the bench.
 pub type Finish = no_pile | lunged | waited_for | stranded
@@ -150,16 +139,6 @@ pub fn Pupil.shown_tell(self, stretch: Stretch) -> Tell {
   } else {
     tells.other(@tell, is_heads: stretch.flail < 6)
   }
-}
-
-table outcome_of(manner: Manner, sight: Sight?, answer: Answer) -> Outcome {
-  :real_wobble | none                | :call => :outraged
-  _            | none                | _     => :rode_on
-  _            | some(:hand_on_seat) | :no   => :teased
-  _            | some(:hand_on_seat) | _     => :wounded
-  _            | some(:empty_hands)  | :no   => :owned_up
-  _            | some(:empty_hands)  | _     => :caught
-  _            | some(:fell)         | _     => :toppled
 }
 
 pub fn Pupil.ride(edit self, stretch: Stretch, wind: Wind, grip: Grip, answer: Answer) -> Turn {
@@ -289,29 +268,23 @@ pub fn Pupil.ride(edit self, stretch: Stretch, wind: Wind, grip: Grip, answer: A
 
   manner = @manner(stretch)
   belief = @mind.belief(manner, stretch.whims, senses.perceive(stretch.place, wind, grip))
-  sight: Sight? = if manner == :real_wobble and grip == :let_go {
-    :fell
-  } else if not @mind.looks_back(manner, belief, answer) {
-    none
-  } else if grip == :hold {
-    :hand_on_seat
-  } else {
-    :empty_hands
-  }
+  looks_back = @mind.looks_back(manner, belief, answer)
+  is_in_on_it = @mind.is_in_on_it_after(belief)
+  outcome = outcomes.decide(manner, grip, answer, looks_back, is_in_on_it)
+  @mind.remember(manner, belief, answer, outcome)
 
-  has_stopped = @mind.stops_for_call(manner, belief, answer)
-  @mind.remember(manner, belief, answer, sight)
-
+  // A grab comes before any look, so it banks the pile whatever happens next.
   match grip {
     :hold => @stake.bank()
     :let_go => @stake.add(stretch.place.yards)
   }
 
-  if has_stopped { @stake.bank() }
-  if sight is some(:empty_hands | :fell) { @stake.forfeit() }
+  match outcome {
+    :called_out => @stake.bank()
+    :caught | :owned_up | :toppled => @stake.forfeit()
+    :rode_on | :outraged | :wounded | :teased => {}
+  }
 
-  outcome: Outcome = if has_stopped { :called_out } else { outcome_of(manner, sight, answer) }
-  is_in_on_it = @mind.stage == :in_on_it
   turn = Turn { stretch, manner, grip, belief, answer, outcome, is_in_on_it }
   @diary.push(turn)
   turn
@@ -350,7 +323,7 @@ pub fn Pupil.finish_ride(edit self, lap: Int, father: Father) -> Finish {
 
   @stake.forfeit()
   last_answer: Answer = if @mind.has_just_had_promise { :promise } else { :yes }
-  @mind.remember(:chatting, :content, last_answer, :empty_hands)
+  @mind.remember(:chatting, :content, last_answer, :caught)
   @stranded_laps.push(lap)
   :stranded
 }
