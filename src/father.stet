@@ -2,6 +2,7 @@
 
 pub const max_puff = 5
 const swig_puff = 2
+const lunge_puff = 3
 
 pub type Puff = Int where 0 <= it <= max_puff
 pub type Grip = hold | let_go
@@ -35,6 +36,9 @@ pub fn Father.cost_to_hold(self, is_wobbling: Bool) -> Int {
 }
 
 pub fn Father.can_hold(self, is_wobbling: Bool) -> Bool { @cost_to_hold(is_wobbling) <= @puff }
+
+// Whether he can reach the seat from behind, as the child brakes at the bench.
+pub fn Father.can_lunge(self) -> Bool { @puff >= lunge_puff }
 
 pub fn Father.run(edit self, grip: Grip, is_wobbling: Bool) {
   require grip == :let_go or @can_hold(is_wobbling)

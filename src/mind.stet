@@ -172,6 +172,12 @@ table trust_change(outcome: Outcome, answer: Answer) -> Int {
   :caught or :toppled     | :call    => -max_trust
 }
 
+// Weighs what he said against what came of it.
+fn Mind.judge(edit self, answer: Answer, outcome: Outcome) {
+  @trust = (@trust + trust_change(outcome, answer)).clamp(0, max_trust)
+  if outcome is :caught | :toppled and answer == :promise { @has_seen_broken_promise = true }
+}
+
 pub fn Mind.remember(edit self, manner: Manner, belief: Belief, answer: Answer, outcome: Outcome) {
   if manner == :fake_wobble { @has_faked = true }
   if @is_in_on_it_after(belief) { @stage = :in_on_it }
@@ -183,6 +189,12 @@ pub fn Mind.remember(edit self, manner: Manner, belief: Belief, answer: Answer, 
     @confidence += if belief is :knows(_) or outcome is :caught | :owned_up { 2 } else { 1 }
   }
 
-  @trust = (@trust + trust_change(outcome, answer)).clamp(0, max_trust)
-  if outcome is :caught | :toppled and answer == :promise { @has_seen_broken_promise = true }
+  @judge(answer, outcome)
+}
+
+// Finding him stranded at the bench catches him in his last answer, and shows the child that he or
+// she was riding alone.
+pub fn Mind.remember_stranding(edit self) {
+  @confidence += 2
+  @judge(if @has_just_had_promise { :promise } else { :yes }, :caught)
 }

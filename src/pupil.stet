@@ -290,7 +290,7 @@ pub fn Pupil.ride(edit self, stretch: Stretch, wind: Wind, grip: Grip, answer: A
   turn
 }
 
-// At the end of a ride the child brakes and looks round, so a pile takes a sprint to save. The
+// At the end of a ride the child brakes and looks round, so a pile takes a lunge to save. The
 // child who's in on it just waits.
 pub fn Pupil.finish_ride(edit self, lap: Int, father: Father) -> Finish {
   claim @stranded_laps
@@ -300,7 +300,7 @@ pub fn Pupil.finish_ride(edit self, lap: Int, father: Father) -> Finish {
   // Whether the child turns round depends on the child alone, and not on where he is.
   claim (result == :waited_for) == ((old @mind).stage == :in_on_it)
   claim if result != :waited_for { (result == :no_pile) == ((old @stake).pile == 0) }
-  claim if result is :lunged | :stranded { (result == :lunged) == father.can_hold(true) }
+  claim if result is :lunged | :stranded { (result == :lunged) == (father.puff >= 3) }
 
   claim @stake.banked
     == (old @stake).banked + if result == :stranded { 0 } else { (old @stake).pile }
@@ -316,14 +316,13 @@ pub fn Pupil.finish_ride(edit self, lap: Int, father: Father) -> Finish {
   }
 
   if @stake.pile == 0 { return :no_pile }
-  if father.can_hold(is_wobbling: true) {
+  if father.can_lunge() {
     @stake.bank()
     return :lunged
   }
 
   @stake.forfeit()
-  last_answer: Answer = if @mind.has_just_had_promise { :promise } else { :yes }
-  @mind.remember(:chatting, :content, last_answer, :caught)
+  @mind.remember_stranding()
   @stranded_laps.push(lap)
   :stranded
 }
