@@ -1,7 +1,8 @@
 // One child's lesson. This is where the father's secret choice meets the child's decision, and
 // where the result is written down.
-part calls, secrets
+part calls, ride_rules, secrets
 
+import ./chosen
 import ./father { Answer, Father, Grip, Wind }
 import ./mind { Belief, Habit, Manner, Mind, Roll, Whims }
 import ./outcomes { Outcome }
@@ -89,12 +90,6 @@ spec fn has_just_promised(diary: [Turn]) -> Bool {
   diary.last() is some(turn) and turn.answer == :promise
 }
 
-// What it costs to be found with empty hands after a fib, wherever that happens.
-spec fn pays_for_fib(before: Mind, after: Mind, was_promise: Bool) -> Bool {
-  after.trust == max(before.trust - if was_promise { 4 } else { 2 }, 0)
-    and after.has_seen_broken_promise == (before.has_seen_broken_promise or was_promise)
-}
-
 pub fn Pupil.new(child: Child, habit: Habit, tell: Tell) -> Pupil {
   claim result.mind.confidence == 0
 
@@ -141,6 +136,7 @@ pub fn Pupil.shown_tell(self, stretch: Stretch) -> Tell {
   }
 }
 
+// Rides one stretch, and writes it in the diary.
 pub fn Pupil.ride(edit self, stretch: Stretch, wind: Wind, grip: Grip, answer: Answer) -> Turn {
   proved require answer != :call or @is_wobbling(stretch)
 
@@ -150,121 +146,18 @@ pub fn Pupil.ride(edit self, stretch: Stretch, wind: Wind, grip: Grip, answer: A
   claim result.manner == (old self).manner(stretch)
   claim @mind.habit == (old @mind).habit and @tell == old @tell
 
-  // Yards pile up when he lets go, and are banked only when he takes hold: by choice, or by
-  // strolling up to a faker who has stopped.
-  claim @stake.alone == (old @stake).alone + if grip == :let_go { stretch.place.yards } else { 0 }
-  claim @stake.banked
-    == (old @stake).banked + match grip {
-      :hold => (old @stake).pile
-      :let_go if result.outcome == :called_out => (old @stake).pile + stretch.place.yards
-      :let_go => 0
-    }
-
-  claim (@stake.pile > 0) == (grip == :let_go and result.outcome == :rode_on)
-  claim if not result.outcome.shows_hands { @stake.lost == (old @stake).lost }
-
-  // Being caught costs trust, and being wrongly doubted earns it, as far as the scale goes.
-  claim if grip == :let_go and answer is :yes | :promise and result.outcome != :rode_on {
-    pays_for_fib(old @mind, @mind, answer == :promise)
-  }
-
-  claim if result.outcome == :teased { @mind.trust < (old @mind).trust or @mind.trust == 0 }
-  claim if result.outcome == :wounded { @mind.trust > (old @mind).trust or @mind.trust == 10 }
-  claim if result.outcome == :rode_on { @mind.trust == (old @mind).trust }
-  claim if answer != :call and (grip == :hold) == (answer != :no) {
-    @mind.trust >= (old @mind).trust
-  }
-
-  // A right call costs neither trust nor yards. A wrong one costs 2 trust, or after a fall all of
-  // it.
-  claim if answer == :call and result.manner == :fake_wobble {
-    @mind.trust == (old @mind).trust and @stake.lost == (old @stake).lost
-  }
-
-  claim if answer == :call and result.manner == :real_wobble {
-    @mind.trust == if grip == :hold { max((old @mind).trust - 2, 0) } else { 0 }
-  }
-
-  // Fakes come with practice, and do no harm.
-  claim if result.manner == :fake_wobble {
-    (old @mind).confidence >= 6 and result.outcome != :toppled
-  }
-
-  claim @mind.confidence <= (old @mind).confidence + if result.outcome == :toppled { 0 } else { 2 }
-
-  // It takes real knowledge to get in on it, and after that there's no looking back.
-  claim result.is_in_on_it == (@mind.stage == :in_on_it)
-  claim if (old @mind).stage == :in_on_it {
-    result.is_in_on_it
-  } else {
-    result.is_in_on_it == ((old @mind).stage == :chosen and result.belief is :knows(_))
-  }
-
-  claim (@mind.stage == :learning) == ((old @mind).stage == :learning)
-
-  // Letting go by a window is all that it takes for the chosen child.
-  claim if (old @mind).stage == :chosen
-      and grip == :let_go
-      and park.is_on_home_straight(stretch.place) {
-    result.is_in_on_it
-  }
-
-  // The habits have teeth: short of a real wobble, a clue that gives him away is always noticed.
-  claim if grip == :let_go and result.manner != :real_wobble {
-    match @mind.habit {
-      :checks_shadow => stretch.place.light != :sun_behind or result.belief is :knows(_)
-      :listens => stretch.place.sound == :noisy or wind != :wheezing or result.belief is :knows(_)
-      :goes_quiet => true
-    }
-  }
-
-  // The evidence that goes in the diary was there for this child to see or hear.
-  claim if result.belief is :knows(evidence) {
-    match evidence {
-      :shadow_apart => @mind.habit == :checks_shadow and stretch.place.light == :sun_behind
-      :distant_wheeze =>
-        @mind.habit == :listens and stretch.place.sound == :hushed and wind == :wheezing
-      :no_footsteps => result.manner == :fake_wobble and stretch.place.sound == :hushed
-      :reflection => park.is_on_home_straight(stretch.place)
-    }
-  }
-
-  // A child who knows turns round, unless in on it, busy faking or only just shown up.
-  claim if result.belief is :knows(_) and not result.outcome.shows_hands {
-    result.is_in_on_it or result.manner == :fake_wobble or was_just_shown_up(old @diary)
-  }
-
-  // So does a child who has doubts. A promise may settle those, until he's caught breaking one.
-  claim if result.belief is :suspects(_) and not result.outcome.shows_hands {
-    result.is_in_on_it
-      or result.manner == :fake_wobble
-      or was_just_shown_up(old @diary)
-      or (answer == :promise and not (old @mind).has_seen_broken_promise)
-  }
-
-  claim if (old @mind).has_seen_broken_promise { @mind.has_seen_broken_promise }
-
-  // Saying no makes any child look who isn't in on it.
-  claim if answer == :no and result.outcome == :rode_on { result.is_in_on_it }
-
-  // Otherwise it takes a doubt or a clue, and a child who has one of those excuses never looks.
-  claim if result.outcome is :caught | :wounded {
-    result.belief is :suspects(_) | :knows(_)
-      and result.manner != :fake_wobble
-      and not (old @mind).is_embarrassed
-  }
-
-  claim @mind.is_embarrassed == (result.outcome is :wounded | :teased | :called_out)
-
-  // On a lap, a plain yes never stops the child who has gone quiet from turning.
-  claim if @mind.habit == :goes_quiet and result.manner == :quiet and answer == :yes {
-    park.is_on_home_straight(stretch.place) or result.outcome != :rode_on
-  }
-
-  // Unless he tells them to, the child who goes quiet never turns without going quiet first.
-  claim if @mind.habit == :goes_quiet and answer != :no and result.manner != :quiet {
-    not result.outcome.shows_hands or result.outcome == :toppled
-  }
+  // These rules are spelled out in ride_rules.stet.
+  claim yards_follow_grip(old @stake, @stake, result)
+  claim trust_is_fair(old @mind, @mind, result)
+  claim call_is_fair(old self, self, result)
+  claim fakes_come_with_practice(old @mind, @mind, result)
+  claim only_chosen_gets_in_on_it(old self, self, result)
+  claim clues_are_noticed(@mind.habit, wind, result)
+  claim evidence_was_there(@mind.habit, wind, result)
+  claim looks_unless_excused(old self, result)
+  claim looks_only_with_reason(old @mind, result)
+  claim goes_quiet_before_turning(@mind.habit, result)
+  claim remembers_who_was_wrong(old @mind, @mind, result)
 
   manner = @manner(stretch)
   belief = @mind.belief(manner, stretch.whims, senses.perceive(stretch.place, wind, grip))
