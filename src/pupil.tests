@@ -56,14 +56,16 @@ test "saying no while holding on is a fib too" {
   expect pupil.score() == (0, 45, 5)
 }
 
+// Otherwise the proof of `ride_keeps_secrets` might hold only because it always returns true.
 test "a clue that can be seen or heard does give the secret away" {
-  expect not secret_is_kept(
-    Pupil.new(:otto, :checks_shadow, :knees),
-    calm(:rose_garden),
-    :fresh,
-    :yes,
+  (habit, place, wind) = each(
+    (Habit.checks_shadow, Place.rose_garden, Wind.fresh),
+    (Habit.listens, Place.chestnuts, Wind.wheezing),
   )
-  expect not secret_is_kept(Pupil.new(:otto, :listens, :knees), calm(:chestnuts), :wheezing, :yes)
+
+  otto = Pupil.new(:otto, habit, :knees)
+  (holding, trailing) = (Follower { wind, grip: :hold }, Follower { wind, grip: :let_go })
+  expect not ride_keeps_secrets(otto, otto, holding, trailing, calm(place), :yes)
 }
 
 fn trailing_with(puff: Int) -> Father {

@@ -1,4 +1,7 @@
 // Proofs that the children don't cheat. The game calls nothing here.
+//
+// Each is about two afternoons in which he has made different secret choices. The child's yards and
+// diary record those, so they may differ in any way. What the child remembers is the same.
 part of pupil
 
 // Whether this child has no way to tell a held seat from an empty one here. It's worded from the
@@ -12,26 +15,6 @@ spec fn is_hidden(habit: Habit, manner: Manner, place: Place, wind: Wind) -> Boo
     :goes_quiet => true
   }
 }
-
-// This rides one stretch both ways, and compares the two children.
-pub fn secret_is_kept(pupil: Pupil, stretch: Stretch, wind: Wind, answer: Answer) -> Bool {
-  require answer != :call or pupil.is_wobbling(stretch)
-
-  claim if is_hidden(pupil.mind.habit, pupil.manner(stretch), stretch.place, wind) { result }
-
-  var held = copy pupil, alone = copy pupil
-  held_turn = held.ride(stretch, wind, :hold, answer)
-  alone_turn = alone.ride(stretch, wind, :let_go, answer)
-  did_look = held_turn.outcome.shows_hands
-
-  held_turn.belief == alone_turn.belief
-    and did_look == alone_turn.outcome.shows_hands
-    and (did_look or (held_turn.outcome == alone_turn.outcome and held.mind == alone.mind))
-}
-
-// The rest is about two afternoons in which he has made different secret choices. The child's
-// yards and diary record those, so they may differ in any way. What the child remembers is the
-// same.
 
 // No earlier secret shows in a child's manner, and that includes a real wobble.
 pub proof fn manner_keeps_secrets(a: Pupil, b: Pupil, stretch: Stretch) {
