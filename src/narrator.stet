@@ -18,6 +18,7 @@ fn first_line(seed: u64, topic: Str, count: Int) -> Int {
 }
 
 // Goes round a topic's lines from a random start, so that none repeats until all have been used.
+// That start comes from the topic's spelling, so renaming a topic changes what a seed prints.
 fn Narrator.pick(edit self, topic: Str, lines: [Text]) -> Text {
   index = @next_by_topic.get(topic) else first_line(@seed, topic, lines.size)
   @next_by_topic[topic] = (index + 1) % lines.size
@@ -169,73 +170,81 @@ fn look(name: Str, belief: Belief) -> Text {
   }
 }
 
+// The child who's in on it goes by what can be seen, and not by his no.
+table reply_to_no(belief: Belief) -> Str {
+  :knows(_)                => "I know"
+  :reassured               => "I think you have"
+  :suspects(_) or :content => "That's all right"
+}
+
+// A faker can only gloat or grumble about what could be seen or heard.
+fn Narrator.end_of_fake(edit self, name: Str, belief: Belief) -> Text {
+  match belief {
+    :reassured => "You sprint like a man on fire. " + @pick("fooled", [
+      "The wobble stops at once. {name}'s shoulders are shaking.",
+      "\"Phew,\" says {name}. \"That was close.\" Was that a snigger?",
+      "\"You saved my life,\" says {name}, in a suspiciously level voice.",
+    ])
+    :knows(_) => @pick("unfooled", [
+      "The wobble goes on for a bit, hopefully, and then clears up by itself.",
+      "\"I said WHOA,\" says {name}, and then rides on in a dead straight line.",
+      "{name} makes a miraculous recovery.",
+    ])
+    :suspects(_) | :content => @pick("unsure", [
+      "The wobble stops as suddenly as it began.",
+      "{name} throws in one more swerve, for luck, and rides on.",
+      "\"That was a big one,\" says {name}, who isn't even out of breath.",
+    ])
+  }
+}
+
+// With nothing to report, the line is about him, unless a child who's in on it has noticed.
+fn Narrator.steady_riding(edit self, name: Str, turn: Turn) -> Text {
+  if turn.is_in_on_it and turn.belief is :knows(_) {
+    return @pick("knowing", [
+      "{name}'s head starts to turn, and then doesn't. The pedals keep going round.",
+      "You can see the edge of {name}'s cheek. It's the shape it goes for a smile.",
+      "\"You're doing very well,\" calls {name}, rather loudly, and keeps pedaling.",
+    ])
+  }
+
+  match turn.grip {
+    :hold => @pick("holding", patter.holding)
+    :let_go => @pick("coasting", patter.coasting)
+  }
+}
+
+// Only a child who's in on it rides on after a no or a call, and the reply to that takes the place
+// of any line about a wobble.
+fn Narrator.riding_on(edit self, name: Str, turn: Turn) -> Text {
+  match turn.answer {
+    :no => "\"{reply_to_no(turn.belief)},\" says {name}, and keeps pedaling."
+    :call => "{name} just laughs, and keeps pedaling."
+    :yes | :promise => match turn.manner {
+      :real_wobble => "You haul the bicycle upright. {name} breathes again."
+      :fake_wobble => @end_of_fake(name, turn.belief)
+      :chatting | :quiet => @steady_riding(name, turn)
+    }
+  }
+}
+
 // What the father sees come of it. What a child knows and keeps quiet about isn't told here.
 pub fn Narrator.outcome(edit self, rider: Pupil, turn: Turn) -> Text {
   name = rider.child.title
   looks = look(name, turn.belief)
   match turn.outcome {
-    :rode_on if turn.answer == :no => {
-      reply = match turn.belief {
-        :knows(_) => "I know"
-        :reassured => "I think you have"
-        :suspects(_) | :content => "That's all right"
-      }
-
-      "\"{reply},\" says {name}, and keeps pedaling."
-    }
-    :rode_on if turn.answer == :call => "{name} just laughs, and keeps pedaling."
-    :rode_on if turn.manner == :real_wobble =>
-      "You haul the bicycle upright. {name} breathes again."
-    // A faker can only gloat or grumble about what could be seen or heard.
-    :rode_on if turn.manner == :fake_wobble => match turn.belief {
-      :reassured => "You sprint like a man on fire. " + @pick("fooled", [
-        "The wobble stops at once. {name}'s shoulders are shaking.",
-        "\"Phew,\" says {name}. \"That was close.\" Was that a snigger?",
-        "\"You saved my life,\" says {name}, in a suspiciously level voice.",
-      ])
-      :knows(_) => @pick("unfooled", [
-        "The wobble goes on for a bit, hopefully, and then clears up by itself.",
-        "\"I said WHOA,\" says {name}, and then rides on in a dead straight line.",
-        "{name} makes a miraculous recovery.",
-      ])
-      :suspects(_) | :content => @pick("unsure", [
-        "The wobble stops as suddenly as it began.",
-        "{name} throws in one more swerve, for luck, and rides on.",
-        "\"That was a big one,\" says {name}, who isn't even out of breath.",
-      ])
-    }
-    :rode_on if turn.is_in_on_it and turn.belief is :knows(_) => @pick("knowing", [
-      "{name}'s head starts to turn, and then doesn't. The pedals keep going round.",
-      "You can see the edge of {name}'s cheek. It's the shape it goes for a smile.",
-      "\"You're doing very well,\" calls {name}, rather loudly, and keeps pedaling.",
-    ])
-    :rode_on => match turn.grip {
-      :hold => @pick("holding", patter.holding)
-      :let_go => @pick("coasting", patter.coasting)
-    }
+    :rode_on => @riding_on(name, turn)
     :called_out => "{name} stops, facing front, too embarrassed to turn round. "
-      + @pick("called out", [
-        "\"How did you KNOW?\"",
-        "\"It was a practice one,\" says a small voice.",
-        "The back of that neck is going slowly pink.",
-      ])
+      + @pick("called out", patter.blushes)
     :outraged => "You haul the bicycle upright. {name} is saved, and outraged. "
-      + @pick("outraged", [
-        "\"That was a REAL one!\"",
-        "\"I nearly DIED, and you did a voice!\"",
-        "\"I'm telling Mum you said that.\"",
-      ])
+      + @pick("outraged", patter.outrages)
     :wounded => "{looks} There's your hand, on the seat. {@pick("wound", patter.wounds)} "
       + "\"Sorry,\" says {name}."
     :toppled => "{name} keels gently over into {@pick("landing", patter.landings)}, unhurt, and "
       + "has an excellent view of your empty hands."
     :teased => "{name} shrieks, looks back, and finds you holding on. \"That is NOT funny.\""
     :caught => "{looks} Caught! \"{@pick("{name} accuses", patter.accusations(rider.child))}\""
-    :owned_up => "{name} looks back, and slams both feet down. " + @pick("owned up", [
-      "\"Well. At least you said.\"",
-      "\"That doesn't count, then. But thank you for telling me.\"",
-      "\"On my OWN? Don't do it again. How far was it?\"",
-    ])
+    :owned_up => "{name} looks back, and slams both feet down. " + @pick("owned up", patter.pardons)
   }
 }
 

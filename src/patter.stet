@@ -169,6 +169,24 @@ pub const wounds: List<Text> = [
   "\"And after I sat through the recorder concert,\" you sigh.",
 ]
 
+pub const blushes: List<Text> = [
+  "\"How did you KNOW?\"",
+  "\"It was a practice one,\" says a small voice.",
+  "The back of that neck is going slowly pink.",
+]
+
+pub const outrages: List<Text> = [
+  "\"That was a REAL one!\"",
+  "\"I nearly DIED, and you did a voice!\"",
+  "\"I'm telling Mum you said that.\"",
+]
+
+pub const pardons: List<Text> = [
+  "\"Well. At least you said.\"",
+  "\"That doesn't count, then. But thank you for telling me.\"",
+  "\"On my OWN? Don't do it again. How far was it?\"",
+]
+
 pub const holding: List<Text> = [
   "You lumber on, bent double.",
   "The pedal finds your shin again.",
