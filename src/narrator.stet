@@ -2,8 +2,12 @@
 import random
 import ./father { Answer, Father, Grip }
 import ./mind { Belief }
-import ./patter
+import ./patter { Tone }
 import ./pupil { Finish, Pupil, Stretch, Turn }
+
+// A child sounds wary, and then on edge, once the odds of a hunch reach this many twelfths.
+const wary_odds = 2
+const on_edge_odds = 5
 
 // It has dice of its own, so that the wording can't affect the game.
 pub type Narrator { seed: u64, next_by_topic: Map<Text, Int> = Map() }
@@ -121,14 +125,18 @@ pub fn hands(dad: Father, grip: Grip) -> Str {
 }
 
 // The tone gives away how likely a hunch is.
+fn tone(hunch_odds: Int, is_wobbling: Bool) -> Tone {
+  if is_wobbling or hunch_odds >= on_edge_odds { return :on_edge }
+  if hunch_odds >= wary_odds { :wary } else { :at_ease }
+}
+
 pub fn question(rider: Pupil, is_wobbling: Bool) -> Text {
   if rider.mind.stage == :in_on_it {
     return "{rider.child.title}, almost singing it: \"Have you still go-ot me?\""
   }
 
-  odds = rider.mind.hunch_odds()
-  tone = if is_wobbling or odds > 4 { 2 } else if odds > 1 { 1 } else { 0 }
-  "{rider.child.title}: \"{patter.questions(rider.child)[tone]}\""
+  words = patter.question(rider.child, tone(rider.mind.hunch_odds(), is_wobbling))
+  "{rider.child.title}: \"{words}\""
 }
 
 // What a child does and says before the answer comes from memory, and never from the yards or the

@@ -63,8 +63,8 @@ test "every wording of a gesture points to its own habit, and no scenery does" {
 test "the question grows more urgent as a hunch grows likelier, or in a wobble" {
   var rider = Pupil.new(:otto, :listens, :knees)
   expect question(rider, is_wobbling: true).contains("DAD.")
-  for tone in patter.questions(:otto) {
-    expect question(rider, is_wobbling: false) == "Otto: \"{tone}\""
+  for expected in [Tone.at_ease, :wary, :on_edge] {
+    expect question(rider, is_wobbling: false) == "Otto: \"{patter.question(:otto, expected)}\""
     _ = rider.ride(weir(calm), :fresh, :hold, :yes)
   }
 }

@@ -91,25 +91,16 @@ pub fn chatter(child: Child) -> List<Text> {
   }
 }
 
-// The question, from a child who's at ease, one who's wary and one who's on edge.
-pub fn questions(child: Child) -> [Text; 3] {
-  match child {
-    :mabel => [
-      "Have you still got me?",
-      "Just to confirm. Have you still got me?",
-      "Think carefully, Father. Have you STILL got me?",
-    ]
-    :otto => [
-      "Have you still got me?",
-      "Um. Dad? Have you still got me?",
-      "Dad. Dad. DAD. Have you still got me?",
-    ]
-    :winnie => [
-      "Have you still got me?",
-      "Daddy? Gravy wants to know. Have you still got me?",
-      "DAAAADDY. Have you still got me?",
-    ]
-  }
+pub type Tone = at_ease | wary | on_edge
+
+pub table question(child: Child, tone: Tone) -> Str {
+  _       | :at_ease => "Have you still got me?"
+  :mabel  | :wary    => "Just to confirm. Have you still got me?"
+  :mabel  | :on_edge => "Think carefully, Father. Have you STILL got me?"
+  :otto   | :wary    => "Um. Dad? Have you still got me?"
+  :otto   | :on_edge => "Dad. Dad. DAD. Have you still got me?"
+  :winnie | :wary    => "Daddy? Gravy wants to know. Have you still got me?"
+  :winnie | :on_edge => "DAAAADDY. Have you still got me?"
 }
 
 pub fn accusations(child: Child) -> List<Text> {
