@@ -1,11 +1,11 @@
 // Checks that real wobbles go by the child's confidence, and not by what he has got away with.
-import ./players { play_typed }
+import ./players { type_lines }
 import ./transcript { Scene, read_scenes }
 
 // Mabel's confidence and banked yards after these moves, and the stretch that comes next.
 fn after(seed: u64, typed: Str) -> (Int, Int, Scene) {
-  mabel = play_typed(seed, typed).pupils[0]
-  next = read_scenes(play_typed(seed, "{typed}, h y").printed)[mabel.diary.size]
+  mabel = type_lines(seed, typed).pupils[0]
+  next = read_scenes(type_lines(seed, "{typed}, h y").printed)[mabel.diary.size]
   (mabel.mind.confidence, mabel.stake.banked, next)
 }
 

@@ -1,6 +1,8 @@
 // Plays calls from the keyboard, in particular games.
-import ./players { type_lines }
-import ./transcript { movements, names, read_confessed_tell, read_scenes, read_testimony }
+import ./players { repeated, type_lines }
+import ./transcript {
+  cheap_hold, movements, names, read_confessed_tell, read_scenes, read_testimony,
+}
 
 // Owning up three times gives Mabel the confidence to fake.
 const warm_up = "l n, l n, l n"
@@ -8,12 +10,12 @@ const warm_up = "l n, l n, l n"
 fn testimony(printed: [Text]) -> Text { read_testimony(printed).join("\n") }
 
 test "a right call banks the pile, puts him back on the seat and buys a stretch" {
-  printed = type_lines(12, "{warm_up}, l c, l y")
+  printed = type_lines(12, "{warm_up}, l c, l y").printed
   [_, _, _, weir, meadow] = read_scenes(printed) else panic("he played five stretches")
   expect weir.label == "the weir (lap 1)" and weir.is_clumsy_fake()
   expect weir.lines.has("[25 yards banked]") and weir.has_stop() and not weir.has_look()
   expect meadow.status() == "Puff 5 [#####] fresh | Pile 0 | Banked 25 | Trust 9/10"
-  expect meadow.lines.has("(h)old on for 1 puff, or (l)et go?")
+  expect meadow.lines.has(cheap_hold)
   expect meadow.shows("sun behind") and not meadow.has_look() and meadow.says("You lunge")
   expect printed.has("Mabel: 55 yards banked, 60 lost, trust 9/10")
   expect printed.has("Fakes called: 1 of 1. Wrong calls: 0.")
@@ -24,16 +26,16 @@ test "a right call banks the pile, puts him back on the seat and buys a stretch"
 }
 
 test "she takes a call in the same words wherever he is, if she can't tell" {
-  held = read_scenes(type_lines(12, "{warm_up}, h, call, l y"))
+  held = read_scenes(type_lines(12, "{warm_up}, h, call, l y").printed)
   expect held[3].lines.has("(y)es, (p)romise, (n)o or (c)all it?")
   expect held[4].status() == "Puff 3 [###..] wheezing | Pile 0 | Banked 0 | Trust 9/10"
 
-  alone = read_scenes(type_lines(12, "{warm_up}, l c"))
+  alone = read_scenes(type_lines(12, "{warm_up}, l c").printed)
   expect held[3].lines[held[3].answer_at() + 1] == alone[3].lines[alone[3].answer_at() + 1]
 }
 
 test "a practiced fake can be called by its tell, which she owns up to" {
-  printed = type_lines(52, "{warm_up}, l y, l c")
+  printed = type_lines(52, "{warm_up}, l y, l c").printed
   scenes = read_scenes(printed)
   expect scenes[4].lines.has("[50 yards banked]")
   expect scenes[4].movement() == read_confessed_tell(printed, "Mabel")
@@ -41,7 +43,7 @@ test "a practiced fake can be called by its tell, which she owns up to" {
 }
 
 test "calling a real wobble that he holds costs 2 trust" {
-  printed = type_lines(80, "{warm_up}, l y, h c")
+  printed = type_lines(80, "{warm_up}, l y, h c").printed
   [_, _, _, meadow, pitch] = read_scenes(printed) else panic("he played five stretches")
   expect meadow.label == "the long meadow (lap 1)" and meadow.is_clumsy_fake()
   expect movements.any(words => pitch.movement() == words and meadow.movement() != words)
@@ -52,26 +54,26 @@ test "calling a real wobble that he holds costs 2 trust" {
 }
 
 test "calling one with empty hands ends in a fall, and the child walks" {
-  printed = type_lines(3, "l c")
+  printed = type_lines(3, "l c").printed
   garden = read_scenes(printed)[0]
   expect garden.label == "the rose garden (lap 1)" and garden.has_fall()
   expect garden.lines.has("[15 yards lost, trust down to 0]") and garden.says("walks the rest")
   expect not garden.says("won't go on until") and printed.has("=== Lap 1 of 3: Otto ===")
 
-  playground = read_scenes(type_lines(3, "h c, l y"))[1]
+  playground = read_scenes(type_lines(3, "h c, l y").printed)[1]
   expect playground.label == "the playground (lap 1)"
   expect playground.says("Puff 3") and playground.says("Trust 4/10")
 }
 
 test "with no wobble, a line with a call is ignored whole" {
-  (hands, answer) = ("(h)old on for 1 puff, or (l)et go?", "(y)es, (p)romise or (n)o?")
+  answer = "(y)es, (p)romise or (n)o?"
   line = each("l c", "h c", "c")
-  printed = type_lines(12, "{line}, h, {line}, y, l y")
+  printed = type_lines(12, "{line}, h, {line}, y, l y").printed
   scenes = read_scenes(printed)
   expect scenes[0].lines[scenes[0].clues().size + 1..scenes[0].answer_at()] == [
-    hands,
+    cheap_hold,
     "Nobody's wobbling.",
-    hands,
+    cheap_hold,
     "You keep hold.",
     "Mabel: \"Have you still got me?\"",
     answer,
@@ -84,14 +86,14 @@ test "with no wobble, a line with a call is ignored whole" {
 }
 
 test "in a wobble, his hands still come first" {
-  expect type_lines(3, "c").has("Nobody has asked you yet. Hands first.")
+  expect type_lines(3, "c").printed.has("Nobody has asked you yet. Hands first.")
 }
 
 test "a child who gets in on it as she's called just laughs, and he's left behind" {
-  typed = "l n, ".repeat(31) + "l c"
-  expect type_lines(15, typed).has("Fakes called: 1 of 4. Wrong calls: 0.")
+  typed = "{repeated("l n", 31)}, l c"
+  expect type_lines(15, typed).printed.has("Fakes called: 1 of 4. Wrong calls: 0.")
 
-  scenes = read_scenes(type_lines(15, "{typed}, l y"))
+  scenes = read_scenes(type_lines(15, "{typed}, l y").printed)
   expect scenes[31].label == "the chestnuts (lap 3)" and scenes[31].is_fake()
   expect scenes[31].lines.has("Mabel just laughs, and keeps pedaling.")
   expect scenes[32].label == "the football pitch (lap 3)"

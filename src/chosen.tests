@@ -1,8 +1,6 @@
 // Checks which child is chosen and ends up in on it, and what that child does then, in whole games.
-import ./players { Move, Moves, StretchIndex, mixed_moves, play_moves, play_typed, type_lines }
+import ./players { Move, Moves, StretchIndex, mixed_moves, play_moves, repeated, type_lines }
 import ./transcript { read_scenes }
-
-fn repeated(line: Str, times: Int) -> Text { List.filled(times, "{line}").join(", ") }
 
 fn expect_one_child_in_on_it(pupils: [Pupil]) {
   expect pupils.count(each => each.mind.stage == :in_on_it) == 1
@@ -29,7 +27,7 @@ test "even if he saves his tea for the home straight, and holds on whenever he c
 
 test "Otto does the same, whatever Mabel thinks of her father" {
   (twentieth, mabel_trust) = each(("l n", "Trust 10/10"), ("l y", "Trust 8/10"))
-  printed = type_lines(20, "{repeated("l n", 19)}, {twentieth}, {repeated("l n", 28)}")
+  printed = type_lines(20, "{repeated("l n", 19)}, {twentieth}, {repeated("l n", 28)}").printed
   scenes = read_scenes(printed)
   expect scenes[30].name == "Mabel" and scenes[30].status().ends_with(mabel_trust)
 
@@ -41,11 +39,11 @@ test "Otto does the same, whatever Mabel thinks of her father" {
 }
 
 test "Otto wins a tie with Winnie, though she's the more trusting" {
-  expect type_lines(213, repeated("l y", 37)).has("=== The home straight: Otto ===")
+  expect type_lines(213, repeated("l y", 37)).printed.has("=== The home straight: Otto ===")
 }
 
 test "the most confident is chosen, though she's the youngest and the least trusting" {
-  expect type_lines(14, repeated("l y", 33)).has("=== The home straight: Winnie ===")
+  expect type_lines(14, repeated("l y", 33)).printed.has("=== The home straight: Winnie ===")
 }
 
 // Returns whether there was a tie. Quitting as the last lap begins shows how confident they were.
@@ -84,7 +82,7 @@ test "it is in long and varied games too, where ties are common" {
 test "a child who's in on it doesn't turn round at the bench, even if he could lunge" {
   typed = "l y, h n, h y, l n, l n, h y, h p, l p, l p, l p, l p, h y, l y, l y, h n, l y, l p, "
     + "l y, l y, h p, l y, l y, l n, l p"
-  scene = read_scenes(play_typed(91, typed).printed)[23]
+  scene = read_scenes(type_lines(91, typed).printed)[23]
   expect scene.says("almost singing") and scene.says("Puff 5") and scene.says("[90 yards banked]")
   expect not scene.says("helmet turns")
 }
@@ -92,15 +90,15 @@ test "a child who's in on it doesn't turn round at the bench, even if he could l
 test "nor does she wait there just when he has let go, somewhere that she couldn't tell" {
   opening = "h p, l p, l p, l y, h y, h p, l y, h y, h y, l y, l y, h n, h y, l y, h y, l p, h y, "
     + "l n, h p, l n, l p, l n, l y, l y, l y, l y, h y, h n, h y, l y, l p, l y, h n, l y, h y"
-  alone = read_scenes(play_typed(44, "{opening}, l y").printed)[35]
-  held = read_scenes(play_typed(44, "{opening}, h y").printed)[35]
+  alone = read_scenes(type_lines(44, "{opening}, l y").printed)[35]
+  held = read_scenes(type_lines(44, "{opening}, h y").printed)[35]
   expect alone.label == "the weir (lap 3)" and alone.says("facing front")
   expect not held.is_alone()
   expect held.says("facing front")
 }
 
 test "on the home straight, Otto goes by the windows and not by what he's told" {
-  printed = type_lines(0, "{repeated("l n", 45)}, h n, l n, h y")
+  printed = type_lines(0, "{repeated("l n", 45)}, h n, l n, h y").printed
   [.., orangery, palm_house, pavilion] = read_scenes(printed) else panic("he played to the end")
   expect orangery.label == "the orangery" and orangery.says("\"I think you have,\" says Otto")
   expect palm_house.label == "the palm house" and palm_house.says("\"I know,\" says Otto")

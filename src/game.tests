@@ -1,5 +1,5 @@
 // Checks the course of whole games: laps, previews and what he is told.
-import ./players { mixed_moves, play_moves, type_lines }
+import ./players { mixed_moves, play_moves, repeated, type_lines }
 import ./transcript { read_scenes }
 
 test "a pile that's left on the home straight is never banked" {
@@ -32,7 +32,7 @@ test "he's never told that he did one thing when he did the other" {
 }
 
 test "a child who sulked starts the next lap with a biscuit, and he starts it with 4 puff" {
-  printed = type_lines(3, "l c" + ", l n".repeat(10))
+  printed = type_lines(3, "l c, {repeated("l n", 10)}").printed
   lap = printed[(printed.find("=== Lap 2 of 3: Mabel ===") else panic("she has a second lap"))..]
   expect lap[1..4] == [
     "Mabel climbs back on. You take hold of the seat, and of yourself.",

@@ -1,7 +1,7 @@
 // Audits the closing chat against the rest of the printed game, without looking at any diary.
 import ./mind { Whims }
 import ./park { Place }
-import ./players { Moves, StretchIndex, mixed_moves, play_moves, play_typed, type_lines }
+import ./players { Moves, StretchIndex, mixed_moves, play_moves, type_lines }
 import ./pupil { Stretch }
 import ./transcript { Scene, names, read_scenes, read_testimony }
 
@@ -294,7 +294,7 @@ test "so it does wherever he quits" {
 }
 
 test "a fake that he quits before answering isn't mentioned, or counted" {
-  printed = type_lines(12, "l n, l n, l n, l")
+  printed = type_lines(12, "l n, l n, l n, l").printed
   at = printed.find("=== Ice cream ===") else panic("there's always ice cream")
   expect printed[..at].any(line => line.starts_with("--- 4 of 5: the weir"))
   expect not printed[at..].any(line => line.contains("the weir"))
@@ -311,17 +311,17 @@ test "a child who never rode has nothing to own up to but a habit and a tell" {
 
 test "a faker at the bandstand can't say whether he came running" {
   opening = "h p, l p, h y, l p"
-  said = read_testimony(play_typed(145, "{opening}, h y").printed)
+  said = read_testimony(type_lines(145, "{opening}, h y").printed)
   expect said.any(line => line.contains("pretending to wobble at the bandstand (lap 1)"))
-  expect said == read_testimony(play_typed(145, "{opening}, l y").printed)
+  expect said == read_testimony(type_lines(145, "{opening}, l y").printed)
 }
 
 test "a child who doesn't look can't say whether his no was true" {
   opening = "h p, h y, h y, l p, l y, l p, l p, l p, l p, l p, l y, l n, h p, l y, l y, l p, l p, "
     + "h y, l y"
-  told = play_typed(47, "{opening}, l n").printed
+  told = type_lines(47, "{opening}, l n").printed
   expect told.has("\"That's all right,\" says Mabel, and keeps pedaling.")
-  expect read_testimony(told) == read_testimony(play_typed(47, "{opening}, h n").printed)
+  expect read_testimony(told) == read_testimony(type_lines(47, "{opening}, h n").printed)
 }
 
 // With a throw of 0, a hazard brings a real wobble and smooth ground a first fake.

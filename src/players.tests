@@ -68,6 +68,7 @@ pub fn mixed_moves(seed: u64) -> Moves {
   List.filled_by(48, _ => bag[rng.below(bag.size)])
 }
 
+// Plays a game with a Repeater, which changes any move that would be refused.
 pub fn play_moves(
   seed: u64,
   moves: Moves,
@@ -79,7 +80,6 @@ pub fn play_moves(
   Played { pupils, printed: player.printed }
 }
 
-// Types each line just as it's given, and then quits.
 type Typist { lines: List<Text>, count: Size = 0, printed: List<Text> = [] }
 
 Typist is Player {
@@ -91,16 +91,13 @@ Typist is Player {
   }
 }
 
-// Returns what's printed for lines such as "h, call", which needn't be whole moves or allowed ones.
-pub fn type_lines(seed: u64, typed: Str) -> List<Text> {
+// Types lines such as "h, call" exactly as they're given, even if they're refused, and then quits.
+pub fn type_lines(seed: u64, typed: Str) -> Played {
   var player = Typist { lines: typed.split_text(", ").map(line => "{line}") }
-  with Player = edit player { _ = game.play(seed) }
-  player.printed
+  var pupils = List<Pupil>()
+  with Player = edit player { pupils = game.play(seed) }
+  Played { pupils, printed: player.printed }
 }
 
-// Plays moves that are written as he'd type them, as in "h y, l p", and then quits.
-pub fn play_typed(seed: u64, typed: Str) -> Played {
-  moves = typed.split_text(", ")
-    .map(line => copy Move.all.first_where(move => move.line == line) else panic("no such move"))
-  play_moves(seed, moves, quit_after: moves.size)
-}
+// The same line several times over, as `type_lines` takes it.
+pub fn repeated(line: Str, times: Int) -> Text { List.filled(times, "{line}").join(", ") }

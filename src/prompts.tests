@@ -2,20 +2,20 @@
 import random
 import ./game
 import ./players { type_lines }
-import ./transcript { read_scenes }
+import ./transcript { hands_have_chosen, read_scenes }
 
 const out_of_breath = "You're too out of breath for that. Type help for the rules."
 
 test "a wobble can be called with \"call it\", once his hands have chosen" {
-  expect type_lines(3, "call it").has("Nobody has asked you yet. Hands first.")
+  expect type_lines(3, "call it").printed.has("Nobody has asked you yet. Hands first.")
 
-  [garden] = read_scenes(type_lines(3, "h, call it")) else panic("he played one stretch")
+  [garden] = read_scenes(type_lines(3, "h, call it").printed) else panic("he played one stretch")
   expect garden.name == "Mabel" and garden.says("That was a REAL one!")
   expect garden.lines.has("[trust down to 4]")
 }
 
 test "or on the same line as his grip" {
-  [_, _, _, weir] = read_scenes(type_lines(12, "l n, l n, l n, let go call it")) else {
+  [_, _, _, weir] = read_scenes(type_lines(12, "l n, l n, l n, let go call it").printed) else {
     panic("he played four stretches")
   }
 
@@ -30,18 +30,17 @@ test "from behind, he can grab hold or let go a bit longer" {
     ("let go a bit longer y", "[40 yards lost, trust down to 6]"),
   )
 
-  garden = read_scenes(type_lines(1, "h y, h y, h y, l y, {typed}")).get(4)
+  garden = read_scenes(type_lines(1, "h y, h y, h y, l y, {typed}").printed).get(4)
   expect garden?.label == "the rose garden (lap 1)" and garden?.lines.has(result) == true
 }
 
 test "the prompts' words are refused where their letters are" {
-  expect type_lines(12, each("call it", "l call it")).has("Nobody's wobbling.")
-  expect type_lines(12, "h, grab hold")
-    .has("Your hands have made their choice. Now it needs an answer.")
+  expect type_lines(12, each("call it", "l call it")).printed.has("Nobody's wobbling.")
+  expect type_lines(12, "h, grab hold").printed.has(hands_have_chosen)
 }
 
 test "a scrap of a choice isn't a choice" {
-  expect type_lines(12, each("it", "call it it", "a bit longer")).has(out_of_breath)
+  expect type_lines(12, each("it", "call it it", "a bit longer")).printed.has(out_of_breath)
 }
 
 data Choice { letter: Text, words: Text }
@@ -100,7 +99,9 @@ test "every choice can be typed in its prompt's words, and does what its letter 
   expect play_novice(seed, each(Style.words, Style.shouting)).printed == by_letter.printed
 
   // The two games would also match if neither way of typing a choice was understood.
-  for choice in by_letter.seen { expect not type_lines(seed, choice.words).has(out_of_breath) }
+  for choice in by_letter.seen {
+    expect not type_lines(seed, choice.words).printed.has(out_of_breath)
+  }
 }
 
 test "the new player comes across every choice" {

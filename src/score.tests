@@ -1,8 +1,8 @@
 // Keeps the score by hand, from what the transcript says happened and the rules in `help`, and
 // checks every figure that the game prints against it.
 import ./father { Answer }
-import ./players { Moves, StretchIndex, mixed_moves, play_moves, play_typed }
-import ./transcript { Scene, names, read_scenes }
+import ./players { Moves, StretchIndex, mixed_moves, play_moves, type_lines }
+import ./transcript { Scene, names, read_scenes, swig }
 
 // There's a new one for every 150 yards.
 const titles: List<Text> = [
@@ -93,8 +93,6 @@ fn audit_child(scenes: [Scene]) -> Tally {
 
   tally
 }
-
-const swig = "You take a swig from the flask."
 
 // How the line that answers `t` begins.
 fn reply_to_tea(scene: Scene, has_tea: Bool, puff: Int) -> Str {
@@ -192,7 +190,7 @@ test "whichever stretch he first tries on" {
 }
 
 test "a promise that's found broken at the bench costs double too" {
-  scene = read_scenes(play_typed(0, "h p, h p, h y, l y, l p").printed)[4]
+  scene = read_scenes(type_lines(0, "h p, h p, h y, l y, l p").printed)[4]
   expect scene.answer() == :promise and scene.is_stranded() and scene.says("Trust 4/10")
   expect scene.says("[15 yards lost, trust down to 0]")
 }

@@ -1,11 +1,8 @@
 // Checks that he's put back on the seat once a child has seen his empty hands.
-import ./players { Moves, mixed_moves, play_moves, play_typed }
-import ./transcript { Scene, names, read_scenes }
+import ./players { Moves, mixed_moves, play_moves, type_lines }
+import ./transcript { Scene, cheap_hold, names, read_scenes }
 
 const demand = "Mabel won't go on until you've got hold of the seat again."
-const cheap_hold = "(h)old on for 1 puff, or (l)et go?"
-
-fn scenes_of(seed: u64, typed: Str) -> List<Scene> { read_scenes(play_typed(seed, typed).printed) }
 
 // The last two things that were printed on a stretch, apart from blank lines.
 fn Scene.ending(self) -> List<Text> { copy @lines.filter(line => line != "").last_items(2) }
@@ -51,7 +48,7 @@ test "so he is in long and varied games, whoever saw them and however" {
 }
 
 test "after a fall he's put back on the seat, and letting go is a fresh secret" {
-  scenes = scenes_of(3, "l y, l y")
+  scenes = read_scenes(type_lines(3, "l y, l y").printed)
   expect scenes[0].has_fall()
   expect scenes[0].ending() == ["[15 yards lost, trust down to 4]", demand]
   expect scenes[1].label == "the playground (lap 1)" and scenes[1].says("Puff 5")
@@ -60,7 +57,7 @@ test "after a fall he's put back on the seat, and letting go is a fresh secret" 
 }
 
 test "after a catch he has only to keep hold, which banks nothing" {
-  scenes = scenes_of(12, "l y, h y, l y")
+  scenes = read_scenes(type_lines(12, "l y, h y, l y").printed)
   expect scenes[0].says("Caught!")
   expect scenes[0].ending() == ["[30 yards lost, trust down to 4]", demand]
   expect scenes[1].lines.has("You keep hold.")
@@ -69,13 +66,13 @@ test "after a catch he has only to keep hold, which banks nothing" {
 }
 
 test "owning up puts him back too" {
-  scenes = scenes_of(16, "l n, h y")
+  scenes = read_scenes(type_lines(16, "l n, h y").printed)
   expect scenes[0].ending() == ["[25 yards lost, trust up to 7]", demand]
   expect scenes[1].label == "the sundial (lap 1)" and scenes[1].lines.has(cheap_hold)
 }
 
 test "the puff that he got for letting go is enough to hold on with" {
-  scenes = scenes_of(0, "h p, h p, h y, l y, h y")
+  scenes = read_scenes(type_lines(0, "h p, h p, h y, l y, h y").printed)
   expect scenes[3].label == "the rose garden (lap 1)" and scenes[3].has_fall()
   expect scenes[3].says(demand)
   expect scenes[4].label == "the yew hedge (lap 1)" and scenes[4].says("Puff 1")
@@ -83,7 +80,7 @@ test "the puff that he got for letting go is enough to hold on with" {
 }
 
 test "a child who sulks doesn't ask him to take hold" {
-  falls = scenes_of(0, "l p, l y, l y").filter(scene => scene.has_fall())
+  falls = read_scenes(type_lines(0, "l p, l y, l y").printed).filter(scene => scene.has_fall())
   expect falls.map(scene => scene.label) == ["the railway arch (lap 1)", "the duck pond (lap 1)"]
   expect falls[0].says(demand)
   expect falls[1].says("trust down to 0") and falls[1].says("walks the rest of the way")
@@ -91,7 +88,7 @@ test "a child who sulks doesn't ask him to take hold" {
 }
 
 test "nor does one who catches him on the last stretch" {
-  printed = play_typed(1, "h y, h y, h y, h y, l y").printed
+  printed = type_lines(1, "h y, h y, h y, h y, l y").printed
   last = read_scenes(printed)[4]
   expect last.says("Caught!") and last.says("brakes at the bench")
   expect not printed.has(demand)

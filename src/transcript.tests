@@ -11,6 +11,11 @@ pub const movements: List<Text> = [
   "The back goes very straight.",
 ]
 
+// Lines that several files look for. They're written out here, and not taken from the game.
+pub const swig = "You take a swig from the flask."
+pub const cheap_hold = "(h)old on for 1 puff, or (l)et go?"
+pub const hands_have_chosen = "Your hands have made their choice. Now it needs an answer."
+
 // All that was printed on one stretch, and at the bench if the ride ended there. `label` is how the
 // chat would name it, and `lap` is none on the home straight. `known_tell` is the movement that he
 // has seen in this child's clumsy fake, on this stretch or an earlier one.

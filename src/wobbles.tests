@@ -1,5 +1,5 @@
 // Checks that every wobble can be read from what's printed.
-import ./players { Moves, Played, mixed_moves, play_moves, play_typed }
+import ./players { Moves, Played, mixed_moves, play_moves, type_lines }
 import ./transcript { Scene, names, read_confessed_tell, read_scenes }
 
 // The heading gives the yards, the light and the sound, and then any hazard or windows.
@@ -70,7 +70,7 @@ test "practiced fakes and real wobbles are worded alike, in every way that there
 }
 
 test "her second fake is at a hazard, with her feet off the pedals and the same tell" {
-  scenes = read_scenes(play_typed(52, "l n, l n, l n, l y, l y").printed)
+  scenes = read_scenes(type_lines(52, "l n, l n, l n, l y, l y").printed)
   expect scenes[3].label == "the bandstand (lap 1)" and scenes[3].is_clumsy_fake()
   expect scenes[4].label == "the football pitch (lap 1)" and not scenes[4].shows("pedaling")
   expect scenes[4].movement() == scenes[3].movement()
