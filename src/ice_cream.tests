@@ -1,8 +1,6 @@
 // Audits the closing chat against the rest of the printed game, without looking at any diary.
-import ./mind { Whims }
-import ./park { Place }
+import ./dice { naughty, stretch_at }
 import ./players { Moves, StretchIndex, mixed_moves, play_moves, type_lines }
-import ./pupil { Stretch }
 import ./transcript { Scene, names, read_scenes, read_testimony }
 
 // Whether a child with the confessed habit had proof that the seat was empty.
@@ -324,18 +322,12 @@ test "a child who doesn't look can't say whether his no was true" {
   expect read_testimony(told) == read_testimony(type_lines(47, "{opening}, h n").printed)
 }
 
-// With a throw of 0, a hazard brings a real wobble and smooth ground a first fake.
-fn thrown(place: Place, throw: Int) -> Stretch {
-  whims = Whims { hunch: 11, daydream: 11, mischief: throw }
-  Stretch { lap: 1, place, bump: throw, flail: 0, whims }
-}
-
 test "a child says where he called, rightly and wrongly, and doesn't take a call for a look" {
   var otto = Pupil.new(:otto, :checks_shadow, :knees)
-  for _ in 0..6 { _ = otto.ride(thrown(:rose_garden, 11), :fresh, :hold, :yes) }
-  _ = otto.ride(thrown(:weir, 0), :fresh, each(:hold, :let_go), :call)
-  _ = otto.ride(thrown(:long_meadow, 11), :fresh, :let_go, :yes)
-  _ = otto.ride(thrown(:duck_pond, 0), :fresh, :hold, :call)
+  for _ in 0..6 { _ = otto.ride(stretch_at(:rose_garden), :fresh, :hold, :yes) }
+  _ = otto.ride(stretch_at(:weir, naughty, bump: 0), :fresh, each(:hold, :let_go), :call)
+  _ = otto.ride(stretch_at(:long_meadow), :fresh, :let_go, :yes)
+  _ = otto.ride(stretch_at(:duck_pond, naughty, bump: 0), :fresh, :hold, :call)
   expect one_child(otto)[4..6] == [
     "Otto: \"I was only pretending to wobble at the weir (lap 1). If you ever ran, I missed it. "
       + "I knew at the long meadow (lap 1). Your shadow had come off. But I was still too "

@@ -1,6 +1,5 @@
-const calm = Whims { hunch: 11, daydream: 11, mischief: 11 }
-const jumpy = Whims { hunch: 0, daydream: 11, mischief: 11 }
-const no_bump = 11
+import ./dice { calm, jumpy, naughty, no_bump }
+
 const nothing = Senses { shadow: :unlit, breath: :drowned_out, footsteps: :drowned_out }
 const everything = Senses { shadow: :apart, breath: :distant, footsteps: :absent }
 
@@ -73,8 +72,8 @@ test "from 6 confidence, 8 throws in 12 are a fake: on smooth ground first, and 
 
 test "a real wobble, or the quiet child's hunch, comes before a fake" {
   mind = Mind { habit: :goes_quiet, confidence: 6, has_faked: true }
-  expect mind.manner(Whims { ..calm, mischief: 0 }, no_bump, true) == :fake_wobble
-  expect mind.manner(Whims { ..calm, mischief: 0 }, 0, true) == :real_wobble
+  expect mind.manner(naughty, no_bump, true) == :fake_wobble
+  expect mind.manner(naughty, 0, true) == :real_wobble
   expect mind.manner(Whims { ..jumpy, mischief: 0 }, no_bump, true) == :quiet
 }
 

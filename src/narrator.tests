@@ -1,17 +1,14 @@
+import ./dice { calm, naughty, stretch_at }
 import ./mind { Habit, Manner, Whims }
 import ./park { Place }
 import ./pupil { Child }
-
-const calm = Whims { hunch: 11, daydream: 11, mischief: 11 }
-
-fn weir(whims: Whims) -> Stretch { Stretch { lap: 1, place: :weir, bump: 11, flail: 0, whims } }
 
 // A child who's good enough to fake, at the start of a ride.
 fn old_hand(child: Child, habit: Habit, has_faked: Bool) -> Pupil {
   var rider = Pupil.new(child, habit, :knees)
   for ridden in 1..=11 {
-    mischief = if has_faked and ridden == 11 { 0 } else { 11 }
-    _ = rider.ride(weir(Whims { ..calm, mischief }), :fresh, :hold, :yes)
+    whims = if has_faked and ridden == 11 { naughty } else { calm }
+    _ = rider.ride(stretch_at(:weir, whims), :fresh, :hold, :yes)
     rider.start_ride()
   }
 
@@ -20,13 +17,11 @@ fn old_hand(child: Child, habit: Habit, has_faked: Bool) -> Pupil {
 
 // A stretch that brings such a child to this manner. There's a goose at the duck pond.
 fn stretch_for(manner: Manner, has_faked: Bool) -> Stretch {
-  pond = Stretch { ..weir(calm), place: :duck_pond }
-  naughty = Whims { ..calm, mischief: 0 }
   match manner {
-    :chatting => pond
-    :quiet => Stretch { ..pond, whims: Whims { ..calm, hunch: 0, daydream: 0 } }
-    :real_wobble => Stretch { ..pond, bump: 0 }
-    :fake_wobble => if has_faked { Stretch { ..pond, whims: naughty } } else { weir(naughty) }
+    :chatting => stretch_at(:duck_pond)
+    :quiet => stretch_at(:duck_pond, Whims { ..calm, hunch: 0, daydream: 0 })
+    :real_wobble => stretch_at(:duck_pond, bump: 0)
+    :fake_wobble => stretch_at(if has_faked { :duck_pond } else { :weir }, naughty)
   }
 }
 
@@ -50,7 +45,7 @@ test "every wording of a manner gives its own clue, and no other" {
 
 test "every wording of a gesture points to its own habit, and no scenery does" {
   (habit, place) = (each(Habit.all), each(Place.all))
-  stretch = Stretch { lap: 1, place, bump: 11, flail: 0, whims: calm }
+  stretch = stretch_at(place)
   var voice = Narrator.new(0)
   for _ in 0..12 {
     text = voice.scene(Pupil.new(:otto, habit, :knees), stretch).join(" ")
@@ -65,6 +60,6 @@ test "the question grows more urgent as a hunch grows likelier, or in a wobble" 
   expect question(rider, is_wobbling: true).contains("DAD.")
   for expected in [Tone.at_ease, :wary, :on_edge] {
     expect question(rider, is_wobbling: false) == "Otto: \"{patter.question(:otto, expected)}\""
-    _ = rider.ride(weir(calm), :fresh, :hold, :yes)
+    _ = rider.ride(stretch_at(:weir), :fresh, :hold, :yes)
   }
 }
