@@ -295,26 +295,3 @@ pub fn home_straight_ending(rider: Pupil) -> Text {
   "You stop running. {name} doesn't look back, and rides all the way to the van, getting smaller. "
     + "Those {rider.stake.pile} yards will never be banked. They aren't yours."
 }
-
-test "no line repeats until its topic has run out" (seed: u64) {
-  var narrator = Narrator.new(seed), heard = Set<Text>()
-  for _ in patter.wounds { heard.add(narrator.pick("wound", patter.wounds)) }
-  expect heard.size == patter.wounds.size
-}
-
-test "a line on one topic doesn't change the next on another" (seed: u64) {
-  var one = Narrator.new(seed), other = Narrator.new(seed)
-  _ = one.pick("coasting", patter.coasting)
-  expect one.pick("Otto", patter.chatter(:otto)) == other.pick("Otto", patter.chatter(:otto))
-}
-
-test "a gesture points to its own habit, wherever that habit has something to go on" (
-  habit: mind.Habit,
-  stretch: Stretch,
-) {
-  var narrator = Narrator.new(0)
-  text = narrator.scene(Pupil.new(:otto, habit, :knees), stretch).join(" ")
-  is_sunny = stretch.place.light is :sun_behind | :sun_ahead
-  expect text.contains("sunlit ground") == (habit == :checks_shadow and is_sunny)
-  expect text.contains("one ear") == (habit == :listens and stretch.place.sound == :hushed)
-}

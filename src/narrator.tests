@@ -43,15 +43,16 @@ test "every wording of a manner gives its own clue, and no other" {
   }
 }
 
-test "every wording of a gesture points to its own habit, and no scenery does" {
-  (habit, place) = (each(Habit.all), each(Place.all))
-  stretch = stretch_at(place)
+test "every wording of a gesture points to its own habit, and no scenery does" (thrown: Stretch) {
+  (habit, place, is_calm) = (each(Habit.all), each(Place.all), each(true, false))
+  stretch = if is_calm { stretch_at(place) } else { Stretch { ..thrown, place } }
+  is_sunny = place.light is :sun_behind | :sun_ahead
   var voice = Narrator.new(0)
   for _ in 0..12 {
     text = voice.scene(Pupil.new(:otto, habit, :knees), stretch).join(" ")
-    expect text.contains("sunlit ground") == (habit == :checks_shadow and place.light != :shade)
+    expect text.contains("sunlit ground") == (habit == :checks_shadow and is_sunny)
     expect text.contains("one ear") == (habit == :listens and place.sound == :hushed)
-    expect not text.contains("quiet")
+    if is_calm { expect not text.contains("quiet") }
   }
 }
 
@@ -62,4 +63,16 @@ test "the question grows more urgent as a hunch grows likelier, or in a wobble" 
     expect question(rider, is_wobbling: false) == "Otto: \"{patter.question(:otto, expected)}\""
     _ = rider.ride(stretch_at(:weir), :fresh, :hold, :yes)
   }
+}
+
+test "no line repeats until its topic has run out" (seed: u64) {
+  var narrator = Narrator.new(seed), heard = Set<Text>()
+  for _ in patter.wounds { heard.add(narrator.pick("wound", patter.wounds)) }
+  expect heard.size == patter.wounds.size
+}
+
+test "a line on one topic doesn't change the next on another" (seed: u64) {
+  var one = Narrator.new(seed), other = Narrator.new(seed)
+  _ = one.pick("coasting", patter.coasting)
+  expect one.pick("Otto", patter.chatter(:otto)) == other.pick("Otto", patter.chatter(:otto))
 }
