@@ -22,7 +22,7 @@ test "a child with confidence is steadier, even with nothing banked" {
   expect next.shows("Mabel: \"") and not next.shows("WOBBLE!")
 }
 
-test "with one less, she still wobbles" {
+test "a child with 5 confidence wobbles where one with 6 is steady" {
   (confidence, _, next) = after(2, "l n, l n, h n")
   expect confidence == 5
   expect next.label == "the football pitch (lap 1)" and next.is_real_wobble()

@@ -25,7 +25,7 @@ test "a right call banks the pile, puts him back on the seat and buys a stretch"
   expect said.contains("I knew at the long meadow (lap 1)") and not said.contains("just looked")
 }
 
-test "she takes a call in the same words wherever he is, if she can't tell" {
+test "a faker who can't tell where he is takes a call in the same words either way" {
   held = read_scenes(type_lines(12, "{warm_up}, h, call, l y").printed)
   expect held[3].lines.has("(y)es, (p)romise, (n)o or (c)all it?")
   expect held[4].status() == "Puff 3 [###..] wheezing | Pile 0 | Banked 0 | Trust 9/10"
@@ -53,7 +53,7 @@ test "calling a real wobble that he holds costs 2 trust" {
   expect printed.has("Fakes called: 0 of 1. Wrong calls: 1.")
 }
 
-test "calling one with empty hands ends in a fall, and the child walks" {
+test "calling a real wobble with empty hands ends in a fall, and the child walks" {
   printed = type_lines(3, "l c").printed
   garden = read_scenes(printed)[0]
   expect garden.label == "the rose garden (lap 1)" and garden.has_fall()

@@ -11,15 +11,19 @@ test "however he plays, exactly one child ends up in on it" (seed: u64, moves: M
   expect_one_child_in_on_it(play_moves(seed, moves).pupils)
 }
 
-test "that goes for a father with only one idea, too" {
+test "exactly one child ends up in on it if he makes the same move all afternoon" {
   expect_one_child_in_on_it(play_moves(u64(each(0..10)), [each(Move.all)]).pupils)
 }
 
-test "and for one who drinks" (seed: u64, moves: Moves, tea_from: StretchIndex) {
+test "exactly one child ends up in on it wherever he drinks" (
+  seed: u64,
+  moves: Moves,
+  tea_from: StretchIndex,
+) {
   expect_one_child_in_on_it(play_moves(seed, moves, tea_from: tea_from).pupils)
 }
 
-test "even if he saves his tea for the home straight, and holds on whenever he can" {
+test "exactly one child ends up in on it if he holds on, and saves his tea for the home straight" {
   seed = u64(each(0..20))
   tea_from = read_scenes(play_moves(seed, [:hold_yes]).printed).size - each(1..=3)
   expect_one_child_in_on_it(play_moves(seed, [:hold_yes], tea_from: tea_from).pupils)
@@ -62,7 +66,7 @@ fn expect_right_child_chosen(seed: u64, moves: Moves, tea_from: Int? = none) -> 
   tied.size > 1
 }
 
-test "it's always the eldest of the most confident" (
+test "the chosen child is always the eldest of the most confident" (
   seed: u64,
   moves: Moves,
   tea_from: StretchIndex?,
@@ -70,7 +74,7 @@ test "it's always the eldest of the most confident" (
   _ = expect_right_child_chosen(seed, moves, tea_from)
 }
 
-test "it is in long and varied games too, where ties are common" {
+test "the eldest of the most confident is chosen in long and varied games, where ties are common" {
   var ties = 0
   for seed in 0..100 {
     if expect_right_child_chosen(u64(seed), mixed_moves(u64(seed))) { ties += 1 }
@@ -87,7 +91,7 @@ test "a child who's in on it doesn't turn round at the bench, even if he could l
   expect not scene.says("helmet turns")
 }
 
-test "nor does she wait there just when he has let go, somewhere that she couldn't tell" {
+test "a child who's in on it waits at the bench whether or not he has let go" {
   opening = "h p, l p, l p, l y, h y, h p, l y, h y, h y, l y, l y, h n, h y, l y, h y, l p, h y, "
     + "l n, h p, l n, l p, l n, l y, l y, l y, l y, h y, h n, h y, l y, l p, l y, h n, l y, h y"
   alone = read_scenes(type_lines(44, "{opening}, l y").printed)[35]

@@ -49,7 +49,7 @@ test "a swig that's refused isn't used up" {
   expect hedge.status().starts_with("Puff 5")
 }
 
-test "once his hands have chosen it's too late, whatever is in the flask" {
+test "once his hands have chosen it's too late for tea, whatever is in the flask" {
   opening = each("h y, h", "h y, t, h")
   expect reply_to(12, opening, "t") == [hands_have_chosen, "(y)es, (p)romise or (n)o?"]
 }
@@ -106,7 +106,7 @@ test "he can't drink his way past the windows, if the child isn't in on it yet" 
   expect pavilion.says("Your legs decline.") and pavilion.is_alone()
 }
 
-test "he can drink there as soon as he has let go" {
+test "he can drink on the home straight as soon as he has let go" {
   expect reply_to(6, "{three_laps}, t, l y", "t")[0] == swig
 }
 
@@ -149,7 +149,7 @@ fn without_refusals(printed: [Text]) -> List<Text> {
   kept
 }
 
-test "however often he reaches for it, he gets one swig, and the refusals change nothing" (
+test "however often he reaches for the flask, he gets one swig, and the refusals change nothing" (
   seed: u64,
   moves: Moves,
   tea_from: StretchIndex,

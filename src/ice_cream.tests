@@ -225,21 +225,25 @@ fn audit_chat(printed: [Text]) {
 }
 
 // This is for a game that was played to its end.
-fn audit(printed: [Text]) {
+fn audit_finished_chat(printed: [Text]) {
   audit_chat(printed)
   expect read_scenes(printed).size >= 12
   expect printed.count(paragraph => paragraph.contains("I stopped looking back")) == 1
 }
 
 test "the chat tells what happened, and all that each child knew" (seed: u64, moves: Moves) {
-  audit(play_moves(seed, moves).printed)
+  audit_finished_chat(play_moves(seed, moves).printed)
 }
 
-test "so it does if he drinks" (seed: u64, moves: Moves, tea_from: StretchIndex) {
-  audit(play_moves(seed, moves, tea_from: tea_from).printed)
+test "the chat is true and complete if he drinks" (
+  seed: u64,
+  moves: Moves,
+  tea_from: StretchIndex,
+) {
+  audit_finished_chat(play_moves(seed, moves, tea_from: tea_from).printed)
 }
 
-test "so it does in games that run to their full length" {
+test "the chat is true and complete in games that run to their full length" {
   moves: Moves = [
     :let_go_yes,
     :hold_yes,
@@ -249,14 +253,14 @@ test "so it does in games that run to their full length" {
     :let_go_yes,
     :hold_yes,
   ]
-  audit(play_moves(u64(each(0..30)), moves).printed)
+  audit_finished_chat(play_moves(u64(each(0..30)), moves).printed)
 }
 
-test "so it does in varied games, which between them use every kind of remark" {
+test "the chat is true and complete in varied games, which between them use every kind of remark" {
   var all_said = ""
   for seed in 0..120 {
     printed = play_moves(u64(seed), mixed_moves(u64(seed))).printed
-    audit(printed)
+    audit_finished_chat(printed)
     all_said.add(printed.join(" "))
   }
 
@@ -286,7 +290,7 @@ test "so it does in varied games, which between them use every kind of remark" {
   expect remarks.filter(remark => not all_said.contains(remark)) == []
 }
 
-test "so it does wherever he quits" {
+test "the chat is true and complete wherever he quits" {
   seed = u64(each(0..3))
   audit_chat(play_moves(seed, mixed_moves(seed), quit_after: each(0..48)).printed)
 }

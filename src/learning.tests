@@ -137,12 +137,12 @@ test "every habit shows before he has to choose, all afternoon" (seed: u64, move
   expect_habits_to_show(play_moves(seed, moves))
 }
 
-test "it does in long and varied games too" {
+test "every habit shows before he has to choose, in long and varied games" {
   seed = u64(each(0..40))
   expect_habits_to_show(play_moves(seed, mixed_moves(seed)))
 }
 
-test "and wherever he drinks" {
+test "every habit shows before he has to choose, wherever he drinks" {
   seed = u64(each(0..3))
   expect_habits_to_show(play_moves(seed, mixed_moves(seed), tea_from: each(0..48)))
 }

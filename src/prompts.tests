@@ -14,7 +14,7 @@ test "a wobble can be called with \"call it\", once his hands have chosen" {
   expect garden.lines.has("[trust down to 4]")
 }
 
-test "or on the same line as his grip" {
+test "a wobble can be called with \"call it\" on the same line as his grip" {
   [_, _, _, weir] = read_scenes(type_lines(12, "l n, l n, l n, let go call it").printed) else {
     panic("he played four stretches")
   }

@@ -41,7 +41,7 @@ test "owning up loses the pile but earns trust" {
   expect pupil.score() == (0, 0, 7)
 }
 
-test "saying no while holding on is a fib too" {
+test "saying no while holding on is a fib, and costs 1 trust" {
   var pupil = with_pile()
   expect pupil.ride(stretch_at(:aviary), :fresh, :hold, :no).outcome == :teased
   expect pupil.score() == (0, 45, 5)
@@ -150,7 +150,7 @@ test "a right call banks the pile, and this stretch too if he had let go" {
   expect pupil.score() == (0, banked, 6)
 }
 
-test "it buys one stretch without a check, but not on another ride" {
+test "a right call buys one stretch without a check, but not on another ride" {
   var pupil = faker()
   _ = pupil.ride(stretch_at(:weir, naughty), :fresh, each(Grip.all), :call)
   if each(true, false) {

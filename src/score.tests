@@ -66,7 +66,7 @@ fn notes(before: Tally, after: Tally) -> List<Text> {
   if parts.is_empty() { [] } else { ["[{parts.join(", ")}]"] }
 }
 
-fn audit_child(scenes: [Scene]) -> Tally {
+fn audit_yards_and_trust(scenes: [Scene]) -> Tally {
   var tally = Tally {}
   for scene in scenes {
     if scene.says("--- 1 of ") {
@@ -142,13 +142,13 @@ fn audit_puff(scenes: [Scene], tea_from: Int?) {
   }
 }
 
-fn audit(printed: [Text], tea_from: Int? = none) {
+fn audit_figures(printed: [Text], tea_from: Int? = none) {
   scenes = read_scenes(printed)
   audit_puff(scenes, tea_from)
 
   var total = 0
   for name in names {
-    tally = audit_child(scenes.filter(scene => scene.name == name))
+    tally = audit_yards_and_trust(scenes.filter(scene => scene.name == name))
     total += tally.banked
     expect printed.has(
       "{name}: {tally.banked} yards banked, {tally.lost} lost, trust {tally.trust}/10"
@@ -168,28 +168,32 @@ fn audit(printed: [Text], tea_from: Int? = none) {
 }
 
 test "every printed figure follows from what happened" (seed: u64, moves: Moves) {
-  audit(play_moves(seed, moves).printed)
+  audit_figures(play_moves(seed, moves).printed)
 }
 
-test "so it does in long and varied games" {
+test "every printed figure is right in long and varied games" {
   seed = u64(each(0..40))
-  audit(play_moves(seed, mixed_moves(seed)).printed)
+  audit_figures(play_moves(seed, mixed_moves(seed)).printed)
 }
 
-test "and in games that he gives up, where a pile counts for nothing" {
-  audit(play_moves(1, mixed_moves(1), quit_after: each(0..20)).printed)
+test "every printed figure is right in games that he gives up, where a pile counts for nothing" {
+  audit_figures(play_moves(1, mixed_moves(1), quit_after: each(0..20)).printed)
 }
 
-test "and in games where he drinks" (seed: u64, moves: Moves, tea_from: StretchIndex) {
-  audit(play_moves(seed, moves, tea_from: tea_from).printed, tea_from)
+test "every printed figure is right if he drinks" (
+  seed: u64,
+  moves: Moves,
+  tea_from: StretchIndex,
+) {
+  audit_figures(play_moves(seed, moves, tea_from: tea_from).printed, tea_from)
 }
 
-test "whichever stretch he first tries on" {
+test "every printed figure is right whichever stretch he first tries to drink on" {
   (seed, tea_from) = (u64(each(0..3)), each(0..48))
-  audit(play_moves(seed, mixed_moves(seed), tea_from: tea_from).printed, tea_from)
+  audit_figures(play_moves(seed, mixed_moves(seed), tea_from: tea_from).printed, tea_from)
 }
 
-test "a promise that's found broken at the bench costs double too" {
+test "a promise that's found broken at the bench costs double" {
   scene = read_scenes(type_lines(0, "h p, h p, h y, l y, l p").printed)[4]
   expect scene.answer() == :promise and scene.is_stranded() and scene.says("Trust 4/10")
   expect scene.says("[15 yards lost, trust down to 0]")

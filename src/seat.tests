@@ -8,7 +8,7 @@ const demand = "Mabel won't go on until you've got hold of the seat again."
 fn Scene.ending(self) -> List<Text> { copy @lines.filter(line => line != "").last_items(2) }
 
 // This is for a game that was played to its end. It returns the stretches that put him back.
-fn audit(printed: [Text]) -> List<Scene> {
+fn audit_putting_back(printed: [Text]) -> List<Scene> {
   scenes = read_scenes(printed)
   var put_back = List<Scene>()
   for index, scene in scenes {
@@ -31,13 +31,13 @@ test "he's put back just when a child has seen his empty hands, and rides on" (
   seed: u64,
   moves: Moves,
 ) {
-  _ = audit(play_moves(seed, moves).printed)
+  _ = audit_putting_back(play_moves(seed, moves).printed)
 }
 
-test "so he is in long and varied games, whoever saw them and however" {
+test "he's put back in long and varied games, whoever saw his empty hands and however" {
   var put_back = List<Scene>()
   for seed in 0..40 {
-    put_back += audit(play_moves(u64(seed), mixed_moves(u64(seed))).printed)
+    put_back += audit_putting_back(play_moves(u64(seed), mixed_moves(u64(seed))).printed)
   }
 
   for name in names {
@@ -65,13 +65,13 @@ test "after a catch he has only to keep hold, which banks nothing" {
   expect scenes[2].status() == "Puff 4 [####.] wheezing | Pile 0 | Banked 0 | Trust 4/10"
 }
 
-test "owning up puts him back too" {
+test "owning up puts him back on the seat" {
   scenes = read_scenes(type_lines(16, "l n, h y").printed)
   expect scenes[0].ending() == ["[25 yards lost, trust up to 7]", demand]
   expect scenes[1].label == "the sundial (lap 1)" and scenes[1].lines.has(cheap_hold)
 }
 
-test "the puff that he got for letting go is enough to hold on with" {
+test "once he's put back, the puff that he got for letting go is enough to hold on with" {
   scenes = read_scenes(type_lines(0, "h p, h p, h y, l y, h y").printed)
   expect scenes[3].label == "the rose garden (lap 1)" and scenes[3].has_fall()
   expect scenes[3].says(demand)
@@ -87,7 +87,7 @@ test "a child who sulks doesn't ask him to take hold" {
   expect not falls[1].says(demand)
 }
 
-test "nor does one who catches him on the last stretch" {
+test "a child who catches him on a ride's last stretch doesn't ask him to take hold" {
   printed = type_lines(1, "h y, h y, h y, h y, l y").printed
   last = read_scenes(printed)[4]
   expect last.says("Caught!") and last.says("brakes at the bench")

@@ -71,7 +71,7 @@ test "no child acts on a secret" (seed: u64, moves: Moves, changed: StretchIndex
   _ = compare(play_moves(seed, moves), play_twin(seed, moves, changed))
 }
 
-test "whichever stretch the secret is on" {
+test "no child acts on a secret, whichever stretch it's on" {
   seed = u64(each(0..8))
   moves = mixed_moves(seed)
   played = play_moves(seed, moves)
@@ -88,7 +88,7 @@ test "no child notices the flask" (seed: u64, moves: Moves, tea_from: StretchInd
   _ = compare(play_moves(seed, moves), play_moves(seed, moves, tea_from: tea_from))
 }
 
-test "nor mentions it over ice cream, straight afterwards" {
+test "no child mentions the flask over ice cream, straight after a swig" {
   seed = u64(each(0..4))
   moves = mixed_moves(seed)
   for tea_from in 0..48 {
@@ -121,7 +121,7 @@ test "no child repeats a secret over ice cream" (seed: u64, moves: Moves, change
   _ = compare_up_to(seed, moves, changed)
 }
 
-test "whatever he answered, and whether the child was faking or in on it" {
+test "no child repeats a secret over ice cream, whatever he answered, even if faking or in on it" {
   routine: Moves = [each(Move.let_go_yes, Move.let_go_promise, Move.let_go_no, Move.let_go_call)]
   var unnoticed = List<Scene>()
   for seed in 0..8 {

@@ -5,7 +5,7 @@ import ./transcript { Scene, names, read_confessed_tell, read_scenes }
 // The heading gives the yards, the light and the sound, and then any hazard or windows.
 fn Scene.has_hazard(self) -> Bool { @lines[0].count(", ") == 3 and not @shows(", windows)") }
 
-fn audit(played: Played) {
+fn audit_wobbles(played: Played) {
   expect Set.of(names.map(name => read_confessed_tell(played.printed, name))).size == 3
   for rider in played.pupils {
     name = rider.child.title
@@ -29,15 +29,15 @@ test "a father who remembers each child's clumsy fake reads every wobble rightly
   seed: u64,
   moves: Moves,
 ) {
-  audit(play_moves(seed, moves))
+  audit_wobbles(play_moves(seed, moves))
 }
 
-test "so it is in long and varied games" {
+test "every wobble can be read in long and varied games" {
   seed = u64(each(0..40))
-  audit(play_moves(seed, mixed_moves(seed)))
+  audit_wobbles(play_moves(seed, mixed_moves(seed)))
 }
 
-test "real wobbles show the other two by chance, and not by turns" {
+test "real wobbles show the other two tells by chance, and not by turns" {
   var repeats = 0, changes = 0
   for seed in 0..100 {
     scenes = read_scenes(play_moves(u64(seed), [:hold_yes]).printed)
@@ -69,7 +69,7 @@ test "practiced fakes and real wobbles are worded alike, in every way that there
   expect practiced == real and real.size == 36
 }
 
-test "her second fake is at a hazard, with her feet off the pedals and the same tell" {
+test "a child's second fake is at a hazard, with the feet off the pedals and the same tell" {
   scenes = read_scenes(type_lines(52, "l n, l n, l n, l y, l y").printed)
   expect scenes[3].label == "the bandstand (lap 1)" and scenes[3].is_clumsy_fake()
   expect scenes[4].label == "the football pitch (lap 1)" and not scenes[4].shows("pedaling")
