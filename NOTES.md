@@ -63,8 +63,9 @@ The game's `help` gives the costs in puff and trust. These are left for the play
   with no sign of him, counting this one, less half the trust. The child who goes quiet adds 3. The
   tone of the question hints at them. Being hauled out of a real wobble doesn't count as a sign.
 - The other two children fall quiet at random, and all three fidget. Neither means anything.
-- A child who knows or has a doubt looks back, unless faking or in on it. A look that finds his
-  hand buys that ride's next stretch without a check, though the child may notice and say nothing.
+- A child who knows, or has a doubt that no promise settles, looks back, unless faking or in on it.
+  A look that finds his hand buys that ride's next stretch without a check, though the child may
+  still notice and say nothing.
 - Saying no makes any child look who isn't in on it. If he's holding on, that costs 1 trust. If he
   isn't, he has owned up, which isn't being caught: the pile is lost, but it earns 1 trust.
 
@@ -91,7 +92,8 @@ The game's `help` gives the costs in puff and trust. These are left for the play
 - In a hushed place, a faker hears whether he came running. A faker who couldn't tell carries on the
   same either way, and takes a call in the same words.
 - He can call any wobble. At other times, a line with a call gets "Nobody's wobbling." and is
-  ignored whole. A call isn't a promise, and never makes a child look.
+  ignored whole. A call isn't a promise, and never makes a child look. The child notices the same
+  clues as after a yes.
 - Called on a fake, a child stops, facing front, and doesn't check on that ride's next stretch. If
   he had let go, he keeps the 1 puff for that, strolls up and takes the seat, which banks the pile
   with this stretch in it.

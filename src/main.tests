@@ -101,3 +101,17 @@ test "he can read the rules again, and quit before anyone has had a go" with sce
     expect ran.stdout.contains("the title of Human Stabilizer.")
   })
 }
+
+const readme: [u8] = embed "../README.md"
+
+test "the example in README.md runs as shown" with scenarios {
+  example = readme.utf8()?.split_text("```").get(1) else panic("the example is in a fence")
+  typed = example.lines().filter_map(line => line.strip_prefix("> "))
+  printed = example.lines().filter(line => not line.starts_with("> "))
+  expect typed.size == 3 and readme.contains("Run `tmp/main --seed 12`")
+
+  with_game(() => {
+    ran = run_command("--seed 12", input: typed.join("\n"))
+    expect ran.stdout.contains(printed.join("\n"))
+  })
+}
