@@ -75,6 +75,9 @@ pub fn ask_grip(
       and not chosen.is_about_to_find_out(rider, place))
 
   loop {
+    // Only the swig changes him, so until then he has the puff that he came with.
+    invariant if dad.has_tea { dad == old dad and Father.drink never called }
+
     refusal = flask.refusal(dad, rider, place)
     prompt = display.grip_prompt(dad, is_wobbling, can_drink: refusal is none)
     match ask(prompt, is_wobbling) {
