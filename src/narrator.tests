@@ -43,17 +43,30 @@ test "every wording of a manner gives its own clue, and no other" {
   }
 }
 
-test "every wording of a gesture points to its own habit, and no scenery does" (thrown: Stretch) {
-  (habit, place, is_calm) = (each(Habit.all), each(Place.all), each(true, false))
-  stretch = if is_calm { stretch_at(place) } else { Stretch { ..thrown, place } }
-  is_sunny = place.light is :sun_behind | :sun_ahead
-  var voice = Narrator.new(0)
+// Goes right round the wordings of a stretch, and returns them all.
+fn audit_gestures(habit: Habit, stretch: Stretch) -> List<Text> {
+  is_sunny = stretch.place.light is :sun_behind | :sun_ahead
+  var voice = Narrator.new(0), wordings = List<Text>()
   for _ in 0..12 {
     text = voice.scene(Pupil.new(:otto, habit, :knees), stretch).join(" ")
     expect text.contains("sunlit ground") == (habit == :checks_shadow and is_sunny)
-    expect text.contains("one ear") == (habit == :listens and place.sound == :hushed)
-    if is_calm { expect not text.contains("quiet") }
+    expect text.contains("one ear") == (habit == :listens and stretch.place.sound == :hushed)
+    wordings.push(text)
   }
+
+  wordings
+}
+
+test "every wording of a gesture points to its own habit, and no scenery does" {
+  wordings = audit_gestures(each(Habit.all), stretch_at(each(Place.all)))
+  expect wordings.filter(text => text.contains("quiet")) == []
+}
+
+test "no throw of the dice hides a gesture, or lends it to another habit" (
+  habit: Habit,
+  stretch: Stretch,
+) {
+  _ = audit_gestures(habit, stretch)
 }
 
 test "the question grows more urgent as a hunch grows likelier, or in a wobble" {
